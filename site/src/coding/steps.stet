@@ -11,7 +11,8 @@ pub type SoundexReason =
   | code_is_full
   | padding
 
-pub type Reason = soundex(SoundexReason)
+// `rule` holds the rule's position among the rules.
+pub type Reason = soundex(SoundexReason) | rule(Size) | no_rule
 
 // A step reads `letters`, which begin at position `at` in the name, and adds one of its `readings`
 // to the code. An empty reading adds nothing.
