@@ -17,3 +17,13 @@ pub type Reason = soundex(SoundexReason) | rule(Size) | no_rule
 // A step reads `letters`, which begin at position `at` in the name, and adds one of its `readings`
 // to the code. An empty reading adds nothing.
 pub data Step { at: Size, letters: Text, readings: List<Text>, reason: Reason }
+  where readings.size > 0
+
+// Whether taking one reading from each step, in order, can write this code.
+pub spec fn spells(steps: [Step], code: Text) -> Bool {
+  last = steps.last() else return code == ""
+  any before: Text {
+    spells(steps[..steps.size - 1], before)
+      and any reading in last.readings { code == before + reading }
+  }
+}
