@@ -1,5 +1,5 @@
 // Follows every reading of every step, to find all the codes that a name can have.
-import ./steps { Step, spells }
+import ./steps { Step, spells, ways_to_read }
 
 // Each fork can double the codes, so a name has to stop somewhere before the page freezes. One
 // that has more is refused outright, since a list that was cut short would hide matches.
@@ -24,13 +24,6 @@ pub fn Trail.codes_so_far(self, count: Size) -> List<Text> {
   claim every code: Text { result.has(code) == spells(@steps[..count], code) }
 
   codes_after(@steps[..count]) else panic("a trail's first steps have no more codes than it has")
-}
-
-pub spec fn ways_to_read(steps: [Step]) -> Int {
-  claim result >= 1
-
-  last = steps.last() else return 1
-  ways_to_read(steps[..steps.size - 1]) * last.readings.size
 }
 
 fn codes_after(steps: [Step]) -> List<Text>? {

@@ -1,6 +1,6 @@
 // American Soundex, as the U.S. National Archives describes it for the census indexes.
 import ./letters { Letter, text_of }
-import ./steps { SoundexReason, Step }
+import ./steps { SoundexReason, Step, spells, ways_to_read }
 
 const code_size = 4
 
@@ -27,16 +27,21 @@ pub table digit_of(letter: Letter) -> Digit? {
 pub fn work_out(name: [Letter]) -> Working? {
   claim (result is none) == name.is_empty()
   claim if result is some(working) { working.code[0] == name[0] }
+  claim if result is some(working) { writes_only(working.steps, working.code) }
 
-  // So the shape of a Code is proved, and isn't just tested when one is made.
+  // This makes the shape of a Code a proved fact, and not just a test that's run on each one.
   claim never panics
 
   initial = try name.first()
-  var code = text_of([initial]), last_digit = digit_of(initial)
-  var steps = [step(0, code, code, :initial)].list()
+  var draft = Draft {}, last_digit = digit_of(initial)
+  draft.write(0, text_of([initial]), text_of([initial]), :initial)
   for at in 1..name.size {
+    invariant 1 <= draft.code.size <= code_size and draft.code[0] == initial
+    invariant every i in 1..draft.code.size { '0' <= draft.code[i] <= '6' }
+
     letter = name[at]
-    reason = if code.size == code_size {
+    is_full = draft.code.size == code_size
+    reason = if is_full {
       SoundexReason.code_is_full
     } else {
       reason_for(letter, name[at - 1], last_digit)
@@ -44,14 +49,18 @@ pub fn work_out(name: [Letter]) -> Working? {
 
     var written = ""
     if reason == :new_digit and digit_of(letter) is some(digit) { written.push(digit) }
-    steps.push(step(at, text_of([letter]), written, reason))
-    code.add(written)
+    draft.write(at, text_of([letter]), written, reason)
     if not is_h_or_w(letter) { last_digit = digit_of(letter) }
   }
 
-  zeros = "0".repeat(code_size - code.size)
-  if not zeros.is_empty() { steps.push(step(name.size, "", zeros, :padding)) }
-  Working { steps, code: code + zeros }
+  zeros = "0".repeat(code_size - draft.code.size)
+  if not zeros.is_empty() { draft.write(name.size, "", zeros, :padding) }
+  Working { steps: draft.steps, code: draft.code }
+}
+
+// The steps never fork, and they write this code.
+pub spec fn writes_only(steps: [Step], code: Text) -> Bool {
+  ways_to_read(steps) == 1 and every written: Text { spells(steps, written) == (written == code) }
 }
 
 // `last_digit` belongs to the latest letter other than H or W, so it's none after a vowel.
@@ -64,6 +73,14 @@ fn reason_for(letter: Letter, previous: Letter, last_digit: Digit?) -> SoundexRe
 
 fn is_h_or_w(letter: Letter) -> Bool { letter is 'H' | 'W' }
 
-fn step(at: Size, letters: Str, written: Str, reason: SoundexReason) -> Step {
-  Step { at, letters, readings: [written], reason: :soundex(reason) }
+type Draft { steps: List<Step> = [], code: Text = "" }
+  claim writes_only(@steps, @code)
+
+fn Draft.write(edit self, at: Size, letters: Str, written: Text, reason: SoundexReason) {
+  claim @code == old @code + written
+
+  @steps.push(Step { at, letters, readings: [written], reason: :soundex(reason) })
+  @code.add(written)
+  prove @steps[..@steps.size - 1] == old @steps and spells(old @steps, old @code)
+  prove spells(@steps, @code)
 }

@@ -27,3 +27,11 @@ pub spec fn spells(steps: [Step], code: Text) -> Bool {
       and any reading in last.readings { code == before + reading }
   }
 }
+
+// How many ways there are to take one reading from each step.
+pub spec fn ways_to_read(steps: [Step]) -> Int {
+  claim result >= 1
+
+  last = steps.last() else return 1
+  ways_to_read(steps[..steps.size - 1]) * last.readings.size
+}

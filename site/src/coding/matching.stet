@@ -1,0 +1,46 @@
+// Codes a name by either method, and decides whether two names match.
+import ./branches { Trail }
+import ./letters { Letter }
+import ./sound_rules { Rule, steps_for }
+import ./soundex
+
+pub table Method | title: Str {
+  soundex        | "Soundex"
+  sound_rules    | "Sound rules"
+}
+
+// Returns none if the name has too many codes, which Soundex can't give it.
+pub fn trail_of(name: [Letter], method: Method, rules: [Rule]) -> Trail? {
+  claim if method == :soundex and soundex.work_out(name) is some(working) {
+    result is some(trail) and every code: Text { trail.codes.has(code) == (code == working.code) }
+  }
+
+  claim if method == :sound_rules and result is some(trail) {
+    trail.steps == steps_for(name, rules)
+  }
+
+  match method {
+    :soundex => Trail.of(soundex.work_out(name)?.steps else [])
+    :sound_rules => Trail.of(steps_for(name, rules))
+  }
+}
+
+// A match carries its evidence, so that whatever offers one has the codes to show.
+pub type Match { pub readonly codes: List<Text> }
+  claim not @codes.is_empty()
+
+// Two names match just when they share a code, and the match has all that they share.
+pub fn match_between(first: Trail, second: Trail) -> Match? {
+  claim (result is none) == every code in first.codes { not second.codes.has(code) }
+  claim if result is some(found) {
+    every code: Text {
+      found.codes.has(code) == (first.codes.has(code) and second.codes.has(code))
+    }
+  }
+
+  // Nobody is told that two names match because nothing could be made of either.
+  claim if result is some(found) { not found.codes.has("") }
+
+  codes = first.codes.filter(code => second.codes.has(code))
+  if codes.is_empty() { none } else { Match { codes } }
+}
