@@ -1,0 +1,48 @@
+// Two spellings, coded by one method, and what that says about them.
+import ./branches { Trail }
+import ./letters { letters_of }
+import ./matching { Match, Method, match_between, trail_of }
+import ./sound_rules { Rule }
+
+pub type Side = first | second
+
+// Holds something for each of the two spellings.
+pub data Both<T> { first: T, second: T }
+
+pub fn Both.of<T>(self, side: Side) -> read T {
+  match side {
+    :first => @first
+    :second => @second
+  }
+}
+
+// A trail is none if that spelling has too many codes.
+pub data Comparison { key method: Method, trails: Both<Trail?> }
+
+pub type Verdict = matched(Match) | unmatched | needs_two_names | too_many_codes
+
+pub fn compare(names: Both<Text>, method: Method, rules: [Rule]) -> Comparison {
+  first = trail_of(letters_of(names.first), method, rules)
+  second = trail_of(letters_of(names.second), method, rules)
+  Comparison { method, trails: Both { first, second } }
+}
+
+pub fn Comparison.verdict(self) -> Verdict {
+  claim if result is :matched(found) {
+    @trails.first is some(first)
+      and @trails.second is some(second)
+      and every code in found.codes { first.codes.has(code) and second.codes.has(code) }
+  }
+
+  // Nobody is sent away with "no match" when the names do share a code, or weren't fully coded.
+  claim if result is :unmatched {
+    @trails.first is some(first)
+      and @trails.second is some(second)
+      and every code in first.codes { not second.codes.has(code) }
+  }
+
+  first = @trails.first else return :too_many_codes
+  second = @trails.second else return :too_many_codes
+  if first.steps.is_empty() or second.steps.is_empty() { return :needs_two_names }
+  :matched(match_between(first, second) else return :unmatched)
+}
