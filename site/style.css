@@ -6,6 +6,7 @@
 :root {
   --font-heading: "Iowan Old Style", "Palatino Linotype", Palatino, Georgia, "Liberation Serif", serif;
   --font-code: ui-monospace, "SF Mono", Consolas, "DejaVu Sans Mono", monospace;
+  --font-size: 15px;
   --radius: 6px;
   --desk: light-dark(#f3ecdd, #191714);
   --paper: light-dark(#fffcf5, #24211c);
@@ -20,13 +21,17 @@
 .side-second { --side: var(--second) }
 .side-first, .side-second { --side-wash: color-mix(in srgb, var(--side) 10%, var(--paper)) }
 
-body { background: var(--desk) }
+html, body { background: var(--desk) }
 main { display: grid; grid-template-columns: minmax(0, 1fr); gap: 1.1rem; max-width: 76rem; margin: 0 auto; padding: 1.5rem clamp(0.75rem, 3vw, 2rem) 3rem }
 
 .masthead { display: flex; flex-wrap: wrap; align-items: end; justify-content: space-between; gap: 0.4rem 2rem; padding-bottom: 0.9rem; border-bottom: 4px double var(--ruling) }
-.masthead h1 { font-size: clamp(1.7rem, 4vw, 2.5rem); font-weight: 600; line-height: 1.1 }
+.masthead h1 { margin: 0; font-size: clamp(1.7rem, 4vw, 2.5rem); font-weight: 600; line-height: 1.1 }
 .masthead em { font-weight: 400 }
-.masthead p { max-width: 30rem; color: var(--muted-foreground) }
+.masthead p { margin: 0; max-width: 30rem; color: var(--muted-foreground) }
+
+/* The look's gray buttons would be lost on this paper. */
+button:not(.primary, .plain, .link, .ghost, [role]) { border: 1px solid var(--ruling); background: var(--paper) }
+button:not(.primary, .plain, .link, .ghost, [role]):is(:hover, [aria-pressed=true]) { background: var(--highlight) }
 
 .eyebrow { color: var(--muted-foreground); font: 600 0.72rem / 1.6 var(--font-sans); letter-spacing: 0.09em; text-transform: uppercase }
 

@@ -1,9 +1,11 @@
 import site
 import widgets/tabs
-import ./coding/comparison { Both, compare }
+import ./coding/branches { max_codes }
+import ./coding/comparison { Both, Comparison, Side, compare }
 import ./coding/matching { Method }
 import ./coding/rule_book { read_rule_book, starter_text }
 import ./views/spellings { Spellings }
+import ./views/stepper { Stepper }
 import ./views/verdict { MethodVerdict }
 
 const config = site.Config { base: "./" }
@@ -38,7 +40,28 @@ view Page(
       >
         view label(tab) { <MethodVerdict comparison={@comparisons[Int(tab)]}/> }
       </tabs.Tabs>
-      <tabs.Panel id="method" class="sheet">""</tabs.Panel>
+      <tabs.Panel id="method" class="sheet">
+        <Working key="{@method.name} {@first}/{@second}" comparison={@comparisons[Int(@method)]}/>
+      </tabs.Panel>
     </section>
   </main>
+}
+
+view Working(comparison: Comparison) {
+  match (comparison.trails.first, comparison.trails.second) {
+    (none, _) => <TooManyCodes side={:first}/>
+    (_, none) => <TooManyCodes side={:second}/>
+    (some(first), some(second)) => if first.steps.is_empty() and second.steps.is_empty() {
+      <p class="empty">"Type a surname above, or try one of the pairs."</p>
+    } else {
+      <Stepper trails={Both { first, second }}/>
+    }
+  }
+}
+
+view TooManyCodes(side: Side) {
+  <p class="empty">
+    "The {side.name} spelling has more than {max_codes} codes under these rules, which is too many "
+    "to follow. Shorten it, or give the rules fewer readings."
+  </p>
 }

@@ -1,0 +1,1 @@
+.stepper { display: grid; grid-template-columns: minmax(0, 1fr); gap: 1rem }
