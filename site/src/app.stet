@@ -4,6 +4,7 @@ import ./coding/branches { max_codes }
 import ./coding/comparison { Both, Comparison, Side, compare }
 import ./coding/matching { Method }
 import ./coding/rule_book { read_rule_book, starter_text }
+import ./coding/sound_rules { Rule }
 import ./views/spellings { Spellings }
 import ./views/stepper { Stepper }
 import ./views/verdict { MethodVerdict }
@@ -41,20 +42,25 @@ view Page(
         view label(tab) { <MethodVerdict comparison={@comparisons[Int(tab)]}/> }
       </tabs.Tabs>
       <tabs.Panel id="method" class="sheet">
-        <Working key="{@method.name} {@first}/{@second}" comparison={@comparisons[Int(@method)]}/>
+        <Working
+          key="{@method.name} {@first}/{@second}"
+          comparison={@comparisons[Int(@method)]}
+          names={@names}
+          rules={@book.rules}
+        />
       </tabs.Panel>
     </section>
   </main>
 }
 
-view Working(comparison: Comparison) {
+view Working(comparison: Comparison, names: Both<Text>, rules: [Rule]) {
   match (comparison.trails.first, comparison.trails.second) {
     (none, _) => <TooManyCodes side={:first}/>
     (_, none) => <TooManyCodes side={:second}/>
     (some(first), some(second)) => if first.steps.is_empty() and second.steps.is_empty() {
       <p class="empty">"Type a surname above, or try one of the pairs."</p>
     } else {
-      <Stepper trails={Both { first, second }}/>
+      <Stepper trails={Both { first, second }} names={names} rules={rules}/>
     }
   }
 }

@@ -6,6 +6,10 @@ import ./sound_rules { Rule }
 
 pub type Side = first | second
 
+pub fn Side.other(self) -> Side {
+  if self == :first { :second } else { :first }
+}
+
 // Holds something for each of the two spellings.
 pub data Both<T> { first: T, second: T }
 

@@ -1,13 +1,15 @@
 // Steps through a walk, forward and back, and draws it as it stands at that turn.
 import ../coding/branches { Trail }
 import ../coding/comparison { Both }
+import ../coding/sound_rules { Rule }
 import ../coding/walk { walk }
+import ./commentary { Commentary }
 import ./controls { Controls }
 import ./ledger { Ledger }
 
 const time_per_turn = 1200ms
 
-pub view Stepper(trails: Both<Trail>) {
+pub view Stepper(trails: Both<Trail>, names: Both<Text>, rules: [Rule]) {
   // This is none at the end, so that the walk stays there if a change of rules makes it longer.
   var chosen: Int? = none
   var is_playing = false
@@ -50,5 +52,6 @@ pub view Stepper(trails: Both<Trail>) {
       on.play={play_or_pause()}
     />
     <Ledger turns={@turns} position={@position} on.go={go_to(value)}/>
+    <Commentary turns={@turns} position={@position} names={names} rules={rules}/>
   </div>
 }
