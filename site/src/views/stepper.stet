@@ -6,6 +6,7 @@ import ../coding/walk { walk }
 import ./commentary { Commentary }
 import ./controls { Controls }
 import ./ledger { Ledger }
+import ./railway { Railway }
 
 const time_per_turn = 1200ms
 
@@ -52,6 +53,9 @@ pub view Stepper(trails: Both<Trail>, names: Both<Text>, rules: [Rule]) {
       on.play={play_or_pause()}
     />
     <Ledger turns={@turns} position={@position} on.go={go_to(value)}/>
-    <Commentary turns={@turns} position={@position} names={names} rules={rules}/>
+    <div class="below">
+      <Railway turns={@turns} position={@position}/>
+      <Commentary turns={@turns} position={@position} names={names} rules={rules}/>
+    </div>
   </div>
 }
