@@ -60,7 +60,12 @@ view Working(comparison: Comparison, names: Both<Text>, rules: [Rule]) {
     (some(first), some(second)) => if first.steps.is_empty() and second.steps.is_empty() {
       <p class="empty">"Type a surname above, or try one of the pairs."</p>
     } else {
-      <Stepper trails={Both { first, second }} names={names} rules={rules}/>
+      <Stepper
+        method={comparison.method}
+        trails={Both { first, second }}
+        names={names}
+        rules={rules}
+      />
     }
   }
 }

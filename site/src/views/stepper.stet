@@ -1,19 +1,29 @@
 // Steps through a walk, forward and back, and draws it as it stands at that turn.
+import widgets/shortcuts { Command }
 import ../coding/branches { Trail }
 import ../coding/comparison { Both }
+import ../coding/matching { Method }
 import ../coding/sound_rules { Rule }
 import ../coding/walk { walk }
 import ./commentary { Commentary }
 import ./controls { Controls }
 import ./ledger { Ledger }
 import ./railway { Railway }
+import ./soundex_key { SoundexKey }
 
 const time_per_turn = 1200ms
 
-pub view Stepper(trails: Both<Trail>, names: Both<Text>, rules: [Rule]) {
+// Each command's id is the number of turns that it moves.
+const arrow_keys: List<Command<Int>> = [
+  Command { id: -1, label: "Step back", keys: "left" },
+  Command { id: 1, label: "Step forward", keys: "right" },
+]
+
+pub view Stepper(method: Method, trails: Both<Trail>, names: Both<Text>, rules: [Rule]) {
   // This is none at the end, so that the walk stays there if a change of rules makes it longer.
   var chosen: Int? = none
   var is_playing = false
+  var listener = shortcuts.Listener()
 
   live turns = walk(trails)
   live last = @turns.size - 1
@@ -45,16 +55,24 @@ pub view Stepper(trails: Both<Trail>, names: Both<Text>, rules: [Rule]) {
   }
 
   <div class="stepper">
-    <Controls
-      turns={@turns}
-      position={@position}
-      is_playing={@is_playing}
-      on.go={go_to(value)}
-      on.play={play_or_pause()}
-    />
-    <Ledger turns={@turns} position={@position} on.go={go_to(value)}/>
+    <div
+      class="stack"
+      on.keydown={if @listener.press(event, arrow_keys) is some(move) { go_to(@position + move) }}
+    >
+      <Controls
+        turns={@turns}
+        position={@position}
+        is_playing={@is_playing}
+        on.go={go_to(value)}
+        on.play={play_or_pause()}
+      />
+      <Ledger turns={@turns} position={@position} on.go={go_to(value)}/>
+    </div>
     <div class="below">
-      <Railway turns={@turns} position={@position}/>
+      <div class="drawings">
+        <Railway turns={@turns} position={@position}/>
+        if method == :soundex { <SoundexKey steps={@turns[@position].steps}/> }
+      </div>
       <Commentary turns={@turns} position={@position} names={names} rules={rules}/>
     </div>
   </div>

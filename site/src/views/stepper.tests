@@ -94,3 +94,24 @@ test "the page says why there's nothing to step through" {
   tab = open_tab("/?second={"Cha".repeat(9)}&method=sound_rules")
   expect tab.has_text(css(".empty"), "The second spelling has more than 500 codes")
 }
+
+test "the arrow keys step, and stop at the ends" {
+  tab = open_tab("/")
+  tab.press_in("Step back", "right")
+  expect position(tab) == "Step 8 of 8"
+  tab.press("left")
+  tab.press("left")
+  expect position(tab) == "Step 6 of 8"
+  tab.click("Go to the start")
+  tab.press("left")
+  tab.press("right")
+  expect position(tab) == "Step 1 of 8"
+}
+
+test "an arrow key moves the slider one step, and in a spelling moves only the caret" {
+  tab = open_tab("/")
+  tab.press_in("Step", "left")
+  expect position(tab) == "Step 7 of 8"
+  tab.press_in("First spelling", "left")
+  expect position(tab) == "Step 7 of 8"
+}
