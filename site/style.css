@@ -37,6 +37,9 @@ button:not(.primary, .plain, .link, .ghost, [role]):is(:hover, [aria-pressed=tru
 
 .sheet { padding: clamp(0.75rem, 2vw, 1.4rem); border: 1px solid var(--ruling); border-radius: 10px; background: var(--paper) }
 
+.sheet header { display: flex; flex-wrap: wrap; align-items: baseline; gap: 0.5rem 1rem }
+.sheet h2 { margin: 0; font: 600 1.4rem var(--font-heading) }
+
 .code {
   padding: 0.1em 0.4em;
   border: 1px solid color-mix(in srgb, currentColor 35%, transparent);

@@ -1,10 +1,11 @@
 import site
 import widgets/tabs
+import widgets/toasts
 import ./coding/branches { max_codes }
 import ./coding/comparison { Both, Comparison, Side, compare }
 import ./coding/matching { Method }
-import ./coding/rule_book { read_rule_book, starter_text }
 import ./coding/sound_rules { Rule }
+import ./views/rule_editor { RuleEditor }
 import ./views/spellings { Spellings }
 import ./views/stepper { Stepper }
 import ./views/verdict { MethodVerdict }
@@ -17,9 +18,8 @@ view Page(
   edit second: Text = "Layton",
   edit method: Method = :soundex,
 ) at "/" {
-  live book = read_rule_book(starter_text)
   live names = Both { first: @first, second: @second }
-  live comparisons = Method.all.map(method => compare(@names, method, @book.rules))
+  live comparisons = Method.all.map(method => compare(@names, method, rule_editor.book.rules))
 
   <title>"How Surnames Sound Alike"</title>
   <main>
@@ -46,11 +46,13 @@ view Page(
           key="{@method.name} {@first}/{@second}"
           comparison={@comparisons[Int(@method)]}
           names={@names}
-          rules={@book.rules}
+          rules={rule_editor.book.rules}
         />
+        if @method == :sound_rules { <RuleEditor/> }
       </tabs.Panel>
     </section>
   </main>
+  <toasts.ToastList/>
 }
 
 view Working(comparison: Comparison, names: Both<Text>, rules: [Rule]) {

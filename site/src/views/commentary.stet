@@ -5,6 +5,7 @@ import ../coding/rule_book { rule_text }
 import ../coding/sound_rules { Rule }
 import ../coding/walk { Turn }
 import ./explanations { explain_step, explain_turn }
+import ./rule_editor { go_to_line }
 
 pub view Commentary(turns: [Turn], position: Int, names: Both<Text>, rules: [Rule]) {
   <div class="commentary">
@@ -25,7 +26,9 @@ view Note(side: Side, name: Str, turn: Turn, rules: [Rule]) {
         <p class="applied">
           <code>{rule_text(rules[index])}</code>
           " "
-          <span class="muted">"line {rules[index].line}"</span>
+          <button class="link" on.click={go_to_line(rules[index].line)}>
+            "Edit line {rules[index].line}"
+          </button>
         </p>
       }
       <p class="why">{explain_step(step, name, rules)}</p>

@@ -35,7 +35,7 @@ test "each kind of Soundex step is explained" {
 
 test "a rule is shown with its line, and with the rules that it beat" {
   tab = at_step("first=Ghent&second=Smith&method=sound_rules", 1)
-  expect tab.texts(css(".applied")) == ["GH- = G line 11"]
+  expect tab.texts(css(".applied")) == ["GH- = G Edit line 11"]
   expect tab.texts(css(".why")) == [
     "A rule for the start of a name comes before GH.",
     "No rule fits S here, so it stands for itself.",

@@ -1,0 +1,89 @@
+import test_tabs { BrowserTab, css, open_tab, wait }
+
+with test_tabs
+
+fn open_rules() -> BrowserTab { open_tab("/?first=Bach&second=Pak&method=sound_rules") }
+
+fn verdict(tab: BrowserTab) -> Text { tab.texts(css(".verdict-sound_rules")).join("") }
+
+test "a change to the rules applies at once, and is kept" {
+  tab = open_rules()
+  expect verdict(tab) == "No match: they share no code"
+  tab.type("Rule book", "B = B or P\nCH, CK = K")
+  expect verdict(tab) == "Match: both give PAK"
+  expect tab.texts(css(".rule-count")) == ["3 letter groups"]
+  tab.reload()
+  expect verdict(tab) == "Match: both give PAK"
+}
+
+test "an emptied rule book stays empty" {
+  tab = open_rules()
+  tab.type("Rule book", "")
+  tab.reload()
+  expect tab.texts(css(".codes .code")) == ["BACH", "PAK"]
+}
+
+test "a change in one tab reaches another" {
+  (one, other) = (open_rules(), open_rules())
+  one.type("Rule book", "B = P\nCH = K")
+  wait(1s)
+  expect verdict(other) == "Match: both give PAK"
+  other.type("Rule book", "P = B\nCH = K")
+  wait(1s)
+  expect verdict(one) == "Match: both give BAK"
+}
+
+test "a half-typed line is explained, and the rest still apply" {
+  tab = open_rules()
+  tab.type("Rule book", "B = P\nCH = K\nA =\nB = V")
+  expect verdict(tab) == "Match: both give PAK"
+  expect tab.texts(css(".problems p")) == [
+    "Line 3 is left out. A reading is missing. For no sound, write “silent”.",
+    "Line 4: B already has a rule on line 1. Add the reading there.",
+  ]
+  tab.click("Line 3")
+  expect tab.is_focused("Rule book")
+}
+
+test "a step's rule leads to the rule book" {
+  tab = open_rules()
+  tab.click("Edit line 20")
+  expect tab.is_focused("Rule book")
+}
+
+test "rules that shorten the walk don't leave it past its end" {
+  tab = open_rules()
+  tab.click("Step 2")
+  tab.type("Rule book", "BACH, PAK = X")
+  expect tab.texts(css(".position")) == ["Step 1 of 1"]
+}
+
+test "names that are all silent have no code, and don't match" {
+  tab = open_rules()
+  tab.type("Rule book", "BACH, PAK = silent")
+  expect verdict(tab) == "No match: they share no code"
+  expect tab.has_text(css(".railway"), "Every letter is silent")
+}
+
+test "restoring the starter rules can be undone" {
+  tab = open_rules()
+  expect tab.is_disabled("Restore starter rules")
+  tab.type("Rule book", "B = P")
+  tab.click("Restore starter rules")
+  expect tab.value("Rule book") == starter_text
+  tab.click("Undo")
+  tab.reload()
+  expect tab.value("Rule book") == "B = P"
+}
+
+test "the rules can be downloaded, and opened from a file" {
+  tab = open_rules()
+  tab.add_file("ours.txt", "text/plain", "B = P\r\nCH = K".bytes)
+  tab.add_file("old.txt", "text/plain", [0xfc, 0x3d])
+  tab.type(css(".editor input[type=file]"), "ours.txt")
+  expect verdict(tab) == "Match: both give PAK"
+  tab.type(css(".editor input[type=file]"), "old.txt")
+  expect tab.has_text(css(".toasts"), "isn't UTF-8") and verdict(tab) == "Match: both give PAK"
+  tab.click("Download rules")
+  expect tab.downloads().map(file => file.text()) == ["B = P\nCH = K"]
+}
