@@ -1,0 +1,82 @@
+// Reads a pasted index, which has an entry on each line, and finds each entry's surname.
+import unicode
+
+pub table Layout | label: Str {
+  surname_first  | "Smith, John (before the first comma or tab)"
+  first_word     | "Smith John (the first word)"
+  last_word      | "John Smith (after the given names)"
+  second_column  | "12, Smith, John (the second column)"
+  third_column   | "12, John, Smith (the third column)"
+}
+
+// `line` counts from 1, and `surname` is empty if none was found.
+pub data Entry { key line: Size, text: Text, surname: Text }
+
+pub fn entries_in(index: Str, layout: Layout) -> List<Entry> {
+  var entries = List<Entry>()
+  for position, line in index.lines() {
+    text = unicode.trim(line)
+    if text.is_empty() { continue }
+    entries.push(Entry { line: position + 1, text, surname: surname_in(line, layout) })
+  }
+
+  entries
+}
+
+fn surname_in(line: Str, layout: Layout) -> Text {
+  cells = cells_of(line)
+  match layout {
+    :surname_first => name_in(cells[0])
+    :first_word => unicode.words(name_in(cells[0])).first() else ""
+    :last_word => after_given_names(name_in(cells[0]))
+    :second_column => name_in(cells.get(1) else return "")
+    :third_column => name_in(cells.get(2) else return "")
+  }
+}
+
+// A spreadsheet pastes its cells with tabs between them, and then a comma is just part of a cell.
+fn cells_of(line: Str) -> List<Text> {
+  if line.has('\t') { return line.split('\t').list().map(cell => Text(cell)) }
+
+  var cells = List<Text>(), cell = "", is_quoted = false
+  for char in line.chars {
+    if char == '"' { is_quoted = not is_quoted }
+    if char is ',' | ';' and not is_quoted {
+      cells.push(replace(edit cell, ""))
+    } else {
+      cell.push_char(char)
+    }
+  }
+
+  cells.push(cell)
+  cells
+}
+
+// Leaves out a number or a mark before the name, and given names, a date or a note after it.
+fn name_in(cell: Str) -> Str {
+  (_, from_name) = unicode.split_prefix_where(cell.cut(',').0, char => not unicode.is_letter(char))
+  (name, _) = unicode.split_prefix_where(from_name, char => char is not '(' | '/' | '0'..='9')
+  unicode.trim_where(name, char => not unicode.is_word_char(char))
+}
+
+const particles: List<Text> = [
+  "da", "de", "del", "della", "den", "der", "di", "du", "la", "le", "mac", "mc", "st", "ten", "ter",
+  "van", "von",
+]
+
+// B and D are there for "b. 1850" and "d. 1910", which have lost their years by now.
+const suffixes: List<Text> = [
+  "b", "d", "esq", "ii", "iii", "jr", "jun", "junr", "sen", "senr", "sr",
+]
+
+// Particles stay with the surname, as in Jan van der Berg, and a suffix such as Jr. is left off.
+fn after_given_names(name: Str) -> Text {
+  var words = unicode.words(name)
+  while words.size > 2 and suffixes.has(plain(words[words.size - 1])) { words.pop() }
+
+  var start = max(words.size - 1, 0)
+  while start > 1 and particles.has(plain(words[start - 1])) { start -= 1 }
+  words[start..].map(word => Text(word)).join(" ")
+}
+
+fn plain(word: Str) -> Text { word.trim_suffix(".").lower_ascii() }
