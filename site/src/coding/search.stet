@@ -1,0 +1,120 @@
+// Searches an index for every code that either spelling has, by either method.
+import ./branches { Trail, distinct }
+import ./comparison { Both, Comparison, Side }
+import ./index { Entry }
+import ./letters { letters_of }
+import ./matching { Match, Method, match_between, trail_of }
+import ./sound_rules { Rule }
+
+// An entry is coded once, and can then be searched again at each keystroke in a spelling.
+pub data CodedEntry { entry: Entry, soundex: Trail?, sound_rules: Trail? }
+
+// One spelling's codes by one method.
+pub data Target { side: Side, method: Method, trail: Trail }
+
+// The codes that an entry shares with one spelling, by one method.
+pub data Evidence { side: Side, method: Method, found: Match }
+
+pub data Hit { entry: Entry, evidence: List<Evidence> }
+
+pub fn code_entry(entry: Entry, rules: [Rule]) -> CodedEntry {
+  letters = letters_of(entry.surname)
+  soundex = trail_of(letters, :soundex, rules)
+  CodedEntry { entry, soundex, sound_rules: trail_of(letters, :sound_rules, rules) }
+}
+
+pub fn CodedEntry.trail(self, method: Method) -> read Trail? {
+  match method {
+    :soundex => @soundex
+    :sound_rules => @sound_rules
+  }
+}
+
+// Someone has to look over such an entry by eye, since a method gave it no code to search.
+pub fn CodedEntry.is_unsearchable(self) -> Bool {
+  Method.all.any(method => (@trail(method)?.codes.size else 0) == 0)
+}
+
+pub fn targets_in(comparisons: [Comparison]) -> List<Target> {
+  var targets = List<Target>()
+  for comparison in comparisons {
+    for side in Side.all {
+      trail = comparison.trails.of(side) else continue
+      targets.push(Target { side, method: comparison.method, trail })
+    }
+  }
+
+  targets
+}
+
+pub fn search(index: [CodedEntry], targets: [Target]) -> List<Hit> {
+  // An entry is listed only with codes that it really shares.
+  claim every hit in result {
+    any coded in index { is_earned(hit, coded, targets) }
+  }
+
+  // No ancestor is missed: each code that an entry shares is listed with that entry.
+  claim every coded in index {
+    every target in targets {
+      every code in target.trail.codes {
+        if has_code(coded, target.method, code) {
+          any hit in result {
+            hit.entry == coded.entry and shows(hit.evidence, target, code)
+          }
+        }
+      }
+    }
+  }
+
+  index.filter_map(coded => hit_for(coded, targets))
+}
+
+pub spec fn has_code(coded: CodedEntry, method: Method, code: Text) -> Bool {
+  (if method == :soundex { coded.soundex } else { coded.sound_rules }) is some(trail)
+    and trail.codes.has(code)
+}
+
+pub spec fn is_earned(hit: Hit, coded: CodedEntry, targets: [Target]) -> Bool {
+  hit.entry == coded.entry and not hit.evidence.is_empty() and every evidence in hit.evidence {
+    any target in targets { is_shared(evidence, coded, target) }
+  }
+}
+
+pub spec fn is_shared(evidence: Evidence, coded: CodedEntry, target: Target) -> Bool {
+  evidence.side == target.side
+    and evidence.method == target.method
+    and every code in evidence.found.codes {
+      target.trail.codes.has(code) and has_code(coded, target.method, code)
+    }
+}
+
+pub spec fn shows(evidence: [Evidence], target: Target, code: Text) -> Bool {
+  any it in evidence {
+    it.side == target.side and it.method == target.method and it.found.codes.has(code)
+  }
+}
+
+fn hit_for(coded: CodedEntry, targets: [Target]) -> Hit? {
+  evidence = targets.filter_map(target => evidence_for(coded, target))
+  if evidence.is_empty() { none } else { Hit { entry: coded.entry, evidence } }
+}
+
+fn evidence_for(coded: CodedEntry, target: Target) -> Evidence? {
+  found = try match_between(target.trail, try coded.trail(target.method))
+  Evidence { side: target.side, method: target.method, found }
+}
+
+// A code to look under, whose it is, and how many of the hits have it.
+pub data Tally { key code: Text, belongs_to: Both<Bool>, entries: Int }
+
+pub fn tallies(comparison: Comparison, hits: [Hit]) -> List<Tally> {
+  first = comparison.trails.first?.codes else []
+  second = comparison.trails.second?.codes else []
+  distinct(first + second).map(code => Tally {
+    code,
+    belongs_to: Both { first: first.has(code), second: second.has(code) },
+    entries: hits.count(
+      hit => hit.evidence.any(it => it.method == comparison.method and it.found.codes.has(code))
+    ),
+  })
+}

@@ -1,0 +1,52 @@
+import ./comparison { compare }
+import ./index { entries_in }
+import ./rule_book { read_rule_book, starter_text }
+
+const rules = read_rule_book(starter_text).rules
+
+fn coded(index: Str) -> List<CodedEntry> {
+  entries_in(index, :surname_first).map(entry => code_entry(entry, rules))
+}
+
+fn comparisons(first: Str, second: Str) -> List<Comparison> {
+  Method.all.map(
+    method => compare(Both { first: Text(first), second: Text(second) }, method, rules)
+  )
+}
+
+fn found(index: Str, first: Str, second: Str) -> List<Text> {
+  search(coded(index), targets_in(comparisons(first, second))).map(hit => {
+    evidence = hit.evidence.map(it => "{it.side.name} {it.found.codes.join("+")}")
+    "{hit.entry.surname}: {evidence.join(", ")}"
+  })
+}
+
+test "an entry is found by any code of either spelling" {
+  expect found("Lofton\nBaker\nLighton\nLadham\nLawton", "Leighton", "Layton") == [
+    "Lofton: first LFTN",
+    "Lighton: first L235, first LTN+LGTN+LFTN, second LTN",
+    "Ladham: second L350",
+    "Lawton: second L350, first LTN, second LTN",
+  ]
+}
+
+test "a blank spelling finds nothing, not even an entry with no surname" {
+  expect found("???\nLee", "", "") == []
+  expect found("???\nLee", "", "Lea") == ["Lee: second L000, second L"]
+}
+
+test "an entry that a method can't code is flagged, and the other method still finds it" {
+  long = "Cha".repeat(9)
+  expect coded("Lee\n???\n{long}").map(entry => entry.is_unsearchable()) == [false, true, true]
+  expect found(long, "Cacacaca", "") == ["{long}: first C222"]
+}
+
+test "an entry counts once under a code, though both spellings have it" {
+  compared = comparisons("Leighton", "Layton")
+  hits = search(coded("Lofton\nLawton\nLawton"), targets_in(compared))
+  expect tallies(compared[1], hits) == [
+    Tally { code: "LTN", belongs_to: Both { first: true, second: true }, entries: 2 },
+    Tally { code: "LGTN", belongs_to: Both { first: true, second: false }, entries: 0 },
+    Tally { code: "LFTN", belongs_to: Both { first: true, second: false }, entries: 1 },
+  ]
+}
