@@ -5,6 +5,7 @@ import ./coding/branches { max_codes }
 import ./coding/comparison { Both, Comparison, Side, compare }
 import ./coding/matching { Method }
 import ./coding/sound_rules { Rule }
+import ./views/index_search { IndexSearch }
 import ./views/rule_editor { RuleEditor }
 import ./views/spellings { Spellings }
 import ./views/stepper { Stepper }
@@ -51,6 +52,7 @@ view Page(
         if @method == :sound_rules { <RuleEditor/> }
       </tabs.Panel>
     </section>
+    <IndexSearch comparisons={@comparisons}/>
   </main>
   <toasts.ToastList/>
 }

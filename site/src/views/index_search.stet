@@ -1,0 +1,88 @@
+// The codes to look under, and what they find in the pasted index.
+import ../coding/comparison { Comparison }
+import ../coding/search { CodedEntry, Hit, search, tallies, targets_in }
+import ./pasted_index { PastedIndex }
+
+// The rest of the lines that couldn't be searched are only counted.
+const unsearchable_shown = 100
+
+pub view IndexSearch(comparisons: [Comparison]) {
+  live hits = search(pasted_index.coded, targets_in(comparisons))
+  live unsearchable = pasted_index.coded.filter(coded => coded.is_unsearchable())
+
+  <section class="sheet stack" aria-labelledby="search-title">
+    <header>
+      <h2 id="search-title">"Entries to search"</h2>
+      <span class="found muted" role="status">{summary(@hits.size, pasted_index.coded.size)}</span>
+    </header>
+    <div class="inputs">
+      <PastedIndex/>
+      <div class="stack">
+        for comparison in comparisons { <CodesToLookUnder comparison={comparison} hits={@hits}/> }
+      </div>
+    </div>
+    if not @unsearchable.is_empty() { <Unsearchable entries={@unsearchable}/> }
+  </section>
+}
+
+fn summary(hits: Int, entries: Int) -> Text {
+  if entries == 0 { return "Paste an index, and it's searched for every code." }
+  "{hits.with_commas()} of {entries.with_noun("entry", "entries")} found"
+}
+
+view CodesToLookUnder(comparison: Comparison, hits: [Hit]) {
+  live counted = tallies(comparison, hits)
+
+  <div class="look-under by-{comparison.method.name}">
+    <h3 class="eyebrow">"{comparison.method.title}: look under"</h3>
+    <ul>
+      for tally in @counted {
+        <li
+          class.side-first={not tally.belongs_to.second}
+          class.side-second={not tally.belongs_to.first}
+        >
+          <code class="code" class.shared={tally.belongs_to.first and tally.belongs_to.second}>
+            {tally.code}
+          </code>
+          " "
+          <span class.muted={tally.entries == 0}>
+            {tally.entries.with_noun("entry", "entries")}
+          </span>
+        </li>
+      }
+    </ul>
+    if comparison.verdict() is :too_many_codes {
+      <p class="danger">"A spelling has too many codes, so it isn't searched by these rules."</p>
+    } else if @counted.is_empty() {
+      <p class="muted">"There are no codes to look under."</p>
+    }
+  </div>
+}
+
+view Unsearchable(entries: [CodedEntry]) {
+  <details class="unsearchable">
+    <summary>
+      "Check {entries.size.with_noun("entry", "entries")} by eye, which couldn't be fully searched"
+    </summary>
+    <ul>
+      for coded in entries.first_items(unsearchable_shown) key coded.entry.line {
+        <li>
+          "Line {coded.entry.line}: {coded.entry.text} "
+          <span class="muted">"({why_unsearchable(coded)})"</span>
+        </li>
+      }
+      if entries.size > unsearchable_shown {
+        <li>"And {(entries.size - unsearchable_shown).with_commas()} more."</li>
+      }
+    </ul>
+  </details>
+}
+
+fn why_unsearchable(coded: CodedEntry) -> Str {
+  trail = coded.sound_rules else return "too many codes, so only Soundex was used"
+  if trail.steps.is_empty() {
+    "no surname in the letters A to Z"
+  } else {
+    "silent under the rules, so only Soundex was used"
+  }
+}

@@ -1,0 +1,72 @@
+import test_tabs { BrowserTab, css, open_tab, wait }
+
+with test_tabs
+
+fn found(tab: BrowserTab) -> Text { tab.texts(css(".found")).join("") }
+
+test "each code says how many of the sample's entries are under it" {
+  tab = open_tab("/")
+  expect found(tab) == "8 of 50 entries found"
+  expect tab.texts(css(".by-soundex li")) == ["L235 3 entries", "L350 4 entries"]
+  expect tab.texts(css(".by-sound_rules li"))
+    == ["LTN 5 entries", "LGTN 2 entries", "LFTN 3 entries"]
+  expect tab.texts(css(".look-under .shared")) == ["LTN"]
+  expect tab.texts(css(".look-under .side-second .code")) == ["L350"]
+}
+
+test "a pasted index is searched in the layout that's chosen, and both are kept" {
+  tab = open_tab("/")
+  tab.type("The index", "Ann Lawton\n\nLayton Baker\nJo Lofton")
+  expect found(tab) == "0 of 3 entries found"
+  tab.type("Where the surname is", "last_word")
+  tab.reload()
+  expect found(tab) == "2 of 3 entries found"
+  expect tab.texts(css(".preview")) == ["The first surname is read as “Lawton”."]
+}
+
+test "the search follows the rules as they're edited" {
+  tab = open_tab("/?first=Bach&second=&method=sound_rules")
+  tab.type("The index", "Pach")
+  expect found(tab) == "0 of 1 entry found"
+  tab.type("Rule book", "P = B")
+  expect found(tab) == "1 of 1 entry found"
+}
+
+test "entries that couldn't be searched are listed, and not just dropped" {
+  tab = open_tab("/")
+  expect tab.count(css(".unsearchable")) == 0
+  tab.type("The index", "Layton\n-----, Mary\n\n{"Cha".repeat(9)}\nИванов")
+  tab.click("Check 3 entries by eye, which couldn't be fully searched")
+  expect tab.texts(css(".unsearchable li")) == [
+    "Line 2: -----, Mary (no surname in the letters A to Z)",
+    "Line 4: {"Cha".repeat(9)} (too many codes, so only Soundex was used)",
+    "Line 5: Иванов (no surname in the letters A to Z)",
+  ]
+}
+
+test "a spelling that has too many codes says that it wasn't searched" {
+  tab = open_tab("/?first={"Cha".repeat(9)}")
+  expect tab.has_text(css(".by-sound_rules"), "isn't searched by these rules")
+  expect tab.texts(css(".by-sound_rules li")) == ["LTN 5 entries"]
+}
+
+test "clearing the index can be undone, and the sample can be had again" {
+  tab = open_tab("/")
+  tab.type("The index", "Lawton")
+  tab.click("Clear the index")
+  expect found(tab) == "Paste an index, and it's searched for every code."
+  tab.click("Undo")
+  expect found(tab) == "1 of 1 entry found"
+  tab.click("Clear the index")
+  tab.click("Use the sample")
+  expect found(tab) == "8 of 50 entries found"
+}
+
+test "an index can be opened from a file, and is searched though it can't be saved" {
+  tab = open_tab("/")
+  tab.set_storage_full(true)
+  tab.add_file("deeds.csv", "text/csv", "Lawton,Ann\rBaker,Bo".bytes)
+  tab.type(css(".pasted input[type=file]"), "deeds.csv")
+  wait(1s)
+  expect found(tab) == "1 of 2 entries found"
+}

@@ -1,0 +1,87 @@
+// The index that's searched, which is kept in this browser, and the field into which it's pasted.
+import icons { Icon }
+import json { Json }
+import storage
+import ../coding/index { Layout, entries_in }
+import ../coding/search { code_entry }
+import ./replacing { OpenButton, offer_undo }
+import ./rule_editor
+
+const sample_text: Str = embed "sample_index.txt"
+
+data Index { text: Text = sample_text, layout: Layout = :surname_first }
+Index is Json
+
+live saved = storage.slot("index", Index {}, on.outside_change: load())
+var index: Index = @saved.value
+live entries = entries_in(@index.text, @index.layout)
+pub live coded = @entries.map(entry => code_entry(entry, rule_editor.book.rules))
+
+fn load() { @index = @saved.value }
+
+task save {
+  restart on @index
+
+  if @index != @saved.value { @saved.set(@index) }
+}
+
+action replace_index(replacement: Index, notice: Text) {
+  overlap if running
+
+  before = replace(edit @index, replacement)
+  if await offer_undo(notice) { @index = before }
+}
+
+pub view PastedIndex() {
+  live is_sample = @index.text == sample_text
+
+  <div class="pasted stack">
+    <label>
+      <span class="eyebrow">"The index"</span>
+      <textarea
+        aria-label="The index"
+        value={edit @index.text}
+        placeholder="Paste an index here, with one entry on each line."
+        wrap="off"
+        spellcheck="false"
+      ></textarea>
+    </label>
+    <div class="row">
+      <OpenButton
+        on.text={replace_index(
+          Index { text: value, layout: @index.layout },
+          "The index was replaced.",
+        )}
+      >
+        "Open an index"
+      </OpenButton>
+      if @index.text.is_empty() {
+        <button class="small" on.click={@index = Index {}}>
+          <Icon name={icons.book_open}/>"Use the sample"
+        </button>
+      } else {
+        <button
+          class="small"
+          on.click={replace_index(
+            Index { text: "", layout: @index.layout },
+            "The index was cleared.",
+          )}
+        >
+          <Icon name={icons.eraser}/>"Clear the index"
+        </button>
+      }
+      if @is_sample {
+        <small class="muted">"This sample is made up. Clear it, and paste your own."</small>
+      }
+    </div>
+    <label>
+      <span class="eyebrow">"Where the surname is"</span>
+      <select aria-label="Where the surname is" value={edit @index.layout}>
+        for layout in Layout.all { <option value={layout.name}>{layout.label}</option> }
+      </select>
+    </label>
+    if @entries.first() is some(entry) and not entry.surname.is_empty() {
+      <small class="preview muted">"The first surname is read as “{entry.surname}”."</small>
+    }
+  </div>
+}
