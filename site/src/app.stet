@@ -24,7 +24,7 @@ view Page(
 
   <title>"How Surnames Sound Alike"</title>
   <main>
-    <header class="masthead">
+    <header id="masthead" class="masthead">
       <h1>"How Surnames " <em>"Sound Alike"</em></h1>
       <p>
         "Clerks wrote down what they heard. Follow two spellings letter by letter, see where they "
@@ -52,7 +52,7 @@ view Page(
         if @method == :sound_rules { <RuleEditor/> }
       </tabs.Panel>
     </section>
-    <IndexSearch comparisons={@comparisons}/>
+    <IndexSearch comparisons={@comparisons} names={@names}/>
   </main>
   <toasts.ToastList/>
 }

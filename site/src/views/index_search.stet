@@ -1,12 +1,13 @@
 // The codes to look under, and what they find in the pasted index.
-import ../coding/comparison { Comparison }
+import ../coding/comparison { Both, Comparison }
 import ../coding/search { CodedEntry, Hit, search, tallies, targets_in }
+import ./hits_table { HitsTable }
 import ./pasted_index { PastedIndex }
 
 // The rest of the lines that couldn't be searched are only counted.
 const unsearchable_shown = 100
 
-pub view IndexSearch(comparisons: [Comparison]) {
+pub view IndexSearch(comparisons: [Comparison], names: Both<Text>) {
   live hits = search(pasted_index.coded, targets_in(comparisons))
   live unsearchable = pasted_index.coded.filter(coded => coded.is_unsearchable())
 
@@ -22,6 +23,13 @@ pub view IndexSearch(comparisons: [Comparison]) {
       </div>
     </div>
     if not @unsearchable.is_empty() { <Unsearchable entries={@unsearchable}/> }
+    if not @hits.is_empty() {
+      <HitsTable hits={@hits} names={names}/>
+    } else if not pasted_index.coded.is_empty() {
+      <p class="empty no-hits">
+        "No entry shares a code with these spellings. Check where the surname is, or try another spelling."
+      </p>
+    }
   </section>
 }
 

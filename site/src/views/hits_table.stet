@@ -1,0 +1,112 @@
+// The entries that were found, each with the codes that it shares.
+import browser
+import csv
+import fields
+import icons { Icon }
+import extra/data_table
+import ../coding/comparison { Both, Side }
+import ../coding/matching { Method }
+import ../coding/search { Hit }
+
+// `first` and `second` have the codes that the entry shares with each spelling, between spaces.
+data Row { line: Int, surname: Text, entry: Text, first: Text, second: Text, found_by: Text }
+pub Row is fields.Fields
+
+pub view HitsTable(hits: [Hit], names: Both<Text>) {
+  // An entry that both methods find is likelier to be the right one, so those come first.
+  live rows = hits.sorted_by(hit => -methods_of(hit).size).map(row_for)
+  live columns = [
+    data_table.column("line", "Line", numeric: true),
+    data_table.column("entry", "Entry"),
+    data_table.column("first", heading(names, :first), sortable: false),
+    data_table.column("second", heading(names, :second), sortable: false),
+    data_table.column("found_by", "Found by"),
+    data_table.column("surname", "Compare", sortable: false),
+  ]
+  live table = data_table.table(@rows, row => "{row.line}", @columns)
+
+  <div class="row tools">
+    <data_table.Search table={@table} label="Narrow by name, year or code"/>
+    <button class="end" on.click={download(@table.matching_rows(), names)}>
+      <Icon name={icons.download}/>"Download this list"
+    </button>
+  </div>
+  <data_table.Table table={@table} label="Entries found">
+    view cell(row, field) {
+      match field {
+        "line" => "{row.line}"
+        "entry" => <span class="entry">{row.entry}</span>
+        "first" => <SharedCodes side={:first} codes={row.first}/>
+        "second" => <SharedCodes side={:second} codes={row.second}/>
+        "found_by" => <span class="found-by">{row.found_by}</span>
+        else => <CompareLink row={row} names={names}/>
+      }
+    }
+  </data_table.Table>
+  <data_table.Footer table={@table}/>
+}
+
+view SharedCodes(side: Side, codes: Str) {
+  <span class="shares side-{side.name}">
+    for code in codes.words().list() key code { <code class="code">{code}</code> " " }
+    if codes.is_empty() { <span class="muted">"none"</span> }
+  </span>
+}
+
+// It puts the entry's surname beside a spelling that it matches. Being a link, it lets Back return
+// to the visitor's own two spellings.
+view CompareLink(row: Row, names: Both<Text>) {
+  (first, second) = if row.first.is_empty() {
+    (row.surname, names.second)
+  } else {
+    (names.first, row.surname)
+  }
+
+  method = if row.found_by == found_by([:soundex]) { Method.soundex } else { Method.sound_rules }
+
+  <a
+    href="/?first={first}&second={second}&method={method.name}"
+    aria-label="Step through {row.surname}, line {row.line}"
+    on.click={Window.scroll_into_view("masthead")}
+  >
+    {row.surname}
+  </a>
+}
+
+fn row_for(hit: Hit) -> Row {
+  Row {
+    line: hit.entry.line,
+    surname: hit.entry.surname,
+    entry: hit.entry.text,
+    first: codes_shared(hit, :first),
+    second: codes_shared(hit, :second),
+    found_by: found_by(methods_of(hit)),
+  }
+}
+
+fn codes_shared(hit: Hit, side: Side) -> Text {
+  hit.evidence.filter(it => it.side == side).flat_map(it => it.found.codes).join(" ")
+}
+
+fn methods_of(hit: Hit) -> List<Method> {
+  Method.all.filter(method => hit.evidence.any(it => it.method == method))
+}
+
+fn found_by(methods: [Method]) -> Text {
+  if methods is [only] { only.title } else { "Both methods" }
+}
+
+fn heading(names: Both<Text>, side: Side) -> Text {
+  name = names.of(side).trim()
+  if name.is_empty() { "Shares with the {side.name}" } else { "Shares with {name}" }
+}
+
+fn download(rows: [Row], names: Both<Text>) {
+  var out = csv.Writer.for_people(',')
+  out.write_row(["Line", "Entry", heading(names, :first), heading(names, :second), "Found by"])
+  for row in rows {
+    out.write_row(["{row.line}", row.entry, row.first, row.second, row.found_by])
+  }
+
+  Files.download(File([out.take_text()], "entries-to-search.csv"))
+}

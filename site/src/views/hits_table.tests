@@ -1,0 +1,66 @@
+import test_tabs { BrowserTab, css, open_tab, wait }
+
+with test_tabs
+
+fn searched(query: Str = "") -> BrowserTab {
+  tab = open_tab("/{query}")
+  tab.type("The index", "Lofton, Isaac, 1850\nBaker, Tom\nLadham, Ed\n\nLighton, Abigail, 1850")
+  tab
+}
+
+fn spellings(tab: BrowserTab) -> (Text, Text) {
+  (tab.value("First spelling"), tab.value("Second spelling"))
+}
+
+test "each entry shows the codes that it shares, and those that both methods find come first" {
+  tab = searched()
+  expect tab.texts(css("tbody .entry"))
+    == ["Lighton, Abigail, 1850", "Lofton, Isaac, 1850", "Ladham, Ed"]
+  expect tab.texts(css("tbody .shares.side-first")) == ["L235 LTN LGTN LFTN", "LFTN", "none"]
+  expect tab.texts(css("tbody .shares.side-second")) == ["LTN", "none", "L350"]
+  expect tab.texts(css("tbody .found-by")) == ["Both methods", "Sound rules", "Soundex"]
+}
+
+test "the download has the entries that the list was narrowed to, with their codes" {
+  tab = searched()
+  tab.type("Narrow by name, year or code", "1850")
+  wait(1s)
+  tab.click("Download this list")
+  expect tab.downloads()[0].text().trim_prefix("\u{feff}").lines() == [
+    "Line,Entry,Shares with Leighton,Shares with Layton,Found by",
+    `5,"Lighton, Abigail, 1850",L235 LTN LGTN LFTN,LTN,Both methods`,
+    `1,"Lofton, Isaac, 1850",LFTN,,Sound rules`,
+  ]
+}
+
+test "an entry can be stepped through beside the spelling that it matches, and Back returns" {
+  tab = searched()
+  tab.click("Step through Lofton, line 1")
+  expect spellings(tab) == ("Leighton", "Lofton")
+  expect tab.texts(css("[aria-selected=true] .verdict")) == ["Match: both give LFTN"]
+  tab.back()
+  expect spellings(tab) == ("Leighton", "Layton")
+  tab.click("Step through Ladham, line 3")
+  expect spellings(tab) == ("Ladham", "Layton")
+  expect tab.texts(css("[aria-selected=true] .verdict")) == ["Match: both give L350"]
+}
+
+test "a spelling with marks in it survives the link" {
+  tab = searched(query: "?first=Leigh%26ton%20%23%2B")
+  tab.click("Step through Lofton, line 1")
+  expect spellings(tab) == ("Leigh&ton #+", "Lofton")
+}
+
+test "an index with nothing under these codes says so" {
+  tab = searched(query: "?first=Zed&second=Quill")
+  expect tab.has_text(css(".no-hits"), "No entry shares a code")
+}
+
+test "a new spelling isn't left on a page of the list that it doesn't have" {
+  tab = open_tab("/")
+  tab.type("The index", "Layton\n".repeat(60) + "Baker")
+  tab.click("Next page")
+  tab.type("First spelling", "Baker")
+  tab.type("Second spelling", "")
+  expect tab.texts(css("tbody .entry")) == ["Baker"]
+}
