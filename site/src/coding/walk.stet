@@ -96,9 +96,10 @@ fn goes_alone(next: Both<Step>, progress: Both<Progress>) -> Side? {
     if progress.second.may_catch_up_with(progress.first) { return :second }
   }
 
-  if next.first.readings.any(reading => next.second.readings.has(reading)) { return none }
+  if next.first.readings == next.second.readings { return none }
   if next.first.readings == [""] { return :first }
   if next.second.readings == [""] { return :second }
+  if next.first.readings.any(reading => next.second.readings.has(reading)) { return none }
   if next.first.readings.has("") { return :first }
   if next.second.readings.has("") { return :second }
   none

@@ -26,6 +26,11 @@ test "a group that may be silent is read alone" {
     == "L/L alike, E/A meeting, I/Y meeting, GH/. meeting, T/T alike, O/O alike, N/N alike"
 }
 
+test "a group that may be silent waits for letters that sound like it" {
+  expect told(trails("Nowik", "Novik", :sound_rules))
+    == "N/N alike, ./O meeting, OW/V meeting, I/I alike, K/K alike"
+}
+
 test "a name that falls behind catches up" {
   expect told(trails("Dixon", "Dickson", :sound_rules))
     == "D/D alike, I/I alike, X/CK uneven, ./S meeting, O/O alike, N/N alike"
