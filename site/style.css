@@ -30,12 +30,12 @@ main { display: grid; grid-template-columns: minmax(0, 1fr); gap: 1.1rem; max-wi
 .masthead p { margin: 0; max-width: 30rem; color: var(--muted-foreground) }
 
 /* The look's gray buttons would be lost on this paper. */
-button:not(.primary, .plain, .link, .ghost, [role]) { border: 1px solid var(--ruling); background: var(--paper) }
-button:not(.primary, .plain, .link, .ghost, [role]):is(:hover, [aria-pressed=true]) { background: var(--highlight) }
+:is(button.small, .controls button:not(.primary), .tools > button) { border: 1px solid var(--ruling); background: var(--paper) }
+:is(button.small, .controls button:not(.primary), .tools > button):is(:hover, [aria-pressed=true]) { background: var(--highlight) }
 
 .eyebrow { color: var(--muted-foreground); font: 600 0.72rem / 1.6 var(--font-sans); letter-spacing: 0.09em; text-transform: uppercase }
 
-.sheet { padding: clamp(0.75rem, 2vw, 1.4rem); border: 1px solid var(--ruling); border-radius: 10px; background: var(--paper) }
+.sheet { --background: var(--paper); padding: clamp(0.75rem, 2vw, 1.4rem); border: 1px solid var(--ruling); border-radius: 10px; background: var(--paper) }
 
 .sheet header { display: flex; flex-wrap: wrap; align-items: baseline; gap: 0.5rem 1rem }
 .sheet h2 { margin: 0; font: 600 1.4rem var(--font-heading) }
@@ -52,6 +52,9 @@ button:not(.primary, .plain, .link, .ghost, [role]):is(:hover, [aria-pressed=tru
 }
 
 .code.shared { border-color: var(--shared); background: var(--shared); color: var(--paper) }
+
+.colophon { display: grid; grid-template-columns: repeat(auto-fit, minmax(15rem, 1fr)); gap: 1rem 2rem; padding: 0.5rem clamp(0.75rem, 2vw, 1.4rem); color: var(--muted-foreground) }
+.colophon strong { color: var(--foreground); font: 600 1.05rem var(--font-heading) }
 
 /* The two methods are drawn as the tabs of a file card. */
 .comparison [role=tablist] { display: grid; grid-template-columns: 1fr 1fr; gap: 0.5rem; margin-bottom: -1px; overflow: visible; border: 0; box-shadow: none }

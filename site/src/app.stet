@@ -53,8 +53,29 @@ view Page(
       </tabs.Panel>
     </section>
     <IndexSearch comparisons={@comparisons} names={@names}/>
+    <Colophon/>
   </main>
   <toasts.ToastList/>
+}
+
+view Colophon() {
+  <footer class="colophon">
+    <p>
+      <strong>"Soundex"</strong>
+      " reduces a name to its initial and three digits. Many census indexes are filed by it, but it "
+      "can't see past the initial, so it keeps Kohn from Cohn."
+    </p>
+    <p>
+      <strong>"The sound rules"</strong>
+      " are yours to edit. Wherever a group of letters has two readings the name branches, so it can "
+      "have several codes."
+    </p>
+    <p>
+      <strong>"A match"</strong>
+      " means that two names share a code. It's a lead to follow, and no proof of kinship. The index "
+      "and the rules stay in this browser."
+    </p>
+  </footer>
 }
 
 view Working(comparison: Comparison, names: Both<Text>, rules: [Rule]) {

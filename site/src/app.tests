@@ -47,3 +47,19 @@ test "the spellings and the method survive a reload" {
   expect (tab.value("First spelling"), tab.value("Second spelling")) == ("Weiß & Co", "")
   expect tab.texts(css("[aria-selected=true] .title")) == ["Sound rules"]
 }
+
+test "on a phone, the page fits and the ledger follows the walk" {
+  tab = open_tab("/?first=Featherstonehaugh&second=Fanshaw&method=sound_rules")
+  tab.resize(360, 740)
+  for button in ["Go to the start", "Step forward", "Go to the end"] {
+    tab.click(button)
+    wait(1s)
+    if button == "Go to the start" { continue }
+    box = tab.bounding_box(css("[aria-current=step]"))
+    expect box.x >= 0.0 and box.x + box.width <= 360.0
+  }
+
+  expect not tab.overflows_horizontally(css("html"))
+}
+
+test "clicking and typing at random breaks nothing" { open_tab("/").run_random_steps(60) }

@@ -9,7 +9,7 @@ import ./rule_editor { go_to_line }
 
 pub view Commentary(turns: [Turn], position: Int, names: Both<Text>, rules: [Rule]) {
   <div class="commentary">
-    <p class="standing" role="status">{explain_turn(turns, position)}</p>
+    <p class="standing" role="status">{explain_turn(turns, position, names)}</p>
     for side in Side.all if turns[turns.size - 1].progress.of(side).taken > 0 {
       <Note side={side} name={names.of(side)} turn={turns[position]} rules={rules}/>
     }

@@ -59,16 +59,16 @@ test "the codes grow step by step, and only a finished one is marked as shared" 
 
 test "a sentence says how the names stand" {
   tab = open_tab("/")
-  expect standing(tab) == "They parted at step 4, where the first has G and the second has T."
+  expect standing(tab) == "They parted at step 4, where Leighton has G and Layton has T."
   tab.click("Step 4")
   expect standing(tab)
-    == "They part here: the first has G and the second has T, and no code can now be shared."
+    == "They part here: Leighton has G and Layton has T, and no code can now be shared."
   tab.click("Step 1")
   expect standing(tab) == "They run together, with a code in common so far."
   tab.click(css(".verdict-sound_rules"))
   expect standing(tab) == "They end together, with a code in common."
   tab.click("Step 4")
-  expect standing(tab) == "They meet: only the first has GH, but they have a code in common so far."
+  expect standing(tab) == "They meet: only Leighton has GH, but they have a code in common so far."
   expect standing(open_tab("/?first=Lee&second=Leigh"))
-    == "They parted at step 4, where the first runs out and the second has G."
+    == "They parted at step 4, where Lee runs out and Leigh has G."
 }

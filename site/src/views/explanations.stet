@@ -1,4 +1,5 @@
 // The sentences that say what a step did, and how the two names stand.
+import ../coding/comparison { Both }
 import ../coding/letters { letters_of }
 import ../coding/rule_book { group_text }
 import ../coding/sound_rules { Rule }
@@ -59,28 +60,29 @@ fn explain_rule(applied: Rule, name: Str, at: Size, rules: [Rule]) -> Text {
 
 fn groups(rules: [Rule]) -> Text { rules.map(group_text).join(" and ") }
 
-pub fn explain_turn(turns: [Turn], position: Int) -> Text {
+pub fn explain_turn(turns: [Turn], position: Int, names: Both<Text>) -> Text {
   turn = turns[position]
   match turn.standing {
     :starting => "Nothing has been read yet. Step forward, or press Play."
     :alone => "Type the other spelling to see where the two meet or part."
     :alike | :meeting if turn.is_last() => "They end together, with a code in common."
     :alike => "They run together, with a code in common so far."
-    :meeting => "They meet: {contrast(turn)}, but they have a code in common so far."
-    :uneven => "One is ahead, but the other may yet catch up."
-    :parting => "They part here: {contrast(turn)}, and no code can now be shared."
+    :meeting => "They meet: {contrast(turn, names)}, but they have a code in common so far."
+    :uneven => "One code is ahead, but the other may yet catch up."
+    :parting => "They part here: {contrast(turn, names)}, and no code can now be shared."
     :apart => {
       parting = turns.find_where(it => it.standing == :parting) else panic("apart follows parting")
-      "They parted at step {parting}, where {contrast(turns[parting])}."
+      "They parted at step {parting}, where {contrast(turns[parting], names)}."
     }
   }
 }
 
-fn contrast(turn: Turn) -> Text {
+fn contrast(turn: Turn, names: Both<Text>) -> Text {
+  (one, other) = (names.first.trim(), names.second.trim())
   match (turn.steps.first, turn.steps.second) {
-    (some(first), some(second)) => "the first {deed(first)} and the second {deed(second)}"
-    (some(first), none) => "only the first {deed(first)}"
-    (none, some(second)) => "only the second {deed(second)}"
+    (some(first), some(second)) => "{one} {deed(first)} and {other} {deed(second)}"
+    (some(first), none) => "only {one} {deed(first)}"
+    (none, some(second)) => "only {other} {deed(second)}"
     (none, none) => panic("only the start takes no step")
   }
 }

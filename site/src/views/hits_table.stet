@@ -16,8 +16,8 @@ pub view HitsTable(hits: [Hit], names: Both<Text>) {
   // An entry that both methods find is likelier to be the right one, so those come first.
   live rows = hits.sorted_by(hit => -methods_of(hit).size).map(row_for)
   live columns = [
-    data_table.column("line", "Line", numeric: true),
     data_table.column("entry", "Entry"),
+    data_table.column("line", "Line", numeric: true),
     data_table.column("first", heading(names, :first), sortable: false),
     data_table.column("second", heading(names, :second), sortable: false),
     data_table.column("found_by", "Found by"),

@@ -12,7 +12,7 @@
 .headings { flex: none; padding-right: 1rem }
 .headings .name { color: var(--side) }
 
-.turn { flex: 1 0 auto; justify-content: stretch; justify-items: center; min-width: 3.4rem; max-width: 10rem; border-radius: 0; outline-offset: -2px; transition: background 0.2s }
+.turn { flex: 1 0 auto; justify-content: stretch; justify-items: center; min-width: 3.4rem; max-width: 16rem; border-radius: 0; outline-offset: -2px; transition: background 0.2s }
 .turn:hover { background: color-mix(in srgb, var(--highlight) 40%, transparent) }
 .turn[aria-current] { background: var(--highlight) }
 
@@ -36,15 +36,19 @@
 .tile.waiting { border-color: transparent; background: none }
 
 .written { display: flex; align-items: center; gap: 0.2rem; padding-inline: 0.3rem; white-space: nowrap }
+.or { color: var(--muted-foreground); font: italic 0.85rem var(--font-heading) }
 .silent { padding-inline: 0.2rem; color: var(--muted-foreground) }
 
 .rails { position: relative; display: grid; place-items: center; place-self: stretch }
-.rails svg { position: absolute; inset: 0; width: 100%; height: 100%; animation: lay 0.35s linear }
+
+/* Each piece of rail overlaps the next by a pixel, so that no seam shows. */
+.rails svg { position: absolute; inset: 0; width: calc(100% + 1px); max-width: none; height: 100%; animation: lay 0.35s linear }
 .rails path { fill: none; stroke: var(--side); stroke-width: 3; vector-effect: non-scaling-stroke }
 
 .mark { position: relative; padding: 0 0.45rem; border-radius: 1rem; color: var(--paper); font: 600 0.75rem / 1.15rem var(--font-sans) }
 .meet { background: var(--shared) }
-.part { margin-left: 25%; background: var(--foreground) }
+.turn:last-child .rails svg { width: 100% }
+.part { margin-left: 1.2rem; background: var(--foreground) }
 
 @keyframes lay { from { clip-path: inset(0 100% 0 0) } to { clip-path: inset(0) } }
 @media (prefers-reduced-motion: reduce) { .rails svg { animation: none } }
@@ -53,5 +57,6 @@
   .headings { display: none }
   .turn { min-width: 2.4rem }
   .tile { min-width: 2rem; height: 2.3rem; margin-inline: 0.15rem; padding-inline: 0.25rem; font-size: 1.25rem }
+  .part { margin-left: 0.6rem }
   .mark { padding-inline: 0.25rem; font-size: 0.68rem }
 }

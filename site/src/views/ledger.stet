@@ -1,11 +1,20 @@
 // The letters of both names in columns, one for each turn, with what each step wrote. Two rails run
 // between the names, and draw apart where their codes do.
+import page
 import ../coding/comparison { Side }
 import ../coding/steps { Step }
 import ../coding/walk { Standing, Turn }
 
 pub view Ledger(turns: [Turn], position: Int, on.go: Int) {
-  <div class="ledger">
+  // On a narrow screen the ledger scrolls sideways, and has to follow the walk.
+  task follow {
+    restart on position
+
+    await next_draw()
+    center_current_turn()
+  }
+
+  <div id="ledger" class="ledger">
     <div class="headings" aria-hidden="true">
       <span class="eyebrow">"Writes"</span>
       <span class="eyebrow name side-first">"First"</span>
@@ -36,6 +45,14 @@ pub view Ledger(turns: [Turn], position: Int, on.go: Int) {
   </div>
 }
 
+fn center_current_turn() {
+  frame = page.rect("#ledger") else return
+  start = page.rect("#ledger .turn") else return
+  current = page.rect("#ledger [aria-current]") else start
+  left = current.x - start.x - (frame.width - current.width) / 2.0
+  Window.scroll("ledger", left.to_int_clamped(0, 1_000_000), 0)
+}
+
 view Tile(side: Side, step: Step?) {
   match step {
     some(taken) if taken.letters.is_empty() => <span class="tile end side-{side.name}">"end"</span>
@@ -47,7 +64,8 @@ view Tile(side: Side, step: Step?) {
 view Written(side: Side, step: Step?, is_read: Bool) {
   <span class="written side-{side.name}">
     if is_read and step is some(taken) {
-      for reading in taken.readings {
+      for i, reading in taken.readings key i {
+        if i > 0 { <span class="or">"or"</span> }
         if reading.is_empty() {
           <span class="silent" title="Nothing is written">"–"</span>
         } else {
