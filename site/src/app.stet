@@ -1,4 +1,3 @@
-import site
 import widgets/tabs
 import widgets/toasts
 import ./coding/branches { max_codes }
@@ -10,8 +9,6 @@ import ./views/rule_editor { RuleEditor }
 import ./views/spellings { Spellings }
 import ./views/stepper { Stepper }
 import ./views/verdict { MethodVerdict }
-
-const config = site.Config { base: "./" }
 
 // The spellings and the method are in the address, so a comparison can be bookmarked or sent on.
 view Page(
