@@ -8,6 +8,7 @@
   --font-code: ui-monospace, "SF Mono", Consolas, "DejaVu Sans Mono", monospace;
   --font-size: 15px;
   --radius: 6px;
+  --main-and-side: minmax(0, 1fr) clamp(18rem, 34%, 24rem);
   --desk: light-dark(#f3ecdd, #191714);
   --paper: light-dark(#fffcf5, #24211c);
   --ruling: light-dark(#ddd2ba, #453f35);

@@ -28,7 +28,7 @@ X = KS
 # Hissing sounds
 SH, TCH, TSCH, CZ = SH
 SCH = SH or S or SK
-SZ = SH or S
+SZ, SZCZ = SH or S
 Z, ZZ, TZ, TS = S or TS
 -CKI, -CKY = TSK or K
 

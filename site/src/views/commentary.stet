@@ -5,7 +5,7 @@ import ../coding/rule_book { rule_text }
 import ../coding/sound_rules { Rule }
 import ../coding/walk { Turn }
 import ./explanations { explain_step, explain_turn }
-import ./rule_editor { go_to_line }
+import ./rule_editor
 
 pub view Commentary(turns: [Turn], position: Int, names: Both<Text>, rules: [Rule]) {
   <div class="commentary">
@@ -26,7 +26,7 @@ view Note(side: Side, name: Str, turn: Turn, rules: [Rule]) {
         <p class="applied">
           <code>{rule_text(rules[index])}</code>
           " "
-          <button class="link" on.click={go_to_line(rules[index].line)}>
+          <button class="link" on.click={rule_editor.go_to_line(rules[index].line)}>
             "Edit line {rules[index].line}"
           </button>
         </p>

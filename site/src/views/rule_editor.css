@@ -2,7 +2,7 @@
   --code-min-height: 19rem;
   --code-max-height: 19rem;
   display: grid;
-  grid-template-columns: minmax(0, 1fr) 24rem;
+  grid-template-columns: var(--main-and-side);
   gap: 0.8rem 2rem;
   margin-top: 1.2rem;
   padding-top: 1.2rem;

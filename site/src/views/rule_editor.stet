@@ -19,9 +19,14 @@ task save {
 }
 
 // Puts the caret at the start of a line of the rules.
-pub fn go_to_line(line: Size) {
+pub action go_to_line(line: Size) {
+  restart if running
+
   before = @text.split_inclusive('\n').first_items(line - 1).map(it => Text(it)).join("")
   Window.place_caret("rules", before)
+
+  // Taking the focus scrolls to the caret, so that has to be in its place first.
+  await next_draw()
   Window.focus("rules")
 }
 

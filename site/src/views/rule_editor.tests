@@ -48,7 +48,14 @@ test "a half-typed line is explained, and the rest still apply" {
 test "a step's rule leads to the rule book" {
   tab = open_rules()
   tab.click("Edit line 20")
+  wait(1s)
   expect tab.is_focused("Rule book")
+
+  // The field has 60 lines, and has to have scrolled to this one.
+  (frame, lines) = (tab.bounding_box(css(".field")), tab.bounding_box("Rule book"))
+  expect frame.y < lines.y + lines.height * 19.5 / 60.0 < frame.y + frame.height
+  tab.press("#")
+  expect tab.value("Rule book").lines()[19] == "#CH = K or SH"
 }
 
 test "rules that shorten the walk don't leave it past its end" {

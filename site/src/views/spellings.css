@@ -16,6 +16,7 @@
   font: clamp(1.4rem, 4vw, 2.3rem) / 1.25 var(--font-heading);
 }
 
+.spelling input::placeholder { font-style: italic; opacity: 0.6 }
 .spelling input:focus { outline: 0; background: var(--side-wash) }
 
 /* It keeps its height when it's empty, so that the page doesn't jump as someone types. */
