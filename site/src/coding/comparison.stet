@@ -45,6 +45,10 @@ pub fn Comparison.verdict(self) -> Verdict {
       and every code in first.codes { not second.codes.has(code) }
   }
 
+  claim if @trails.first is some(first) and @trails.second is some(second) {
+    if first.codes.any(code => second.codes.has(code)) { result is :matched(_) }
+  }
+
   first = @trails.first else return :too_many_codes
   second = @trails.second else return :too_many_codes
   if first.steps.is_empty() or second.steps.is_empty() { return :needs_two_names }

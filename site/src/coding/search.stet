@@ -36,6 +36,16 @@ pub fn CodedEntry.is_unsearchable(self) -> Bool {
 }
 
 pub fn targets_in(comparisons: [Comparison]) -> List<Target> {
+  claim every comparison in comparisons {
+    every side: Side {
+      if comparison.trails.of(side) is some(trail) {
+        any target in result {
+          target.side == side and target.method == comparison.method and target.trail == trail
+        }
+      }
+    }
+  }
+
   var targets = List<Target>()
   for comparison in comparisons {
     for side in Side.all {
