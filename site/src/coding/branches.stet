@@ -35,6 +35,7 @@ fn codes_after(steps: [Step]) -> List<Text>? {
 
   var codes: List<Text> = [""]
   for done, step in steps {
+    // The codes are just those that the steps so far can spell.
     invariant every code: Text { codes.has(code) == spells(steps[..done], code) }
     invariant codes.size <= ways_to_read(steps[..done])
 

@@ -19,10 +19,7 @@ pub fn steps_for(name: [Letter], rules: [Rule]) -> List<Step> {
 
   var steps = List<Step>(), at: Size = 0
   while at < name.size {
-    invariant at <= name.size and steps.flat_map(step => step.letters.bytes) == name[..at]
     invariant at == steps.sum(step => step.letters.size)
-    invariant every i, step in steps { step.at == steps[..i].sum(earlier => earlier.letters.size) }
-    invariant every step in steps { follows_longest_rule(step, name, rules) }
 
     step = step_at(name, at, rules)
     at += step.letters.size

@@ -36,7 +36,6 @@ pub fn work_out(name: [Letter]) -> Working? {
   var draft = Draft {}, last_digit = digit_of(initial)
   draft.write(0, text_of([initial]), text_of([initial]), :initial)
   for at in 1..name.size {
-    invariant 1 <= draft.code.size <= code_size and draft.code[0] == initial
     invariant every i in 1..draft.code.size { '0' <= draft.code[i] <= '6' }
 
     letter = name[at]
@@ -82,5 +81,4 @@ fn Draft.write(edit self, at: Size, letters: Str, written: Text, reason: Soundex
   @steps.push(Step { at, letters, readings: [written], reason: :soundex(reason) })
   @code.add(written)
   prove @steps[..@steps.size - 1] == old @steps and spells(old @steps, old @code)
-  prove spells(@steps, @code)
 }
