@@ -17,7 +17,11 @@ var index: Index = @saved.value
 live entries = entries_in(@index.text, @index.layout)
 pub live coded = @entries.map(entry => code_entry(entry, rule_editor.book.rules))
 
-fn load() { @index = @saved.value }
+// An Undo that's still on offer is withdrawn, since it would erase what another tab has just saved.
+fn load() {
+  replace_index.stop()
+  @index = @saved.value
+}
 
 task save {
   restart on @index

@@ -10,7 +10,11 @@ live saved = storage.slot("sound_rules", Text(starter_text), on.outside_change: 
 var text: Text = @saved.value
 pub live book = read_rule_book(@text)
 
-fn load() { @text = @saved.value }
+// An Undo that's still on offer is withdrawn, since it would erase what another tab has just saved.
+fn load() {
+  replace_rules.stop()
+  @text = @saved.value
+}
 
 task save {
   restart on @text
