@@ -1,5 +1,6 @@
 import widgets/tabs
 import widgets/toasts
+import widgets/tooltips
 import ./coding/branches { max_codes }
 import ./coding/comparison { Both, Comparison, Side, compare }
 import ./coding/matching { Method }
@@ -53,6 +54,7 @@ view Page(
     <Colophon/>
   </main>
   <toasts.ToastList/>
+  <tooltips.Tooltips/>
 }
 
 view Colophon() {

@@ -43,7 +43,7 @@ pub view Controls(turns: [Turn], position: Int, is_playing: Bool, on.go: Int, on
 
 // A disabled button would lose the focus, which would strand someone who steps to either end.
 view Move(label: Str, is_off: Bool, children: view(), ...button) {
-  <button class="icon" aria-label={label} title={label} aria-disabled={is_off} ...>
+  <button class="icon" aria-label={label} data-tip={label} aria-disabled={is_off} ...>
     children()
   </button>
 }

@@ -67,7 +67,7 @@ view Written(side: Side, step: Step?, is_read: Bool) {
       for i, reading in taken.readings key i {
         if i > 0 { <span class="or">"or"</span> }
         if reading.is_empty() {
-          <span class="silent" title="Nothing is written">"–"</span>
+          <span class="silent" data-tip="Nothing is written">"–"</span>
         } else {
           <code class="code">{reading}</code>
         }

@@ -115,3 +115,10 @@ test "an arrow key moves the slider one step, and in a spelling moves only the c
   tab.press_in("First spelling", "left")
   expect position(tab) == "Step 7 of 8"
 }
+
+test "a button that's only an icon has a tooltip" {
+  tab = open_tab("/")
+  tab.hover("Step back")
+  wait(1s)
+  expect tab.texts(css("[role=tooltip]")) == ["Step back"]
+}
