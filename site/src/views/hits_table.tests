@@ -58,7 +58,8 @@ test "an index with nothing under these codes says so" {
 
 test "a new spelling isn't left on a page of the list that it doesn't have" {
   tab = open_tab("/")
-  tab.type("The index", "Layton\n".repeat(60) + "Baker")
+  tab.click("Clear the index")
+  tab.paste("The index", "Layton\n".repeat(60) + "Baker")
   tab.click("Next page")
   tab.type("First spelling", "Baker")
   tab.type("Second spelling", "")
