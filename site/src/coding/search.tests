@@ -50,3 +50,13 @@ test "an entry counts once under a code, though both spellings have it" {
     Tally { code: "LFTN", belongs_to: Both { first: true, second: false }, entries: 1 },
   ]
 }
+
+test "a Soundex code isn't counted under a rule's code that's spelled the same" {
+  own_rules = read_rule_book("LEE = L000").rules
+  names = Both { first: Text("Lee"), second: Text("") }
+  compared = Method.all.map(method => compare(names, method, own_rules))
+  index = entries_in("Lea", :surname_first).map(entry => code_entry(entry, own_rules))
+  hits = search(index, targets_in(compared))
+  expect compared.flat_map(it => tallies(it, hits)).map(it => "{it.code} {it.entries}")
+    == ["L000 1", "L000 0"]
+}

@@ -34,7 +34,7 @@ pub view HitsTable(hits: [Hit], names: Both<Text>) {
   <data_table.Table table={@table} label="Entries found">
     view cell(row, field) {
       match field {
-        "line" => "{row.line}"
+        "line" => <span class="line">"{row.line}"</span>
         "entry" => <span class="entry">{row.entry}</span>
         "first" => <SharedCodes side={:first} codes={row.first}/>
         "second" => <SharedCodes side={:second} codes={row.second}/>

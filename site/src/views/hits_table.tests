@@ -18,6 +18,7 @@ test "each entry shows the codes that it shares, and those that both methods fin
     == ["Lighton, Abigail, 1850", "Lofton, Isaac, 1850", "Ladham, Ed"]
   expect tab.texts(css("tbody .shares.side-first")) == ["L235 LTN LGTN LFTN", "LFTN", "none"]
   expect tab.texts(css("tbody .shares.side-second")) == ["LTN", "none", "L350"]
+  expect tab.texts(css("tbody .line")) == ["5", "1", "3"]
   expect tab.texts(css("tbody .found-by")) == ["Both methods", "Sound rules", "Soundex"]
 }
 

@@ -28,10 +28,17 @@ test "a track runs from one station to the next" {
 
   // This is the second name's track from M, which is halfway between the two rows.
   expect tab.count(css(`.side-second .rail[d^="M103 53 "][d$=" 76 H191"]`)) == 1
+  expect tab.count(css(`.terminus.side-second path[d^="M191 76 "]`)) == 1
 }
 
 test "codes that won't fit on the map are still listed" {
   tab = open_tab("/?first={"Cha".repeat(6)}&method=sound_rules")
   expect tab.has_text(css(".railway"), "won't fit on a map")
   expect tab.count(css(".note.side-first .code")) == 64
+}
+
+test "a line ends in its code as soon as its own name has been read" {
+  tab = open_tab("/?first=Mill&second=Mills&method=sound_rules")
+  tab.click("Step 3")
+  expect tab.texts(css(".terminus .name")) == ["ML"]
 }

@@ -65,6 +65,13 @@ test "rules that shorten the walk don't leave it past its end" {
   expect tab.texts(css(".position")) == ["Step 1 of 1"]
 }
 
+test "a walk that's at its end stays there when the rules make it longer" {
+  tab = open_rules()
+  tab.click("Step 3")
+  tab.type("Rule book", "")
+  expect tab.texts(css(".position")) == ["Step 4 of 4"]
+}
+
 test "names that are all silent have no code, and don't match" {
   tab = open_rules()
   tab.type("Rule book", "BACH, PAK = silent")

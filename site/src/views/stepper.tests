@@ -122,3 +122,10 @@ test "a button that's only an icon has a tooltip" {
   wait(1s)
   expect tab.texts(css("[role=tooltip]")) == ["Step back"]
 }
+
+test "the rails run together, draw apart where the names part, and stay apart" {
+  tab = open_tab("/")
+  expect tab.count(css(`.rails .side-second[d^="M0 2 "][d$=" 2 H100"]`)) == 3
+  expect tab.count(css(`[aria-label="Step 4"] .side-second[d^="M0 2 "][d$=" 15 H100"]`)) == 1
+  expect tab.count(css(`.rails .side-first[d^="M0 -15 "][d$=" -15 H100"]`)) == 4
+}
