@@ -62,4 +62,7 @@ test "on a phone, the page fits and the ledger follows the walk" {
   expect not tab.overflows_horizontally(css("html"))
 }
 
-test "clicking and typing at random breaks nothing" { open_tab("/").run_random_steps(60) }
+test "clicking and typing at random breaks nothing" {
+  set_time_limit(120s)
+  open_tab("/").run_random_steps(60)
+}

@@ -1,8 +1,9 @@
 // Codes a name by either method, and decides whether two names match.
-import ./branches { Trail }
+import ./branches { Trail, max_codes }
 import ./letters { Letter }
 import ./sound_rules { Rule, steps_for }
 import ./soundex
+import ./steps { ways_to_read }
 
 pub table Method | title: Str {
   soundex        | "Soundex"
@@ -17,6 +18,10 @@ pub fn trail_of(name: [Letter], method: Method, rules: [Rule]) -> Trail? {
 
   claim if method == :sound_rules and result is some(trail) {
     trail.steps == steps_for(name, rules)
+  }
+
+  claim if result is none {
+    ways_to_read(steps_for(name, rules)) > max_codes and method == :sound_rules
   }
 
   match method {
