@@ -15,6 +15,17 @@ test "a surname that comes first may have several words, and ends at a mark or a
   expect surname_in("Smith John 1850", :first_word) == "Smith"
 }
 
+test "a surname that comes first loses its suffixes, but never its first word" {
+  expect surname_in("Sen, Amartya", :surname_first) == "Sen"
+  expect surname_in("Sen Jr., Amartya", :surname_first) == "Sen"
+  expect surname_in("van der Berg Jr., Jan", :surname_first) == "van der Berg"
+  expect surname_in("Jr., John", :surname_first) == "Jr"
+  expect surname_in("[Smith] Sr., Mary", :surname_first) == "Smith"
+  expect surname_in("Smith Sr. - [sic], John", :surname_first) == "Smith"
+  expect surname_in("Jun Smith, Ann", :surname_first) == "Jun Smith"
+  expect surname_in("Ah B, Ann", :surname_first) == "Ah B"
+}
+
 test "a surname after given names keeps its particles, and loses its suffix" {
   expect surname_in("Mary Ann Smith, 1850", :last_word) == "Smith"
   expect surname_in("Jan van der Berg 1850", :last_word) == "van der Berg"

@@ -1,11 +1,11 @@
 import ./comparison { compare }
-import ./index { entries_in }
+import ./index { Layout, entries_in }
 import ./rule_book { read_rule_book, starter_text }
 
 const rules = read_rule_book(starter_text).rules
 
-fn coded(index: Str) -> List<CodedEntry> {
-  entries_in(index, :surname_first).map(entry => code_entry(entry, rules))
+fn coded(index: Str, layout: Layout = :surname_first) -> List<CodedEntry> {
+  entries_in(index, layout).map(entry => code_entry(entry, rules))
 }
 
 fn comparisons(first: Str, second: Str) -> List<Comparison> {
@@ -14,8 +14,8 @@ fn comparisons(first: Str, second: Str) -> List<Comparison> {
   )
 }
 
-fn found(index: Str, first: Str, second: Str) -> List<Text> {
-  search(coded(index), targets_in(comparisons(first, second))).map(hit => {
+fn found(index: Str, first: Str, second: Str, layout: Layout = :surname_first) -> List<Text> {
+  search(coded(index, layout: layout), targets_in(comparisons(first, second))).map(hit => {
     evidence = hit.evidence.map(it => "{it.side.name} {it.found.codes.join("+")}")
     "{hit.entry.surname}: {evidence.join(", ")}"
   })
@@ -59,4 +59,26 @@ test "a Soundex code isn't counted under a rule's code that's spelled the same" 
   hits = search(index, targets_in(compared))
   expect compared.flat_map(it => tallies(it, hits)).map(it => "{it.code} {it.entries}")
     == ["L000 1", "L000 0"]
+}
+
+fn is_found_as_smith(line: Str, layout: Layout) -> Bool {
+  found(line, "Smith", "", layout: layout) is [hit] and hit.ends_with(": first S530, first SMT")
+}
+
+test "a Smith is found though a suffix or a square bracket follows the surname" {
+  line = each(
+    "Smith Jr., John; deed 1851",
+    "SMITH SR, JOHN",
+    "Smith IV, John",
+    "Smith [sic], Jo",
+    "Sm[i]th, Ann",
+    "[Smith], Mary",
+  )
+  expect is_found_as_smith(line, :surname_first)
+}
+
+test "a Smith is found though a suffix follows the surname in its column" {
+  gap = each(", ", "\t")
+  expect is_found_as_smith("12{gap}Smith Jr.{gap}John", :second_column)
+  expect is_found_as_smith("12{gap}John{gap}Smith Esq.", :third_column)
 }

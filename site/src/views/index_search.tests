@@ -24,6 +24,21 @@ test "a pasted index is searched in the layout that's chosen, and both are kept"
   expect tab.texts(css(".preview")) == ["The first surname is read as “Lawton”."]
 }
 
+test "entries with a suffix or a square bracket are found by the surname, and shown whole" {
+  lines = [
+    "Smith Jr., John; deed 1851", "SMITH SR, JOHN", "Smith IV, John", "Smith [sic], Jo",
+    "Sm[i]th, Ann", "[Smith], Mary",
+  ]
+  tab = open_tab("/?first=Smith&second=")
+  tab.click("Clear the index")
+  tab.paste("The index", lines.join("\n"))
+  expect found(tab) == "6 of 6 entries found"
+  expect tab.texts(css(".preview")) == ["The first surname is read as “Smith”."]
+  expect tab.texts(css("tbody .entry")) == lines.map(line => Text(line))
+  expect tab.texts(css("tbody .shares.side-first")) == lines.map(_ => Text("S530 SMT"))
+  expect tab.texts(css("tbody .found-by")) == lines.map(_ => Text("Both methods"))
+}
+
 test "the search follows the rules as they're edited" {
   tab = open_tab("/?first=Bach&second=&method=sound_rules")
   tab.type("The index", "Pach")
