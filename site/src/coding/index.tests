@@ -1,3 +1,5 @@
+import ./letters { letters_of, text_of }
+
 test "entries keep their line numbers, and blank lines are skipped" {
   expect entries_in("Lee, Ann\r\n\r\n \u{a0}\r\n  Ng, Bo ", :surname_first) == [
     Entry { line: 1, text: "Lee, Ann", surname: "Lee" },
@@ -51,4 +53,123 @@ test "a given name isn't taken for a surname that's missing" {
 test "every line that isn't blank is an entry" (text: Text, layout: Layout) {
   expect entries_in(text, layout).size
     == text.lines().count(line => not unicode.trim(line).is_empty())
+}
+
+// The tests below write entries from parts that they draw, so they know what each surname is.
+
+table Surname | text: Str {
+  plain       | "Smith"
+  capitals    | "SMITH"
+  particles   | "van der Berg"
+  apostrophe  | "d'Arcy"
+  accented    | "Émery"
+  barreled    | "Smith-Jones"
+  guessed     | "Sm[i]th"
+  like_suffix | "Sen"
+}
+
+table GivenNames | text: Str {
+  one            | "John"
+  two            | "Mary Ann"
+  short          | "Wm."
+  initial        | "John B."
+  initials       | "JR"
+  like_particle  | "Della"
+}
+
+// These are copied from the ticket, and not from the code's list.
+type SuffixWord = jr | sr | jun | junr | sen | senr | esq | ii | iii | iv
+type Casing = lower | title | upper
+data Suffix { word: SuffixWord, casing: Casing, has_stop: Bool }
+
+fn written(suffixes: [Suffix]) -> Text {
+  suffixes
+    .map(suffix => {
+      lower = suffix.word.name
+      word = match suffix.casing {
+        :lower => Text(lower)
+        :title => lower.first_bytes(1).upper_ascii() + lower[1..]
+        :upper => lower.upper_ascii()
+      }
+
+      if suffix.has_stop { " {word}." } else { " {word}" }
+    })
+    .join("")
+}
+
+table Aside      | text: Str {
+  nothing        | ""
+  square         | " [sic]"
+  other_spelling | " [or Smyth] Snr"
+  no_break_space | "\u{a0}[?] deed"
+  round          | " (Jones) deed"
+  year           | " - 1850"
+}
+
+table Gap   | text: Str {
+  comma     | ", "
+  semicolon | ";"
+  tab       | "\t"
+}
+
+fn line_in(layout: Layout, given: Str, surname: Str, gap: Gap) -> Text {
+  cells: List<Text> = match layout {
+    :surname_first => [surname, given]
+    :first_word => ["{surname} {given}"]
+    :last_word => ["{given} {surname}"]
+    :second_column => ["12", surname, given]
+    :third_column => ["12", given, surname]
+  }
+
+  (cells + ["Book C (p. 4)"]).join(gap.text)
+}
+
+test "a surname that stands alone is found, whatever suffixes and asides follow it" (
+  given: GivenNames,
+  surname: Surname,
+  suffixes: List<Suffix>,
+  aside: Aside,
+  gap: Gap,
+) {
+  cell = "{surname.text}{written(suffixes)}{aside.text}"
+  for layout in [Layout.surname_first, :second_column, :third_column] {
+    expect surname_in(line_in(layout, given.text, cell, gap), layout) == surname.text
+  }
+}
+
+// These may hide the surname, but Jr. still mustn't make a difference.
+table Clutter | text: Str {
+  word        | " married"
+  capital     | " Boston"
+  born        | " b."
+  suffix      | " Esq."
+  particle    | " van"
+  year        | " 1850"
+  dash        | " -"
+  colon       | ": "
+  comma       | ", "
+  square      | " [sic]"
+  round       | " (Jones)"
+  opening     | " ("
+  closing     | ") "
+}
+
+// Both methods read only a surname's letters, so those settle which spellings find the entry.
+fn letters_read(line: Str, layout: Layout) -> Text { text_of(letters_of(surname_in(line, layout))) }
+
+test "Jr. after the surname never changes which spellings find an entry" (
+  given: GivenNames,
+  surname: Surname,
+  clutter: List<Clutter>,
+  gap: Gap,
+) {
+  after = clutter.map(it => Text(it.text)).join("")
+  for layout in Layout.all {
+    for names in [Text(given.text), given.text.lower_ascii()] {
+      for name in [Text(surname.text), surname.text.lower_ascii()] {
+        expect letters_read(line_in(layout, names, "{name} Jr.{after}", gap), layout)
+          == letters_read(line_in(layout, names, "{name}{after}", gap), layout)
+      }
+    }
+  }
 }
