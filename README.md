@@ -21,6 +21,22 @@ It's written in Stet, whose pages are experimental. It has been tried only in Ch
 The rules and the index are kept in the browser. The starter rules and the sample index were made
 up for this page, and a society will want its own.
 
+## How an entry's surname is found
+
+No rule can tell every surname from the words around it, so the page keeps to these. An entry is
+always shown and downloaded whole.
+
+- **Cells** are split at tabs, or in a line with no tab, at commas and semicolons outside quotes. A
+  name begins at its cell's first letter, and ends at a comma, a slash, a digit or a round bracket.
+- **The suffixes** are Jr, Sr, Jun, Junr, Sen, Senr, Esq, II, III and IV, in capitals or not, with
+  or without a full stop. Jr is passed over anywhere after a name's first word.
+- **"Smith, John" and the two columns** take the name in their cell. It also ends before a square
+  bracket that follows a space, so `Smith [sic]` is Smith, and `Sm[i]th` and `[Smith]` are read as
+  SMITH. Suffixes at its end are left off, but its first word always stays, so `Sen Jr.` is Sen.
+- **"Smith John"** takes the first word of the name in the first cell.
+- **"John Smith"** takes the last word of the name in the first cell, with any particles such as
+  "van der". Suffixes, "b." and "d." are left off its end, so long as two words remain.
+
 ## The rules that it keeps
 
 These are proved for every input, by the claims in site/src/coding.

@@ -26,11 +26,11 @@ pub fn entries_in(index: Str, layout: Layout) -> List<Entry> {
 fn surname_in(line: Str, layout: Layout) -> Text {
   cells = cells_of(line)
   match layout {
-    :surname_first => name_in(cells[0])
+    :surname_first => surname_alone(cells[0])
     :first_word => unicode.words(name_in(cells[0])).first() else ""
-    :last_word => after_given_names(name_in(cells[0]))
-    :second_column => name_in(cells.get(1) else return "")
-    :third_column => name_in(cells.get(2) else return "")
+    :last_word => after_given_names(cells[0])
+    :second_column => surname_alone(cells.get(1) else return "")
+    :third_column => surname_alone(cells.get(2) else return "")
   }
 }
 
@@ -56,7 +56,49 @@ fn cells_of(line: Str) -> List<Text> {
 fn name_in(cell: Str) -> Str {
   (_, from_name) = unicode.split_prefix_where(cell.cut(',').0, char => not unicode.is_letter(char))
   (name, _) = unicode.split_prefix_where(from_name, char => char is not '(' | '/' | '0'..='9')
-  unicode.trim_where(name, char => not unicode.is_word_char(char))
+  without_marks(name)
+}
+
+fn without_marks(text: Str) -> Str {
+  unicode.trim_where(text, char => not unicode.is_word_char(char))
+}
+
+const suffixes: List<Text> = ["esq", "ii", "iii", "iv", "jr", "jun", "junr", "sen", "senr", "sr"]
+
+// Reads a cell that has no given names. Its first word always stays, since Sen is a surname too.
+fn surname_alone(cell: Str) -> Text {
+  var words = unicode.words(name_in(cell))
+  if words.find_where(word => word.starts_with("[")) is some(aside) { words.truncate(aside) }
+
+  last = words.find_last_where(word => not is_suffix_or_mark(word)) else 0
+  joined_without_junior(words.first_items(last + 1))
+}
+
+fn is_suffix_or_mark(word: Str) -> Bool {
+  bare = without_marks(word).lower_ascii()
+  bare.is_empty() or suffixes.has(bare)
+}
+
+// Jr. must never change how an entry is read, so it's left out even where other words follow it.
+// As the first word it stays, since there it may be someone's initials.
+fn joined_without_junior(words: [Str]) -> Text {
+  var name = ""
+  for position, word in words {
+    if position > 0 and after_junior(word) is some(rest) {
+      name.add(rest)
+    } else {
+      name.add(" {word}")
+    }
+  }
+
+  without_marks(name)
+}
+
+// Returns what's written on the end of a Jr., such as a colon, or none if this is another word.
+fn after_junior(word: Str) -> Str? {
+  (_, from_letters) = unicode.split_prefix_where(word, char => not unicode.is_word_char(char))
+  (letters, rest) = unicode.split_prefix_where(from_letters, unicode.is_word_char)
+  if letters.equals_no_case_ascii("jr") { rest.trim_prefix(".") } else { none }
 }
 
 const particles: List<Text> = [
@@ -64,19 +106,20 @@ const particles: List<Text> = [
   "van", "von",
 ]
 
-// B and D are there for "b. 1850" and "d. 1910", which have lost their years by now.
-const suffixes: List<Text> = [
-  "b", "d", "esq", "ii", "iii", "jr", "jun", "junr", "sen", "senr", "sr",
-]
+// These are "b. 1850" and "d. 1910", which have lost their years by now.
+const date_marks: List<Text> = ["b", "d"]
 
 // Particles stay with the surname, as in Jan van der Berg, and a suffix such as Jr. is left off.
-fn after_given_names(name: Str) -> Text {
+fn after_given_names(cell: Str) -> Text {
+  name = joined_without_junior(unicode.words(name_in(cell)))
   var words = unicode.words(name)
-  while words.size > 2 and suffixes.has(plain(words[words.size - 1])) { words.pop() }
+  while words.size > 2 and is_left_off(plain(words[words.size - 1])) { words.pop() }
 
   var start = max(words.size - 1, 0)
   while start > 1 and particles.has(plain(words[start - 1])) { start -= 1 }
   words[start..].map(word => Text(word)).join(" ")
 }
+
+fn is_left_off(word: Text) -> Bool { suffixes.has(word) or date_marks.has(word) }
 
 fn plain(word: Str) -> Text { word.trim_suffix(".").lower_ascii() }

@@ -37,6 +37,15 @@ test "a surname after given names keeps its particles, and loses its suffix" {
   expect surname_in("Smith", :last_word) == "Smith"
 }
 
+test "Jr. is passed over though a mark or other words follow it" {
+  expect surname_in("Smith Jr. John 1850", :surname_first) == "Smith John"
+  expect surname_in("John van der Berg Jr.) b.", :last_word) == "van der Berg)"
+  expect surname_in("Mary Ann Sen Jr.) b.", :last_word)
+    == surname_in("Mary Ann Sen) b.", :last_word)
+  expect surname_in("John Smith [Jr.]", :last_word) == "Smith"
+  expect surname_in("----- Smith Jr.", :last_word) == "Smith"
+}
+
 test "columns are split at tabs, or else at commas outside quotes" {
   expect surname_in("\tSmith\tJohn", :second_column) == "Smith"
   expect surname_in("Bath, Avon\tJohn\tSmith", :third_column) == "Smith"
