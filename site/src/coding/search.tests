@@ -82,3 +82,27 @@ test "a Smith is found though a suffix follows the surname in its column" {
   expect is_found_as_smith("12{gap}Smith Jr.{gap}John", :second_column)
   expect is_found_as_smith("12{gap}John{gap}Smith Esq.", :third_column)
 }
+
+test "a Smith is found though a note follows the name" {
+  line = each(
+    "John Smith b. 1820",
+    "John Smith m. 1850",
+    "John Smith married 1850",
+    "John Smith et al, deed",
+    "John Smith & wife",
+    "John Smith IV, 1900",
+    "John Smith Jr. m. 1850",
+  )
+  expect is_found_as_smith(line, :last_word)
+}
+
+test "a Smith is found by the last word, where capitals don't set a note apart" {
+  line = each("john smith", "John smith", "john Smith", "JOHN SMITH B. 1850", "Mary [Smith]")
+  expect is_found_as_smith(line, :last_word)
+}
+
+test "a place is taken for the surname, unless a comma comes before it" {
+  expect entries_in("John Smith of Boston", :last_word)[0].surname == "Boston"
+  expect found("John Smith of Boston", "Smith", "", layout: :last_word) == []
+  expect is_found_as_smith("John Smith, of Boston", :last_word)
+}
