@@ -146,6 +146,39 @@ test "a surname that stands alone is found, whatever suffixes and asides follow 
   }
 }
 
+// A note is any words with no capital, so its words are drawn a letter at a time.
+type NoteLetter = Ascii where 'a' <= it <= 'z' or it == '&' or it == '.'
+
+fn note_from(words: [List<NoteLetter>]) -> Text {
+  var note = ""
+  for word in words {
+    note.push(' ')
+    for letter in word { note.push(letter) }
+  }
+
+  note
+}
+
+// After two given names, Sen can't be told from the suffix, and is left off.
+fn is_taken_for_suffix(given: GivenNames, surname: Surname) -> Bool {
+  surname == :like_suffix and given.text.has(' ')
+}
+
+test "a surname after given names is found, whatever suffixes and note follow it" (
+  given: GivenNames,
+  surname: Surname,
+  suffixes: List<Suffix>,
+  note: List<List<NoteLetter>>,
+  gap: Gap,
+) {
+  if is_taken_for_suffix(given, surname) { return }
+
+  for year in ["", " 1850 Deed"] {
+    name = "{surname.text}{written(suffixes)}{note_from(note)}{year}"
+    expect surname_in(line_in(:last_word, given.text, name, gap), :last_word) == surname.text
+  }
+}
+
 // These may hide the surname, but Jr. still mustn't make a difference.
 table Clutter | text: Str {
   word        | " married"
