@@ -34,8 +34,17 @@ always shown and downloaded whole.
   bracket that follows a space, so `Smith [sic]` is Smith, and `Sm[i]th` and `[Smith]` are read as
   SMITH. Suffixes at its end are left off, but its first word always stays, so `Sen Jr.` is Sen.
 - **"Smith John"** takes the first word of the name in the first cell.
-- **"John Smith"** takes the last word of the name in the first cell, with any particles such as
-  "van der". Suffixes, "b." and "d." are left off its end, so long as two words remain.
+- **"John Smith"** reads the name in the first cell. If two or more of its words have a capital,
+  any words after the last of those are a note, such as `m. 1850` or `et al`, and are left off. Then
+  suffixes, "b." and "d." are left off, so long as two words remain. The surname is the last word,
+  with any particles such as "van der".
+
+That has limits, and an entry that's misread isn't set aside to check by eye. In "John Smith":
+
+- `John Smith of Boston` is read as Boston unless a comma follows Smith.
+- `Mary Ann smith` is read as Ann, since smith looks like a note. It's Ann with a Jr. too, whose
+  capital isn't counted, so that Jr. never changes which spellings find an entry.
+- `Amartya Kumar Sen` is read as Kumar, since Sen looks like a suffix.
 
 ## The rules that it keeps
 

@@ -111,7 +111,7 @@ const date_marks: List<Text> = ["b", "d"]
 
 // Particles stay with the surname, as in Jan van der Berg, and a suffix such as Jr. is left off.
 fn after_given_names(cell: Str) -> Text {
-  name = joined_without_junior(unicode.words(name_in(cell)))
+  name = without_note(joined_without_junior(unicode.words(name_in(cell))))
   var words = unicode.words(name)
   while words.size > 2 and is_left_off(plain(words[words.size - 1])) { words.pop() }
 
@@ -119,6 +119,18 @@ fn after_given_names(cell: Str) -> Text {
   while start > 1 and particles.has(plain(words[start - 1])) { start -= 1 }
   words[start..].map(word => Text(word)).join(" ")
 }
+
+// One capital can't set a note apart, since it may be the given name's, as in "John smith".
+fn without_note(name: Str) -> Text {
+  var words = unicode.words(name)
+  if words.count(has_capital) >= 2 {
+    while not has_capital(words[words.size - 1]) { words.pop() }
+  }
+
+  without_marks(words.map(word => Text(word)).join(" "))
+}
+
+fn has_capital(word: Str) -> Bool { word.chars.any(unicode.is_upper) }
 
 fn is_left_off(word: Text) -> Bool { suffixes.has(word) or date_marks.has(word) }
 

@@ -37,9 +37,24 @@ test "a surname after given names keeps its particles, and loses its suffix" {
   expect surname_in("Smith", :last_word) == "Smith"
 }
 
+test "a note begins after the last word with a capital, if two words have one" {
+  expect surname_in("John Smith Sr.: deed", :last_word) == "Smith"
+  expect surname_in("Émile Écuyer m. 1850", :last_word) == "Écuyer"
+  expect surname_in("john Henry Smith m. 1850", :last_word) == "Smith"
+  expect surname_in("Jan van der berg", :last_word) == "van der berg"
+  expect surname_in("John smith m. 1850", :last_word) == "m"
+  expect surname_in("Mary Ann smith", :last_word) == "Ann"
+}
+
+test "the capital in Jr. doesn't move where a note begins" {
+  expect surname_in("John smith Jr.", :last_word) == "smith"
+  expect surname_in("John smith Jr. m. 1850", :last_word) == "m"
+  expect surname_in("Mary Ann smith Jr.", :last_word) == "Ann"
+}
+
 test "Jr. is passed over though a mark or other words follow it" {
   expect surname_in("Smith Jr. John 1850", :surname_first) == "Smith John"
-  expect surname_in("John van der Berg Jr.) b.", :last_word) == "van der Berg)"
+  expect surname_in("John van der Berg Jr.) b.", :last_word) == "van der Berg"
   expect surname_in("Mary Ann Sen Jr.) b.", :last_word)
     == surname_in("Mary Ann Sen) b.", :last_word)
   expect surname_in("John Smith [Jr.]", :last_word) == "Smith"
