@@ -106,3 +106,20 @@ test "a place is taken for the surname, unless a comma comes before it" {
   expect found("John Smith of Boston", "Smith", "", layout: :last_word) == []
   expect is_found_as_smith("John Smith, of Boston", :last_word)
 }
+
+test "a Smith is found past a name in round brackets, and isn't offered for Moore" {
+  line = each(
+    "Mary (Jones) Smith, 1850",
+    "Wm. (Bill) Smith",
+    "Mary Smith (Jones)",
+    "John Smith (1820-1890) deed",
+  )
+  expect is_found_as_smith(line, :last_word)
+  expect found(line, "Moore", "", layout: :last_word) == []
+  expect found(line, "Jones", "Bill", layout: :last_word) == []
+}
+
+test "a Smith is found past a maiden name in the columns, where given names come first too" {
+  line = each("12, Mary, (Jones) Smith", "12, Mary (Jones, widow), Smith")
+  expect is_found_as_smith(line, :third_column)
+}

@@ -34,6 +34,17 @@ test "the download has the entries that the list was narrowed to, with their cod
   ]
 }
 
+test "an entry with a maiden name and a note is shown and downloaded whole" {
+  tab = open_tab("/?first=Smith&second=")
+  tab.type("The index", "Mary (Jones) Smith m. 1850")
+  tab.type("Where the surname is", "last_word")
+  expect tab.texts(css("tbody .entry")) == ["Mary (Jones) Smith m. 1850"]
+  expect tab.texts(css("tbody a")) == ["Smith"]
+  tab.click("Download this list")
+  expect tab.downloads()[0].text().lines()[1]
+    == "1,Mary (Jones) Smith m. 1850,S530 SMT,,Both methods"
+}
+
 test "an entry can be stepped through beside the spelling that it matches, and Back returns" {
   tab = searched()
   tab.click("Step through Lofton, line 1")
