@@ -194,6 +194,40 @@ test "a surname after given names is found, whatever suffixes and note follow it
   }
 }
 
+// Outside brackets, most of these would end a name or a cell.
+table MaidenPart | text: Str {
+  name           | "Jones"
+  born           | "née "
+  comma          | ", "
+  semicolon      | ";"
+  slash          | "/"
+  year           | " 1820"
+  nested         | " (Johns)"
+  square         | " [sic]"
+  quote          | `"`
+}
+
+test "a maiden name in round brackets never loses the surname after it" (
+  given: GivenNames,
+  maiden: List<MaidenPart>,
+  surname: Surname,
+  suffixes: List<Suffix>,
+  gap: Gap,
+) {
+  bracket = "({maiden.map(part => Text(part.text)).join("")})"
+  name = "{surname.text}{written(suffixes)}"
+  for layout in [Layout.last_word, :third_column] {
+    if layout == :last_word and is_taken_for_suffix(given, surname) { continue }
+
+    for space in [" ", ""] {
+      with_given = line_in(layout, "{given.text}{space}{bracket}", name, gap)
+      with_surname = line_in(layout, given.text, "{bracket}{space}{name}", gap)
+      expect surname_in(with_given, layout) == surname.text
+      expect surname_in(with_surname, layout) == surname.text
+    }
+  }
+}
+
 // These may hide the surname, but Jr. still mustn't make a difference.
 table Clutter | text: Str {
   word        | " married"
