@@ -33,13 +33,18 @@ always shown and downloaded whole.
 - **"Smith, John" and the two columns** take the name in their cell. It also ends before a square
   bracket that follows a space, so `Smith [sic]` is Smith, and `Sm[i]th` and `[Smith]` are read as
   SMITH. Suffixes at its end are left off, but its first word always stays, so `Sen Jr.` is Sen.
+- **The third column** follows the given names, so a maiden name in round brackets before its
+  surname is passed over, as in `12, Mary, (Jones) Smith`. A column of just `(Smith)` is Smith.
 - **"Smith John"** takes the first word of the name in the first cell.
-- **"John Smith"** reads the name in the first cell. If two or more of its words have a capital,
-  any words after the last of those are a note, such as `m. 1850` or `et al`, and are left off. Then
-  suffixes, "b." and "d." are left off, so long as two words remain. The surname is the last word,
-  with any particles such as "van der".
+- **"John Smith"** reads the name in the first cell, but passes over words in round brackets, so
+  `Mary (Jones) Smith` is Smith. Only a bracket that's never closed ends the name. Then, if two or
+  more words have a capital, any words after the last of those are a note, such as `m. 1850` or
+  `et al`, and are left off. So are suffixes, "b." and "d.", so long as two words remain. The
+  surname is the last word, with any particles such as "van der".
 
-That has limits, and an entry that's misread isn't set aside to check by eye. In "John Smith":
+A bracketed name beside the surname isn't itself searched, so Jones doesn't find that Mary.
+
+These rules have limits, and an entry that's misread isn't set aside to check by eye. In "John Smith":
 
 - `John Smith of Boston` is read as Boston unless a comma follows Smith.
 - `Mary Ann smith` is read as Ann, since smith looks like a note. It's Ann with a Jr. too, whose

@@ -61,6 +61,33 @@ test "Jr. is passed over though a mark or other words follow it" {
   expect surname_in("----- Smith Jr.", :last_word) == "Smith"
 }
 
+test "a round bracket that's never closed ends the name" {
+  expect surname_in("John Smith (see Jones", :last_word) == "Smith"
+  expect surname_in("John Smith (see Mary (Polly) Jones", :last_word) == "Smith"
+  expect surname_in("John Smith (see\tMary) Jones", :last_word) == "Smith"
+  expect surname_in("1) Mary (Jones) Smith", :last_word) == "Smith"
+  expect surname_in("12, Mary (Jones, Smith", :third_column) == "Smith"
+}
+
+test "words in round brackets count neither as given names nor as capitals" {
+  expect surname_in("Mary (Jones) smith", :last_word) == "smith"
+  expect surname_in("(Mrs.) Mary smith", :last_word) == "smith"
+  expect surname_in("(Bill) Smith Jr.", :last_word) == "Smith"
+  expect surname_in("(John Smith), 1850", :last_word) == ""
+  expect surname_in("(John Smith) Jr., 1850", :last_word) == ""
+}
+
+test "a surname in a column may be all in round brackets" {
+  expect surname_in("12, (Smith), John", :second_column) == "Smith"
+  expect surname_in("12, John, (Smith)", :third_column) == "Smith"
+  expect surname_in("12, John, (Smith) Jr.", :third_column) == "Smith"
+}
+
+test "the first word is taken as it stands, whatever follows it" {
+  expect surname_in("Smith Jr. John", :first_word) == "Smith"
+  expect surname_in("(Jones) Smith Mary", :first_word) == "Jones)"
+}
+
 test "columns are split at tabs, or else at commas outside quotes" {
   expect surname_in("\tSmith\tJohn", :second_column) == "Smith"
   expect surname_in("Bath, Avon\tJohn\tSmith", :third_column) == "Smith"
