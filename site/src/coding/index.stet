@@ -33,7 +33,8 @@ fn surname_in(line: Str, layout: Layout) -> Text {
     }
     :second_column => in_column(line, 1)
     :third_column => {
-      // A maiden name is passed over here too, but brackets around the whole surname are just marks.
+      // A maiden name is passed over here too, but brackets around the whole surname are just
+      // marks.
       surname = in_column(with_brackets_emptied(line), 2)
       if is_missing(surname) { in_column(line, 2) } else { surname }
     }
@@ -112,7 +113,8 @@ fn joined_without_junior(words: [Str]) -> Text {
   var name = ""
   for position, word in words {
     if position > 0 and after_junior(word) is some(rest) {
-      name.add(rest)
+      // A mark such as a colon goes back on the surname, but a word stays apart from it.
+      name.add(if without_marks(rest).is_empty() { rest } else { " {rest}" })
     } else {
       name.add(" {word}")
     }
@@ -121,7 +123,7 @@ fn joined_without_junior(words: [Str]) -> Text {
   without_marks(name)
 }
 
-// Returns what's written on the end of a Jr., such as a colon, or none if this is another word.
+// Returns whatever is written on the end of a Jr., or none if this is another word.
 fn after_junior(word: Str) -> Str? {
   (_, from_letters) = unicode.split_prefix_where(word, char => not unicode.is_word_char(char))
   (letters, rest) = unicode.split_prefix_where(from_letters, unicode.is_word_char)

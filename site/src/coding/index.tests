@@ -57,6 +57,8 @@ test "Jr. is passed over though a mark or other words follow it" {
   expect surname_in("John van der Berg Jr.) b.", :last_word) == "van der Berg"
   expect surname_in("Mary Ann Sen Jr.) b.", :last_word)
     == surname_in("Mary Ann Sen) b.", :last_word)
+  expect surname_in("Della van der Berg jr&a", :last_word) == "van der Berg"
+  expect surname_in("John Smith Jr.m. 1850", :last_word) == "Smith"
   expect surname_in("John Smith [Jr.]", :last_word) == "Smith"
   expect surname_in("----- Smith Jr.", :last_word) == "Smith"
 }
