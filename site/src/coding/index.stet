@@ -25,7 +25,7 @@ pub fn entries_in(index: Str, layout: Layout) -> List<Entry> {
 
 fn surname_in(line: Str, layout: Layout) -> Text {
   match layout {
-    :surname_first => surname_alone(cells_of(line)[0])
+    :surname_first => in_column(line, 0)
     :first_word => unicode.words(name_in(cells_of(line)[0])).first() else ""
     :last_word => {
       surname = after_given_names(cells_of(with_brackets_emptied(line))[0].replace("()", " "))
@@ -33,8 +33,7 @@ fn surname_in(line: Str, layout: Layout) -> Text {
     }
     :second_column => in_column(line, 1)
     :third_column => {
-      // A maiden name is passed over here too, but brackets around the whole surname are just
-      // marks.
+      // A maiden name is passed over here too, but the surname itself may be in brackets.
       surname = in_column(with_brackets_emptied(line), 2)
       if is_missing(surname) { in_column(line, 2) } else { surname }
     }
@@ -51,15 +50,15 @@ fn is_missing(surname: Str) -> Bool { surname.is_empty() or after_junior(surname
 // This comes before a line is split into cells, since "(Jones, widow)" has a comma in it. A round
 // bracket that isn't closed before the next tab is left as it is.
 fn with_brackets_emptied(line: Str) -> Text {
-  var kept = "", open_brackets = List<Int>()
+  var kept = List<Char>(), open_brackets = List<Int>()
   for char in line.chars {
     if char == ')' and open_brackets.pop() is some(inside) { kept.truncate(inside) }
-    kept.push_char(char)
+    kept.push(char)
     if char == '(' { open_brackets.push(kept.size) }
     if char == '\t' { open_brackets.clear() }
   }
 
-  kept
+  Text.from_chars(kept)
 }
 
 // A spreadsheet pastes its cells with tabs between them, and then a comma is just part of a cell.
