@@ -67,10 +67,17 @@ These are proved for every input, by the claims in site/src/coding.
   holds the codes that they share, and has at least one. That the page draws them is only tested.
 - **Names that are said to have parted never turn out to match.**
 - **An index entry is listed only with codes that it shares with a spelling, and no such code is
-  missed.** That begins from the entry's codes. Finding its surname and passing that to the two
-  methods is only tested.
+  missed.** An entry's codes are those that the two methods give its surname. Finding that surname
+  is only tested.
 
-The rest is only tested: turning what's typed into letters, reading the rule book, ties between
+These two are tested, on entries that are put together from drawn parts:
+
+- Putting Jr. after the surname in a full name never changes which spellings find that entry, in
+  any layout.
+- Putting a maiden name in round brackets between the given names and the surname never loses the
+  entry for that surname.
+
+The rest is only tested too: turning what's typed into letters, reading the rule book, ties between
 rules, lining the two names up, laying out the map, the counts, saving, and all that's drawn.
 
 ## What the brief left open

@@ -18,6 +18,12 @@ pub data Evidence { side: Side, method: Method, found: Match }
 pub data Hit { entry: Entry, evidence: List<Evidence> }
 
 pub fn code_entry(entry: Entry, rules: [Rule]) -> CodedEntry {
+  // An entry's codes are its surname's, and no other part of its line has a say in them.
+  claim result.entry == entry
+  claim every method: Method {
+    result.trail(method) == trail_of(letters_of(entry.surname), method, rules)
+  }
+
   letters = letters_of(entry.surname)
   soundex = trail_of(letters, :soundex, rules)
   CodedEntry { entry, soundex, sound_rules: trail_of(letters, :sound_rules, rules) }
