@@ -42,7 +42,8 @@ always shown and downloaded whole.
   `et al`, and are left off. So are suffixes, "b." and "d.", so long as two words remain. The
   surname is the last word, with any particles such as "van der".
 
-A bracketed name beside the surname isn't itself searched, so Jones doesn't find that Mary.
+Words that are passed over or left off aren't searched, so Jones doesn't find that Mary. An entry
+with nothing left, such as `(John Smith)`, is set aside to check by eye.
 
 These rules have limits, and an entry that's misread isn't set aside to check by eye. In "John Smith":
 
@@ -50,6 +51,7 @@ These rules have limits, and an entry that's misread isn't set aside to check by
 - `Mary Ann smith` is read as Ann, since smith looks like a note. It's Ann with a Jr. too, whose
   capital isn't counted, so that Jr. never changes which spellings find an entry.
 - `Amartya Kumar Sen` is read as Kumar, since Sen looks like a suffix.
+- `Mary Smith [Jones]` is read as Jones, just as `Mary [Smith]` is read as Smith.
 
 ## The rules that it keeps
 
@@ -93,8 +95,9 @@ rules, lining the two names up, laying out the map, the counts, saving, and all 
 - A spelling with more than 500 codes is refused by the sound rules, and the page says so. An index
   entry with that many, or with no surname, is set aside to be checked by eye.
 - The map draws up to 48 codes. Beyond that they're only listed.
-- An index of 20,000 lines took under a second to search when it was pasted, and under a tenth of
-  a second for each change to a spelling. That was measured by hand.
+- An index of 20,000 lines took from one to one and a half seconds to search when it was pasted,
+  depending on its layout, and under a tenth of a second for each change to a spelling. That was
+  measured by hand.
 
 ## Working on it
 
