@@ -3,18 +3,36 @@ import ./branches { Trail, max_codes }
 import ./letters { Letter }
 import ./sound_rules { Rule, steps_for }
 import ./soundex
-import ./steps { ways_to_read }
+import ./steps { spells, ways_to_read }
 
 pub table Method | title: Str {
   soundex        | "Soundex"
   sound_rules    | "Sound rules"
 }
 
+// Whether a method gives a name this code.
+pub spec fn gives(method: Method, rules: [Rule], name: [Letter], code: Text) -> Bool {
+  match method {
+    :soundex => soundex.work_out(name) is some(working) and code == working.code
+    :sound_rules => code != "" and spells(steps_for(name, rules), code)
+  }
+}
+
 // Returns none if the name has too many codes, which Soundex can't give it.
 pub fn trail_of(name: [Letter], method: Method, rules: [Rule]) -> Trail? {
-  claim if method == :soundex and soundex.work_out(name) is some(working) {
-    result is some(trail) and every code: Text { trail.codes.has(code) == (code == working.code) }
+  claim if result is some(trail) {
+    every code: Text { trail.codes.has(code) == gives(method, rules, name, code) }
   }
+
+  claim if method == :soundex and soundex.work_out(name) is some(working) {
+    result is some(trail)
+      and trail.steps == working.steps
+      and every code: Text { trail.codes.has(code) == (code == working.code) }
+  }
+
+  // A name with no letters has no steps and no code, and any other name has steps.
+  claim if name.is_empty() { result is some(trail) and trail.codes.is_empty() }
+  claim if result is some(trail) { trail.steps.is_empty() == name.is_empty() }
 
   claim if method == :sound_rules and result is some(trail) {
     trail.steps == steps_for(name, rules)
