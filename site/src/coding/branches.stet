@@ -83,7 +83,7 @@ fn branch(codes: [Text], readings: [Text]) -> List<Text> {
 
 pub fn distinct(codes: [Text]) -> List<Text> {
   claim every code: Text { result.has(code) == codes.has(code) }
-  claim result.size <= codes.size
+  claim result.size <= codes.size and result.all_distinct(code => code)
 
   Set.of(codes).keys()
 }

@@ -38,10 +38,22 @@ pub fn CodedEntry.trail(self, method: Method) -> read Trail? {
 
 // Someone has to look over such an entry by eye, since a method gave it no code to search.
 pub fn CodedEntry.is_unsearchable(self) -> Bool {
+  claim result == not (has_any_code(@soundex) and has_any_code(@sound_rules))
+
   Method.all.any(method => (@trail(method)?.codes.size else 0) == 0)
 }
 
+pub spec fn has_any_code(trail: Trail?) -> Bool { trail is some(it) and not it.codes.is_empty() }
+
 pub fn targets_in(comparisons: [Comparison]) -> List<Target> {
+  // Nothing is searched for but a spelling's own codes, under its own side and method.
+  claim every target in result {
+    any comparison in comparisons {
+      comparison.method == target.method and comparison.trails.of(target.side) == target.trail
+    }
+  }
+
+  // No spelling is missed, and none is searched for twice.
   claim every comparison in comparisons {
     every side: Side {
       if comparison.trails.of(side) is some(trail) {
@@ -52,6 +64,8 @@ pub fn targets_in(comparisons: [Comparison]) -> List<Target> {
     }
   }
 
+  claim result.size == comparisons.sum(comparison => coded_spellings(comparison))
+
   var targets = List<Target>()
   for comparison in comparisons {
     for side in Side.all {
@@ -61,6 +75,11 @@ pub fn targets_in(comparisons: [Comparison]) -> List<Target> {
   }
 
   targets
+}
+
+pub spec fn coded_spellings(comparison: Comparison) -> Int {
+  (if comparison.trails.first is none { 0 } else { 1 })
+    + (if comparison.trails.second is none { 0 } else { 1 })
 }
 
 pub fn search(index: [CodedEntry], targets: [Target]) -> List<Hit> {
@@ -82,12 +101,35 @@ pub fn search(index: [CodedEntry], targets: [Target]) -> List<Hit> {
     }
   }
 
-  index.filter_map(coded => hit_for(coded, targets))
+  // Each entry that shares a code is listed once, in the index's order, so the total is right.
+  claim result.map(hit => hit.entry)
+    == index.filter(coded => is_sought(coded, targets)).map(coded => coded.entry)
+
+  // Under each code that's sought, as many entries are listed as the index has.
+  claim every target in targets {
+    every code in target.trail.codes {
+      result.count(hit => is_listed_under(hit, target.method, code))
+        == index.count(coded => has_code(coded, target.method, code))
+    }
+  }
+
+  var hits = List<Hit>()
+  for coded in index {
+    if hit_for(coded, targets) is some(hit) { hits.push(hit) }
+  }
+
+  hits
 }
 
 pub spec fn has_code(coded: CodedEntry, method: Method, code: Text) -> Bool {
   (if method == :soundex { coded.soundex } else { coded.sound_rules }) is some(trail)
     and trail.codes.has(code)
+}
+
+pub spec fn is_sought(coded: CodedEntry, targets: [Target]) -> Bool {
+  any target in targets {
+    any code in target.trail.codes { has_code(coded, target.method, code) }
+  }
 }
 
 pub spec fn is_earned(hit: Hit, coded: CodedEntry, targets: [Target]) -> Bool {
@@ -110,7 +152,19 @@ pub spec fn shows(evidence: [Evidence], target: Target, code: Text) -> Bool {
   }
 }
 
+pub spec fn is_listed_under(hit: Hit, method: Method, code: Text) -> Bool {
+  any evidence in hit.evidence { evidence.method == method and evidence.found.codes.has(code) }
+}
+
 fn hit_for(coded: CodedEntry, targets: [Target]) -> Hit? {
+  claim (result is not none) == is_sought(coded, targets)
+  claim every target in targets {
+    every code in target.trail.codes {
+      has_code(coded, target.method, code)
+        == (result is some(hit) and is_listed_under(hit, target.method, code))
+    }
+  }
+
   evidence = targets.filter_map(target => evidence_for(coded, target))
   if evidence.is_empty() { none } else { Hit { entry: coded.entry, evidence } }
 }
@@ -124,6 +178,19 @@ fn evidence_for(coded: CodedEntry, target: Target) -> Evidence? {
 pub data Tally { key code: Text, belongs_to: Both<Bool>, entries: Int }
 
 pub fn tallies(comparison: Comparison, hits: [Hit]) -> List<Tally> {
+  // Each code of either spelling is there once, and no other.
+  claim result.all_distinct(tally => tally.code)
+  claim every code: Text {
+    (any tally in result { tally.code == code })
+      == (is_in(comparison.trails.first, code) or is_in(comparison.trails.second, code))
+  }
+
+  claim every tally in result {
+    tally.belongs_to.first == is_in(comparison.trails.first, tally.code)
+      and tally.belongs_to.second == is_in(comparison.trails.second, tally.code)
+      and tally.entries == hits.count(hit => is_listed_under(hit, comparison.method, tally.code))
+  }
+
   first = comparison.trails.first?.codes else []
   second = comparison.trails.second?.codes else []
   distinct(first + second).map(code => Tally {
@@ -133,4 +200,15 @@ pub fn tallies(comparison: Comparison, hits: [Hit]) -> List<Tally> {
       hit => hit.evidence.any(it => it.method == comparison.method and it.found.codes.has(code))
     ),
   })
+}
+
+pub spec fn is_in(trail: Trail?, code: Text) -> Bool { trail is some(it) and it.codes.has(code) }
+
+// The count beside a code is the number of entries in the whole index that have that code by that
+// method, however many spellings or methods found them.
+pub proof fn counts_are_true(index: [CodedEntry], comparisons: [Comparison], shown: Comparison) {
+  require comparisons.has(shown)
+  claim every tally in tallies(shown, search(index, targets_in(comparisons))) {
+    tally.entries == index.count(coded => has_code(coded, shown.method, tally.code))
+  }
 }
