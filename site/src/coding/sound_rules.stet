@@ -15,7 +15,9 @@ pub fn steps_for(name: [Letter], rules: [Rule]) -> List<Step> {
   claim result.flat_map(step => step.letters.bytes) == name
   claim every i, step in result { step.at == result[..i].sum(earlier => earlier.letters.size) }
   claim every step in result { follows_longest_rule(step, name, rules) }
+  claim every step in result { settles_ties(step, name, rules) }
   claim terminates
+  claim never panics
 
   var steps = List<Step>(), at: Size = 0
   while at < name.size {
@@ -47,6 +49,23 @@ pub spec fn follows_longest_rule(step: Step, name: [Letter], rules: [Rule]) -> B
   }
 }
 
+// Between rules of one length, one for the start wins, and then one for the end.
+pub spec fn settles_ties(step: Step, name: [Letter], rules: [Rule]) -> Bool {
+  :rule(chosen) = step.reason else return true
+  chosen < rules.size and every rival in rules {
+    if matches(rival, name, step.at) { keeps_tie(rules[chosen], rival) }
+  }
+}
+
+pub spec fn keeps_tie(chosen: Rule, rival: Rule) -> Bool {
+  if rival.group.size != chosen.group.size { return true }
+  match rival.place {
+    :start => chosen.place == :start
+    :end => chosen.place != :anywhere
+    :anywhere => true
+  }
+}
+
 pub spec fn matches(rule: Rule, name: [Letter], at: Size) -> Bool {
   at + rule.group.size <= name.size
     and name[at..at + rule.group.size] == rule.group
@@ -58,7 +77,7 @@ fn step_at(name: [Letter], at: Size, rules: [Rule]) -> Step {
   require at < name.size
   claim result.at == at and 0 < result.letters.size <= name.size - at
   claim result.letters.bytes == name[at..at + result.letters.size]
-  claim follows_longest_rule(result, name, rules)
+  claim follows_longest_rule(result, name, rules) and settles_ties(result, name, rules)
 
   if best_rule(name, at, rules) is some(chosen) {
     rule = rules[chosen]
@@ -74,7 +93,9 @@ fn best_rule(name: [Letter], at: Size, rules: [Rule]) -> Size? {
   claim if result is some(best) { best < rules.size and matches(rules[best], name, at) }
   claim every rule in rules {
     if matches(rule, name, at) {
-      result is some(best) and rule.group.size <= rules[best].group.size
+      result is some(best)
+        and rule.group.size <= rules[best].group.size
+        and keeps_tie(rules[best], rule)
     }
   }
 
