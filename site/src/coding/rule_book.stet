@@ -6,7 +6,7 @@
 //     A, E, I = silent   several groups that read alike
 import ./branches { distinct }
 import ./letters { letters_of, text_of }
-import ./sound_rules { Place, Rule }
+import ./sound_rules { Place, Rule, are_alike, has_no_repeats }
 
 pub const starter_text: Str = embed "starter_rules.txt"
 
@@ -25,24 +25,98 @@ pub type Mistake =
 pub data Problem { line: Size, mistake: Mistake }
 
 // A line that has a mistake is left out, so that the others keep working while it's being typed.
-pub data RuleBook { rules: List<Rule> = [], problems: List<Problem> = [] }
+pub type RuleBook { pub readonly rules: List<Rule> = [], pub readonly problems: List<Problem> = [] }
+  claim has_no_repeats(@rules)
 
 pub fn read_rule_book(text: Str) -> RuleBook {
+  spec lines = text.lines()
+
+  // No rule and no problem is made up, and each names the line that it comes from.
+  claim every rule in result.rules { is_written_in(rule, lines) }
+  claim every problem in result.problems { is_true_of(problem, lines, result.rules) }
+
+  // Nothing is dropped without a word, and a mistake never costs another line its rules.
+  claim every index, written in lines { accounts_for(result, written, index + 1) }
+
   var book = RuleBook {}
   for index, written in text.lines() {
-    line = index + 1
-    rules = read_line(written, line) catch mistake {
-      book.problems.push(Problem { line, mistake })
-      continue
-    }
+    invariant every rule in book.rules { is_written_in(rule, lines) }
+    invariant every problem in book.problems { is_true_of(problem, lines, book.rules) }
+    invariant every done in 0..index { accounts_for(book, lines[done], done + 1) }
 
-    for rule in rules { book.add(rule) }
+    book.add_line(written, index + 1)
   }
 
   book
 }
 
+pub spec fn is_written_in(rule: Rule, lines: [Str]) -> Bool {
+  1 <= rule.line <= lines.size
+    and read_line(lines[rule.line - 1], rule.line) returns rules
+    and rules.has(rule)
+}
+
+pub spec fn is_true_of(problem: Problem, lines: [Str], kept: [Rule]) -> Bool {
+  1 <= problem.line <= lines.size and is_true_of_line(problem, lines[problem.line - 1], kept)
+}
+
+pub spec fn is_true_of_line(problem: Problem, written: Str, kept: [Rule]) -> Bool {
+  (read_line(written, problem.line) fails mistake and mistake == problem.mistake)
+    or (read_line(written, problem.line) returns rules
+      and any rule in rules { is_repeat(problem, rule, kept) })
+}
+
+pub spec fn is_repeat(problem: Problem, rule: Rule, kept: [Rule]) -> Bool {
+  problem.line == rule.line
+    and problem.mistake is :repeated(_, first_line)
+    and any first in kept { first.line == first_line and are_alike(first, rule) }
+}
+
+pub spec fn accounts_for(book: RuleBook, written: Str, line: Size) -> Bool {
+  (if read_line(written, line) fails mistake { book.problems.has(Problem { line, mistake }) })
+    and if read_line(written, line) returns rules {
+      every rule in rules { is_kept_or_reported(rule, book) }
+    }
+}
+
+pub spec fn is_kept_or_reported(rule: Rule, book: RuleBook) -> Bool {
+  book.rules.has(rule) or any problem in book.problems { is_repeat(problem, rule, book.rules) }
+}
+
+fn RuleBook.add_line(edit self, written: Str, line: Size) {
+  claim (old @rules).is_prefix_of(@rules) and (old @problems).is_prefix_of(@problems)
+  claim every rule in @rules {
+    (old @rules).has(rule) or (read_line(written, line) returns rules and rules.has(rule))
+  }
+
+  claim every problem in @problems {
+    (old @problems).has(problem)
+      or (problem.line == line and is_true_of_line(problem, written, @rules))
+  }
+
+  claim accounts_for(self, written, line)
+
+  rules = read_line(written, line) catch mistake {
+    @problems.push(Problem { line, mistake })
+    return
+  }
+
+  for done, rule in rules {
+    invariant every added in rules[..done] { is_kept_or_reported(added, self) }
+
+    @add(rule)
+  }
+}
+
 fn RuleBook.add(edit self, rule: Rule) {
+  claim (old @rules).is_prefix_of(@rules) and (old @problems).is_prefix_of(@problems)
+  claim every kept in @rules { (old @rules).has(kept) or kept == rule }
+  claim every problem in @problems {
+    (old @problems).has(problem) or is_repeat(problem, rule, @rules)
+  }
+
+  claim is_kept_or_reported(rule, self)
+
   if @rules.first_where(it => it.group == rule.group and it.place == rule.place) is some(first) {
     @problems.push(Problem { line: rule.line, mistake: :repeated(group_text(rule), first.line) })
   } else {
@@ -51,6 +125,10 @@ fn RuleBook.add(edit self, rule: Rule) {
 }
 
 fn read_line(written: Str, line: Size) -> List<Rule> fails Mistake {
+  claim if succeeds {
+    every rule in result { rule.line == line }
+  }
+
   content = written.cut('#').0.upper_ascii()
   if content.is_blank() { return [] }
   (groups, some(right)) = content.cut('=') else fail Mistake.no_equals_sign

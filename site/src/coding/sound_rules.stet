@@ -125,3 +125,21 @@ fn Rule.beats(self, other: Rule) -> Bool {
   if @group.size != other.group.size { return @group.size > other.group.size }
   Int(@place) > Int(other.place)
 }
+
+pub spec fn are_alike(one: Rule, other: Rule) -> Bool {
+  one.group == other.group and one.place == other.place
+}
+
+pub spec fn has_no_repeats(rules: [Rule]) -> Bool {
+  every later in 0..rules.size {
+    every earlier in 0..later { not are_alike(rules[earlier], rules[later]) }
+  }
+}
+
+// The order of the rule book's lines never settles a tie, since only one rule can win at a step.
+pub proof fn only_one_rule_wins(one: Step, other: Step, name: [Letter], rules: [Rule]) {
+  require has_no_repeats(rules) and one.at == other.at
+  require follows_longest_rule(one, name, rules) and settles_ties(one, name, rules)
+  require follows_longest_rule(other, name, rules) and settles_ties(other, name, rules)
+  claim one.reason == other.reason
+}
