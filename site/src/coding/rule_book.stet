@@ -5,13 +5,10 @@
 //     -MB = M            only at the end
 //     A, E, I = silent   several groups that read alike
 import ./branches { distinct }
-import ./letters { letters_of, text_of }
+import ./letters { Letter, text_of }
 import ./sound_rules { Place, Rule, are_alike, has_no_repeats }
 
 pub const starter_text: Str = embed "starter_rules.txt"
-
-const letter_bytes = ascii_set_where(c => c is 'A'..='Z')
-const code_bytes = ascii_set_where(c => c is 'A'..='Z' | '0'..='9')
 
 pub type Mistake =
   | no_equals_sign
@@ -37,6 +34,10 @@ pub fn read_rule_book(text: Str) -> RuleBook {
 
   // Nothing is dropped without a word, and a mistake never costs another line its rules.
   claim every index, written in lines { accounts_for(result, written, index + 1) }
+
+  // The text is saved as it's typed, so a panic here would come back at every reload.
+  claim never panics
+  claim terminates
 
   var book = RuleBook {}
   for index, written in text.lines() {
@@ -125,9 +126,24 @@ fn RuleBook.add(edit self, rule: Rule) {
 }
 
 fn read_line(written: Str, line: Size) -> List<Rule> fails Mistake {
+  spec said = written.cut('#').0.upper_ascii()
+  claim succeeds == (said.is_blank() or is_well_written(said))
+  claim if succeeds and said.is_blank() { result.is_empty() }
   claim if succeeds {
     every rule in result { rule.line == line }
   }
+
+  // There's a rule for each group before the =, and each has all the readings after it.
+  claim if succeeds and not said.is_blank() {
+    said.bytes.cut('=') is (groups, some(right))
+      and result.size == groups.parts(',').size
+      and every i, rule in result {
+        as_written(rule) == groups.parts(',')[i].trim() and are_readings_in(rule.readings, right)
+      }
+  }
+
+  claim never panics
+  claim terminates
 
   content = written.cut('#').0.upper_ascii()
   if content.is_blank() { return [] }
@@ -138,13 +154,18 @@ fn read_line(written: Str, line: Size) -> List<Rule> fails Mistake {
 }
 
 fn read_rule(written: Str, readings: [Text], line: Size) -> Rule fails Mistake {
-  if written.is_empty() { fail Mistake.no_group }
-  (group, place) = without_hyphen(written)
-  if group.is_empty() or not group.bytes.all(byte => letter_bytes.has(byte)) {
-    fail Mistake.bad_group(written)
+  require readings.size > 0
+  claim succeeds == is_group(written)
+  claim if succeeds {
+    as_written(result) == written.bytes and result.readings == readings and result.line == line
   }
 
-  Rule { line, group: letters_of(group), place, readings }
+  if written.is_empty() { fail Mistake.no_group }
+  (group, place) = without_hyphen(written)
+  if group.is_empty() { fail Mistake.bad_group(written) }
+
+  letters = group.bytes.map(byte => Letter.of(byte) else fail Mistake.bad_group(written))
+  Rule { line, group: letters, place, readings }
 }
 
 fn without_hyphen(written: Str) -> (Str, Place) {
@@ -155,10 +176,16 @@ fn without_hyphen(written: Str) -> (Str, Place) {
 
 // Readings and the word "or" take turns, so OR can be a reading too.
 fn read_readings(written: Str) -> List<Text> fails Mistake {
+  claim succeeds == are_readings(written)
+  claim if succeeds { result.size > 0 and are_readings_in(result, written) }
+
   if written.has(',') { fail Mistake.no_or }
   words = written.words().list()
   var readings = List<Text>()
   for position, word in words {
+    invariant readings.size == (position + 1) / 2
+    invariant every i, reading in readings { reading.bytes == sound_of(words[2 * i]) }
+
     if position % 2 == 0 {
       readings.push(read_reading(word))
     } else if word != "OR" {
@@ -167,18 +194,78 @@ fn read_readings(written: Str) -> List<Text> fails Mistake {
   }
 
   if words.size % 2 == 0 { fail Mistake.no_reading }
+  prove every i, word in words {
+    if i % 2 == 0 { readings[i / 2].bytes == sound_of(word) }
+  }
+
+  prove readings.has(readings[0]) and are_readings_in(readings, written)
   distinct(readings)
 }
 
 fn read_reading(word: Str) -> Text fails Mistake {
   if word == "SILENT" { return "" }
-  if not word.bytes.all(byte => code_bytes.has(byte)) { fail Mistake.bad_reading(word) }
+  if not word.bytes.all(byte => byte is 'A'..='Z' | '0'..='9') { fail Mistake.bad_reading(word) }
   word
+}
+
+// How a line is written, once its note is taken off and it's in capitals.
+spec fn is_well_written(line: [u8]) -> Bool {
+  line.cut('=') is (groups, some(right))
+    and are_readings(right)
+    and every group in groups.parts(',') { is_group(group.trim()) }
+}
+
+spec fn is_group(written: [u8]) -> Bool {
+  are_letters(written)
+    or (written.ends_with("-") and are_letters(written[..written.size - 1]))
+    or (written.starts_with("-") and are_letters(written[1..]))
+}
+
+spec fn are_letters(written: [u8]) -> Bool {
+  written.size > 0 and every byte in written { 'A' <= byte <= 'Z' }
+}
+
+spec fn are_readings(written: [u8]) -> Bool {
+  words = written.word_list()
+  not written.has(',') and words.size % 2 == 1 and every i, word in words {
+    if i % 2 == 1 { word == "OR" } else { is_reading(word) }
+  }
+}
+
+spec fn is_reading(word: [u8]) -> Bool {
+  every byte in word { 'A' <= byte <= 'Z' or '0' <= byte <= '9' }
+}
+
+spec fn as_written(rule: Rule) -> [u8] {
+  match rule.place {
+    :anywhere => rule.group
+    :start => rule.group + "-"
+    :end => "-" + rule.group
+  }
+}
+
+// The readings are just the first word, the third and so on.
+spec fn are_readings_in(readings: [Text], written: [u8]) -> Bool {
+  words = written.word_list()
+  (every i, word in words {
+    if i % 2 == 0 {
+      any reading in readings { reading.bytes == sound_of(word) }
+    }
+  })
+    and every reading in readings {
+      any i, word in words { i % 2 == 0 and reading.bytes == sound_of(word) }
+    }
+}
+
+spec fn sound_of(word: [u8]) -> [u8] {
+  if word == "SILENT" { [] } else { word }
 }
 
 pub fn rule_text(rule: Rule) -> Text { "{group_text(rule)} = {readings_text(rule.readings)}" }
 
 pub fn group_text(rule: Rule) -> Text {
+  claim result.bytes == as_written(rule)
+
   letters = text_of(rule.group)
   match rule.place {
     :anywhere => letters

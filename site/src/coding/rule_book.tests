@@ -1,3 +1,5 @@
+import ./letters { letters_of }
+
 fn rules_in(text: Str) -> List<Text> { read_rule_book(text).rules.map(rule_text) }
 
 fn mistakes_in(text: Str) -> List<Mistake> {
@@ -58,4 +60,25 @@ test "no line is dropped without a word" (pieces: List<Piece>) {
   line = pieces.map(piece => parts[piece]).join("")
   book = read_rule_book(line)
   expect line.is_blank() == (book.rules.is_empty() and book.problems.is_empty())
+}
+
+test "each mistake has advice that quotes what was written" {
+  expect mistakes_in("PH F\n = F\n-a- = F\nPH =\nPH = f/v\nPH = F V\n-E = A\n-e = I")
+      .map(it => it.advice())
+    == [
+      "Put = between the letters and how they sound, as in PH = F.",
+      "Some letters are missing before the = or beside a comma.",
+      "“-A-” must be letters from A to Z, with a hyphen at one end at most.",
+      "A reading is missing. For no sound, write “silent”.",
+      "“F/V” must be letters from A to Z, digits or “silent”.",
+      "Put “or” between the readings, as in CH = K or SH.",
+      "-E already has a rule on line 7. Add the reading there.",
+    ]
+}
+
+// The claims take notes and capitals off a line just as the code does, so those are tested here.
+test "notes, capitals and line endings never change the rules" (note: Text) {
+  remark = "#{note.replace("\n", " ")} = X # Y"
+  lines = starter_text.lines().map(line => "{line.lower_ascii()}{remark}")
+  expect read_rule_book("\u{feff}{lines.join("\r\n")}") == read_rule_book(starter_text)
 }
