@@ -42,7 +42,7 @@ fn codes_after(steps: [Step]) -> List<Text>? {
     longer = branch(codes, step.readings)
     proof one_more_step(steps[..done + 1], codes, longer)
     codes = longer
-    if codes.size > max_codes { return none }
+    if codes.count(code => code != "") > max_codes { return none }
   }
 
   codes

@@ -32,6 +32,11 @@ test "a name with too many codes is refused, and never cut short" {
   expect codes_of(List.filled(200, ["A", "B"])) is none
 }
 
+test "silence isn't counted toward the limit, since it isn't a code" {
+  expect codes_of([List.filled_by(max_codes, n => "{n}") + [""]])?.size == max_codes
+  expect codes_of([List.filled_by(max_codes, n => "{n}") + [""], ["A"]]) is none
+}
+
 test "many forks are fine if they lead to few codes" {
   expect codes_of(List.filled(40, ["A", ""]))?.size == 40
 }
