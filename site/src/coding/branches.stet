@@ -8,11 +8,27 @@ pub const max_codes = 500
 // A name's steps, and the codes that they lead to. A name that's silent throughout has none.
 pub type Trail { pub readonly steps: List<Step>, pub readonly codes: List<Text> }
   claim every code: Text { @codes.has(code) == (code != "" and spells(@steps, code)) }
+  claim @codes.all_distinct(code => code)
+  claim not outgrows_limit(@steps)
+
+// Whether there are more than `max_codes` different codes after some of the steps.
+pub spec fn outgrows_limit(steps: [Step]) -> Bool {
+  any count in 0..=steps.size { has_too_many_codes(steps[..count]) }
+}
+
+pub spec fn has_too_many_codes(steps: [Step]) -> Bool {
+  any codes: List<Text> { codes.size > max_codes and are_codes_of(codes, steps) }
+}
+
+pub spec fn are_codes_of(codes: [Text], steps: [Step]) -> Bool {
+  codes.all_distinct(code => code) and every code in codes { code != "" and spells(steps, code) }
+}
 
 // Returns none if there are too many codes.
 pub fn Trail.of(steps: [Step]) -> Trail? {
   claim if result is some(trail) { trail.steps == steps }
   claim if result is none { ways_to_read(steps) > max_codes }
+  claim (result is none) == outgrows_limit(steps)
 
   codes = try codes_after(steps)
   Trail { steps, codes: codes.filter(code => code != "") }
@@ -22,26 +38,31 @@ pub fn Trail.of(steps: [Step]) -> Trail? {
 pub fn Trail.codes_so_far(self, count: Size) -> List<Text> {
   require count <= @steps.size
   claim every code: Text { result.has(code) == spells(@steps[..count], code) }
+  claim never panics
 
   codes_after(@steps[..count]) else panic("a trail's first steps have no more codes than it has")
 }
 
 fn codes_after(steps: [Step]) -> List<Text>? {
   claim if result is some(codes) {
-    every code: Text { codes.has(code) == spells(steps, code) }
+    codes.all_distinct(code => code) and every code: Text { codes.has(code) == spells(steps, code) }
   }
 
   claim if result is none { ways_to_read(steps) > max_codes }
+  claim (result is none) == outgrows_limit(steps)
 
   var codes: List<Text> = [""]
+  proof counts_every_code(steps[..0], codes)
   for done, step in steps {
     // The codes are just those that the steps so far can spell.
     invariant every code: Text { codes.has(code) == spells(steps[..done], code) }
-    invariant codes.size <= ways_to_read(steps[..done])
+    invariant codes.size <= ways_to_read(steps[..done]) and codes.all_distinct(code => code)
+    invariant every count in 0..=done { not has_too_many_codes(steps[..count]) }
 
     longer = branch(codes, step.readings)
     proof one_more_step(steps[..done + 1], codes, longer)
     codes = longer
+    proof counts_every_code(steps[..done + 1], codes)
     if codes.count(code => code != "") > max_codes { return none }
   }
 
@@ -53,6 +74,20 @@ proof fn one_more_step(steps: [Step], codes: [Text], longer: [Text]) {
   require every code: Text { codes.has(code) == spells(steps[..steps.size - 1], code) }
   require is_branched(codes, steps[steps.size - 1].readings, longer)
   claim every code: Text { longer.has(code) == spells(steps, code) }
+}
+
+proof fn counts_every_code(steps: [Step], codes: List<Text>) {
+  require codes.all_distinct(code => code)
+  require every code: Text { codes.has(code) == spells(steps, code) }
+  claim has_too_many_codes(steps) == (codes.count(code => code != "") > max_codes)
+
+  spec audible = codes.filter(code => code != "")
+  prove are_codes_of(audible, steps)
+  prove every others: List<Text> {
+    if are_codes_of(others, steps) { others.size <= audible.size }
+  } by {
+    pigeonhole(others, code => code, audible)
+  }
 }
 
 spec fn is_branched(codes: [Text], readings: [Text], longer: [Text]) -> Bool {
@@ -69,7 +104,7 @@ spec fn is_branched(codes: [Text], readings: [Text], longer: [Text]) -> Bool {
 // Adds each reading to each code. Branches that arrive at the same code become one.
 fn branch(codes: [Text], readings: [Text]) -> List<Text> {
   claim is_branched(codes, readings, result)
-  claim result.size <= codes.size * readings.size
+  claim result.size <= codes.size * readings.size and result.all_distinct(code => code)
 
   var longer = List<Text>()
   for done, code in codes {

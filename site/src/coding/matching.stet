@@ -1,5 +1,5 @@
 // Codes a name by either method, and decides whether two names match.
-import ./branches { Trail, max_codes }
+import ./branches { Trail, max_codes, outgrows_limit }
 import ./letters { Letter }
 import ./sound_rules { Rule, steps_for }
 import ./soundex
@@ -42,6 +42,8 @@ pub fn trail_of(name: [Letter], method: Method, rules: [Rule]) -> Trail? {
     ways_to_read(steps_for(name, rules)) > max_codes and method == :sound_rules
   }
 
+  claim (result is none) == (method == :sound_rules and outgrows_limit(steps_for(name, rules)))
+
   match method {
     :soundex => Trail.of(soundex.work_out(name)?.steps else [])
     :sound_rules => Trail.of(steps_for(name, rules))
@@ -50,7 +52,7 @@ pub fn trail_of(name: [Letter], method: Method, rules: [Rule]) -> Trail? {
 
 // A match carries its evidence, so that whatever offers one has the codes to show.
 pub type Match { pub readonly codes: List<Text> }
-  claim not @codes.is_empty()
+  claim not @codes.is_empty() and @codes.all_distinct(code => code)
 
 // Two names match just when they share a code, and the match has all that they share.
 pub fn match_between(first: Trail, second: Trail) -> Match? {
