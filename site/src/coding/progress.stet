@@ -31,11 +31,33 @@ pub fn Progress.may_catch_up_with(self, other: Progress) -> Bool {
 }
 
 pub fn have_parted(first: Progress, second: Progress) -> Bool {
+  claim result == not may_yet_match(first, second)
+
+  if first.has_ended_silent() or second.has_ended_silent() { return true }
   if first.is_finished and second.is_finished {
     return not first.codes.any(code => code != "" and second.codes.has(code))
   }
 
+  // Two names that have written nothing yet could still come to any code.
+  prove every side in [first, second] {
+    if side.codes.has("") and not side.is_finished { may_end_as(side, "A") }
+  }
+
   not first.may_catch_up_with(second) and not second.may_catch_up_with(first)
+}
+
+fn Progress.has_ended_silent(self) -> Bool { @is_finished and @codes.all(code => code == "") }
+
+// Whether the two could still share a code, going only by what has been read so far.
+pub spec fn may_yet_match(first: Progress, second: Progress) -> Bool {
+  any code: Text {
+    code != "" and may_end_as(first, code) and may_end_as(second, code)
+  }
+}
+
+pub spec fn may_end_as(progress: Progress, code: Text) -> Bool {
+  if progress.is_finished { return progress.codes.has(code) }
+  any start in progress.codes { code.starts_with(start) }
 }
 
 pub spec fn share_a_code(first: Trail, second: Trail) -> Bool {

@@ -45,6 +45,12 @@ test "names that are silent throughout part at their ends" {
   expect told(trails("Ha", "Ha", :sound_rules, rules: "H, A = silent")) == "H/H alike, A/A parting"
 }
 
+test "a name that ends with no code parts there, though the other has written nothing yet" {
+  expect told(trails("Ault", "Alt", :sound_rules))
+    == "AULT/. parting, ./A apart, ./L apart, ./T apart"
+  expect told(trails("Alt", "Ault", :sound_rules)).starts_with("./AULT parting, A/. apart")
+}
+
 test "one name can be walked alone, and so can none" {
   expect told(trails("", "Ng", :sound_rules)) == "./N alone, ./G alone"
   expect told(trails("", "", :soundex)) == ""
