@@ -79,6 +79,21 @@ pub proof fn parting_is_final(first: Trail, second: Trail, one: Progress, other:
   }
 }
 
+// Reading on never opens up a code that had been ruled out.
+pub proof fn reading_only_narrows(trail: Trail, earlier: Progress, later: Progress) {
+  require is_on(earlier, trail) and is_on(later, trail) and earlier.taken <= later.taken
+  claim every code: Text {
+    if may_end_as(later, code) { may_end_as(earlier, code) }
+  }
+
+  prove every code in later.codes {
+    any start in earlier.codes { code.starts_with(start) }
+  } by {
+    codes_only_grow(trail.steps[..later.taken], earlier.taken, code)
+    prove trail.steps[..later.taken][..earlier.taken] == trail.steps[..earlier.taken]
+  }
+}
+
 proof fn codes_only_grow(steps: [Step], taken: Size, code: Text) {
   require taken <= steps.size and spells(steps, code)
   claim any start: Text { spells(steps[..taken], start) and code.starts_with(start) }

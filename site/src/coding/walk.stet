@@ -2,7 +2,10 @@
 // code are taken in the same turn.
 import ./branches { Trail }
 import ./comparison { Both, Side }
-import ./progress { Progress, have_parted, is_on, parting_is_final, progress_on, share_a_code }
+import ./progress {
+  Progress, have_parted, is_on, may_yet_match, parting_is_final, progress_on, reading_only_narrows,
+  share_a_code,
+}
 import ./steps { Step }
 
 // How the two names stand after a turn.
@@ -24,16 +27,87 @@ pub fn walk(trails: Both<Trail>) -> List<Turn> {
   claim result[result.size - 1].is_last()
   claim every turn in result { is_truthful(turn, trails) }
 
+  // Each turn takes the next step of one name or both, so no step is skipped or taken twice.
+  claim result[0].is_start()
+  claim every i in 1..result.size { follows(result[i], result[i - 1], trails) }
+
+  // The parting is marked at the first turn at which no code could be shared, and at no other.
+  claim if is_pair(trails) {
+    every i, turn in result {
+      (turn.standing == :parting)
+        == (is_hopeless(turn) and every earlier in 0..i { not is_hopeless(result[earlier]) })
+    }
+  }
+
+  // So there's a parting to rewind to whenever two names don't match.
+  claim (any turn in result { turn.standing == :parting })
+    == (is_pair(trails) and not share_a_code(trails.first, trails.second))
+
+  claim never panics
+  claim terminates
+
   progress = Both { first: progress_on(trails.first, 0), second: progress_on(trails.second, 0) }
   var turn = Turn { steps: Both { first: none, second: none }, progress, standing: :starting }
   var turns = List<Turn>()
   while not turn.is_last() {
+    decreases trails.first.steps.size
+      + trails.second.steps.size
+      - turn.progress.first.taken
+      - turn.progress.second.taken
+    invariant is_walk_so_far(turns + [turn], trails)
+
     turns.push(turn)
     turn = turn_after(turn, trails)
   }
 
+  proof parting_is_final(trails.first, trails.second, turn.progress.first, turn.progress.second)
   turns.push(turn)
+  proof parts_once(turns, trails)
   turns
+}
+
+pub spec fn is_pair(trails: Both<Trail>) -> Bool {
+  not trails.first.steps.is_empty() and not trails.second.steps.is_empty()
+}
+
+pub spec fn is_hopeless(turn: Turn) -> Bool {
+  not may_yet_match(turn.progress.first, turn.progress.second)
+}
+
+pub spec fn Turn.is_start(self) -> Bool {
+  @standing == :starting
+    and @steps.first is none
+    and @steps.second is none
+    and @progress.first.taken == 0
+    and @progress.second.taken == 0
+}
+
+pub spec fn follows(turn: Turn, before: Turn, trails: Both<Trail>) -> Bool {
+  (turn.steps.first is not none or turn.steps.second is not none)
+    and moves_on(turn.steps.first, before.progress.first, turn.progress.first, trails.first)
+    and moves_on(turn.steps.second, before.progress.second, turn.progress.second, trails.second)
+    and is_described(turn, before, trails)
+}
+
+pub spec fn moves_on(step: Step?, from: Progress, to: Progress, trail: Trail) -> Bool {
+  if step is none { return to.taken == from.taken }
+  to.taken == from.taken + 1 and trail.steps.get(from.taken) == step
+}
+
+// What each standing means, after the start.
+pub spec fn is_described(turn: Turn, before: Turn, trails: Both<Trail>) -> Bool {
+  if not is_pair(trails) { return turn.standing == :alone }
+
+  is_level = any code in turn.progress.first.codes { turn.progress.second.codes.has(code) }
+  reads_the_same = turn.steps.first?.letters == turn.steps.second?.letters
+  match turn.standing {
+    :starting | :alone => false
+    :alike => not is_hopeless(turn) and is_level and reads_the_same
+    :meeting => not is_hopeless(turn) and is_level and not reads_the_same
+    :uneven => not is_hopeless(turn) and not is_level
+    :parting => is_hopeless(turn) and not before.standing.is_parted()
+    :apart => is_hopeless(turn) and before.standing.is_parted()
+  }
 }
 
 // A turn has all the codes so far, and never says that names which match have parted.
@@ -49,7 +123,8 @@ pub fn Standing.is_parted(self) -> Bool { self is :parting | :apart }
 
 fn turn_after(before: Turn, trails: Both<Trail>) -> Turn {
   proved require is_truthful(before, trails)
-  claim is_truthful(result, trails)
+  proved require not before.is_last()
+  claim is_truthful(result, trails) and follows(result, before, trails)
 
   steps = steps_to_take(before.progress, trails)
   first = advance(before.progress.first, trails.first, steps.first)
@@ -103,4 +178,45 @@ fn goes_alone(next: Both<Step>, progress: Both<Progress>) -> Side? {
   if next.first.readings.has("") { return :first }
   if next.second.readings.has("") { return :second }
   none
+}
+
+spec fn is_walk_so_far(turns: [Turn], trails: Both<Trail>) -> Bool {
+  turns.size > 0
+    and turns[0].is_start()
+    and (every turn in turns { is_truthful(turn, trails) })
+    and every i in 1..turns.size { follows(turns[i], turns[i - 1], trails) }
+}
+
+// Names that have parted stay apart, so the standings run from not parted to parted just once.
+proof fn parts_once(turns: [Turn], trails: Both<Trail>) {
+  require is_walk_so_far(turns, trails)
+  claim if is_pair(trails) {
+    every turn in turns { turn.standing.is_parted() == is_hopeless(turn) }
+  }
+
+  claim every i, turn in turns {
+    if turn.standing.is_parted() {
+      any j in 0..=i { turns[j].standing == :parting }
+    }
+  }
+
+  claim every i, turn in turns {
+    if not turn.standing.is_parted() {
+      every j in 0..i { not turns[j].standing.is_parted() }
+    }
+  }
+
+  spec last = turns[turns.size - 1].progress
+  if turns.size == 1 {
+    prove if is_pair(trails) {
+      last.first.codes.has("")
+        and last.second.codes.has("")
+        and not have_parted(last.first, last.second)
+    }
+  } else {
+    spec before = turns[turns.size - 2].progress
+    parts_once(turns[..turns.size - 1], trails)
+    reading_only_narrows(trails.first, before.first, last.first)
+    reading_only_narrows(trails.second, before.second, last.second)
+  }
 }
