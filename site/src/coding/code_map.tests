@@ -4,7 +4,7 @@ import ./rule_book { starter_text }
 import ./walk { walk }
 
 fn map_for(first: Str, second: Str, rules: Str = starter_text) -> CodeMap? {
-  map_of(walk(trails(first, second, :sound_rules, rules: rules)))
+  map_of(walk(trails(first, second, :sound_rules, rules: rules)).turns)
 }
 
 fn arrivals_at(map: CodeMap, code: Str) -> List<(Int, Text)> {
@@ -42,7 +42,7 @@ test "each name has just the lines and stations of its own codes, and none overl
   method: Method,
 ) {
   pair = trails(name_from(first), name_from(second), method)
-  map = map_of(walk(pair)) else return
+  map = map_of(walk(pair).turns) else return
   expect Set.of(map.stations.map(it => "{it.code.size} {it.row}")).size == map.stations.size
 
   for side in Side.all {

@@ -21,26 +21,34 @@ pub type Standing =
 // A turn takes a step in one name, or in both.
 pub data Turn { steps: Both<Step?>, progress: Both<Progress>, standing: Standing }
 
+// Whatever tells the story of a walk relies on these, and has no trails to check them against.
+pub type Walk { pub readonly turns: List<Turn> }
+  claim @turns.size > 0 and @turns[0].is_start()
+  claim every turn in @turns { turn.standing == :starting or turn.takes_a_step() }
+  claim every turn in @turns {
+    if turn.standing == :apart {
+      any other in @turns { other.standing == :parting }
+    }
+  }
+
 // The first turn is the start, at which nothing has been read.
-pub fn walk(trails: Both<Trail>) -> List<Turn> {
-  claim result.size > 0
-  claim result[result.size - 1].is_last()
-  claim every turn in result { is_truthful(turn, trails) }
+pub fn walk(trails: Both<Trail>) -> Walk {
+  claim result.turns[result.turns.size - 1].is_last()
+  claim every turn in result.turns { is_truthful(turn, trails) }
 
   // Each turn takes the next step of one name or both, so no step is skipped or taken twice.
-  claim result[0].is_start()
-  claim every i in 1..result.size { follows(result[i], result[i - 1], trails) }
+  claim every i in 1..result.turns.size { follows(result.turns[i], result.turns[i - 1], trails) }
 
   // The parting is marked at the first turn at which no code could be shared, and at no other.
   claim if is_pair(trails) {
-    every i, turn in result {
+    every i, turn in result.turns {
       (turn.standing == :parting)
-        == (is_hopeless(turn) and every earlier in 0..i { not is_hopeless(result[earlier]) })
+        == (is_hopeless(turn) and every earlier in 0..i { not is_hopeless(result.turns[earlier]) })
     }
   }
 
   // So there's a parting to rewind to whenever two names don't match.
-  claim (any turn in result { turn.standing == :parting })
+  claim (any turn in result.turns { turn.standing == :parting })
     == (is_pair(trails) and not share_a_code(trails.first, trails.second))
 
   claim never panics
@@ -63,7 +71,7 @@ pub fn walk(trails: Both<Trail>) -> List<Turn> {
   proof parting_is_final(trails.first, trails.second, turn.progress.first, turn.progress.second)
   turns.push(turn)
   proof parts_once(turns, trails)
-  turns
+  Walk { turns }
 }
 
 pub spec fn is_pair(trails: Both<Trail>) -> Bool {
@@ -82,8 +90,12 @@ pub spec fn Turn.is_start(self) -> Bool {
     and @progress.second.taken == 0
 }
 
+pub spec fn Turn.takes_a_step(self) -> Bool {
+  @steps.first is not none or @steps.second is not none
+}
+
 pub spec fn follows(turn: Turn, before: Turn, trails: Both<Trail>) -> Bool {
-  (turn.steps.first is not none or turn.steps.second is not none)
+  turn.takes_a_step()
     and moves_on(turn.steps.first, before.progress.first, turn.progress.first, trails.first)
     and moves_on(turn.steps.second, before.progress.second, turn.progress.second, trails.second)
     and is_described(turn, before, trails)

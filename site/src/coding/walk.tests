@@ -3,7 +3,7 @@ import ./matching { Method, match_between }
 
 // Writes each turn as the letters that it reads in each name, and how the names then stand.
 fn told(pair: Both<Trail>) -> Text {
-  turns = walk(pair)[1..].map(turn => {
+  turns = walk(pair).turns[1..].map(turn => {
     "{turn.steps.first?.letters else "."}/{turn.steps.second?.letters else "."} {turn.standing.name}"
   })
 
@@ -62,7 +62,7 @@ test "a walk takes each step once, and parts once unless the names match" (
   method: Method,
 ) {
   pair = trails(name_from(first), name_from(second), method)
-  turns = walk(pair)
+  turns = walk(pair).turns
   expect turns.filter_map(turn => turn.steps.first) == pair.first.steps
   expect turns.filter_map(turn => turn.steps.second) == pair.second.steps
   if first.is_empty() or second.is_empty() { return }

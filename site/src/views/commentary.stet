@@ -3,13 +3,15 @@ import ../coding/comparison { Both, Side }
 import ../coding/progress { Progress }
 import ../coding/rule_book { rule_text }
 import ../coding/sound_rules { Rule }
-import ../coding/walk { Turn }
+import ../coding/walk { Turn, Walk }
 import ./explanations { explain_step, explain_turn }
 import ./rule_editor
 
-pub view Commentary(turns: [Turn], position: Int, names: Both<Text>, rules: [Rule]) {
+pub view Commentary(walk: Walk, position: Int, names: Both<Text>, rules: [Rule]) {
+  turns = walk.turns
+
   <div class="commentary">
-    <p class="standing" role="status">{explain_turn(turns, position, names)}</p>
+    <p class="standing" role="status">{explain_turn(walk, position, names)}</p>
     for side in Side.all if turns[turns.size - 1].progress.of(side).taken > 0 {
       <Note side={side} name={names.of(side)} turn={turns[position]} rules={rules}/>
     }

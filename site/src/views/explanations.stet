@@ -5,7 +5,7 @@ import ../coding/rule_book { group_text }
 import ../coding/sound_rules { Rule }
 import ../coding/soundex { digit_of }
 import ../coding/steps { SoundexReason, Step }
-import ../coding/walk { Turn }
+import ../coding/walk { Turn, Walk }
 
 pub fn explain_step(step: Step, name: Str, rules: [Rule]) -> Text {
   match step.reason {
@@ -60,7 +60,11 @@ fn explain_rule(applied: Rule, name: Str, at: Size, rules: [Rule]) -> Text {
 
 fn groups(rules: [Rule]) -> Text { rules.map(group_text).join(" and ") }
 
-pub fn explain_turn(turns: [Turn], position: Int, names: Both<Text>) -> Text {
+pub fn explain_turn(walk: Walk, position: Int, names: Both<Text>) -> Text {
+  require 0 <= position < walk.turns.size
+  claim never panics
+
+  turns = walk.turns
   turn = turns[position]
   match turn.standing {
     :starting => "Nothing has been read yet. Step forward, or press Play."

@@ -25,8 +25,8 @@ pub view Stepper(method: Method, trails: Both<Trail>, names: Both<Text>, rules: 
   var is_playing = false
   var listener = shortcuts.Listener()
 
-  live turns = walk(trails)
-  live last = @turns.size - 1
+  live walked = walk(trails)
+  live last = @walked.turns.size - 1
   live position = min(@chosen else @last, @last)
 
   fn show(turn: Int) {
@@ -60,20 +60,20 @@ pub view Stepper(method: Method, trails: Both<Trail>, names: Both<Text>, rules: 
       on.keydown={if @listener.press(event, arrow_keys) is some(move) { go_to(@position + move) }}
     >
       <Controls
-        turns={@turns}
+        turns={@walked.turns}
         position={@position}
         is_playing={@is_playing}
         on.go={go_to(value)}
         on.play={play_or_pause()}
       />
-      <Ledger turns={@turns} position={@position} on.go={go_to(value)}/>
+      <Ledger turns={@walked.turns} position={@position} on.go={go_to(value)}/>
     </div>
     <div class="below">
       <div class="drawings">
-        <Railway turns={@turns} position={@position}/>
-        if method == :soundex { <SoundexKey steps={@turns[@position].steps}/> }
+        <Railway turns={@walked.turns} position={@position}/>
+        if method == :soundex { <SoundexKey steps={@walked.turns[@position].steps}/> }
       </div>
-      <Commentary turns={@turns} position={@position} names={names} rules={rules}/>
+      <Commentary walk={@walked} position={@position} names={names} rules={rules}/>
     </div>
   </div>
 }
