@@ -4,7 +4,7 @@ import ./rule_book { starter_text }
 import ./walk { walk }
 
 fn map_for(first: Str, second: Str, rules: Str = starter_text) -> CodeMap? {
-  map_of(walk(trails(first, second, :sound_rules, rules: rules)).turns)
+  map_of(walk(trails(first, second, :sound_rules, rules: rules)))
 }
 
 fn arrivals_at(map: CodeMap, code: Str) -> List<(Int, Text)> {
@@ -36,13 +36,20 @@ test "there's no map of nothing, or of too much" {
   expect map_for("A", "B", rules: "A = {"X".repeat(41)}") is none
 }
 
+test "the map draws up to 48 codes, of up to 40 symbols" {
+  readings = List.filled_by(48, n => "{n}").join(" or ")
+  expect map_for("A", "A", rules: "A = {readings}")?.lines.size == 48
+  expect map_for("A", "B", rules: "A = {readings}") is none
+  expect map_for("A", "A", rules: "A = {"X".repeat(40)}")?.stations.size == 41
+}
+
 test "each name has just the lines and stations of its own codes, and none overlap" (
   first: List<Piece>,
   second: List<Piece>,
   method: Method,
 ) {
   pair = trails(name_from(first), name_from(second), method)
-  map = map_of(walk(pair).turns) else return
+  map = map_of(walk(pair)) else return
   expect Set.of(map.stations.map(it => "{it.code.size} {it.row}")).size == map.stations.size
 
   for side in Side.all {

@@ -7,6 +7,7 @@
 import ./branches { distinct }
 import ./letters { Letter, text_of }
 import ./sound_rules { Place, Rule, are_alike, has_no_repeats }
+import ./steps { are_plain }
 
 pub const starter_text: Str = embed "starter_rules.txt"
 
@@ -154,7 +155,7 @@ fn read_line(written: Str, line: Size) -> List<Rule> fails Mistake {
 }
 
 fn read_rule(written: Str, readings: [Text], line: Size) -> Rule fails Mistake {
-  require readings.size > 0
+  require readings.size > 0 and are_plain(readings)
   claim succeeds == is_group(written)
   claim if succeeds {
     as_written(result) == written.bytes and result.readings == readings and result.line == line
@@ -177,7 +178,9 @@ fn without_hyphen(written: Str) -> (Str, Place) {
 // Readings and the word "or" take turns, so OR can be a reading too.
 fn read_readings(written: Str) -> List<Text> fails Mistake {
   claim succeeds == are_readings(written)
-  claim if succeeds { result.size > 0 and are_readings_in(result, written) }
+  claim if succeeds {
+    result.size > 0 and are_plain(result) and are_readings_in(result, written)
+  }
 
   if written.has(',') { fail Mistake.no_or }
   words = written.words().list()

@@ -1,13 +1,13 @@
 // The society's own method, which reads a name from left to right by the longest rule that fits.
 import ./letters { Letter, Letters, text_of }
-import ./steps { Step }
+import ./steps { Step, are_plain }
 
 // Where in a name a rule applies. Between two rules of one length, the later case here wins.
 pub type Place = anywhere | end | start
 
 // `line` is where the rule is written in the rule book. An empty reading is a silent one.
 pub data Rule { line: Size, group: Letters, place: Place, readings: List<Text> }
-  where group.size > 0 and readings.size > 0
+  where group.size > 0 and readings.size > 0 and are_plain(readings)
 
 // Splits a name into steps. A letter that no rule fits stands for itself.
 pub fn steps_for(name: [Letter], rules: [Rule]) -> List<Step> {

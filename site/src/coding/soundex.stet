@@ -76,6 +76,7 @@ type Draft { steps: List<Step> = [], code: Text = "" }
   claim writes_only(@steps, @code)
 
 fn Draft.write(edit self, at: Size, letters: Str, written: Text, reason: SoundexReason) {
+  require written.bytes.is_ascii()
   claim @code == old @code + written
 
   @steps.push(Step { at, letters, readings: [written], reason: :soundex(reason) })

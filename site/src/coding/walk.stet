@@ -6,7 +6,7 @@ import ./progress {
   Progress, have_parted, is_on, may_yet_match, parting_is_final, progress_on, reading_only_narrows,
   share_a_code,
 }
-import ./steps { Step }
+import ./steps { Step, are_plain }
 
 // How the two names stand after a turn.
 pub type Standing =
@@ -24,6 +24,9 @@ pub data Turn { steps: Both<Step?>, progress: Both<Progress>, standing: Standing
 // Whatever tells the story of a walk relies on these, and has no trails to check them against.
 pub type Walk { pub readonly turns: List<Turn> }
   claim @turns.size > 0 and @turns[0].is_start()
+  claim every turn in @turns {
+    are_plain(turn.progress.first.codes) and are_plain(turn.progress.second.codes)
+  }
   claim every turn in @turns { turn.standing == :starting or turn.takes_a_step() }
   claim every turn in @turns {
     if turn.standing == :apart {

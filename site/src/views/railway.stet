@@ -2,15 +2,16 @@
 import extra/zoomable { Zoomable }
 import ../coding/code_map { CodeMap, Line, Station, map_of }
 import ../coding/comparison { Both, Side }
-import ../coding/walk { Turn }
+import ../coding/walk { Turn, Walk }
 
 const column_width = 88.0
 const row_height = 46.0
 const margin = 30.0
 const symbol_width = 12.0
 
-pub view Railway(turns: [Turn], position: Int) {
-  live layout = map_of(turns)
+pub view Railway(walk: Walk, position: Int) {
+  live layout = map_of(walk)
+  turns = walk.turns
 
   <figure class="railway">
     <figcaption class="eyebrow">"The codes, symbol by symbol"</figcaption>
@@ -41,7 +42,8 @@ view Drawing(map: CodeMap, turn: Turn, position: Int) {
     aria-label="The codes as branching tracks"
   >
     for station in map.stations if station.code != "" {
-      <Tracks map={map} station={station} position={position}/>
+      from_row = map.row_of(station.code.first_bytes(station.code.size - 1))
+      <Tracks station={station} from_row={from_row} position={position}/>
     }
     for row, line in map.lines {
       <Terminus
@@ -59,10 +61,10 @@ view Drawing(map: CodeMap, turn: Turn, position: Int) {
 }
 
 // The track into a station, for each name that comes this way. Two run side by side.
-view Tracks(map: CodeMap, station: Station, position: Int) {
+view Tracks(station: Station, from_row: F64, position: Int) {
   column = station.code.size
   (x, y) = (x_of(column), y_of(station.row))
-  from_y = y_of(map.row_of(station.code.first_bytes(column - 1)))
+  from_y = y_of(from_row)
   is_double = station.arrivals.first is not none and station.arrivals.second is not none
 
   for side in Side.all {

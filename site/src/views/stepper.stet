@@ -70,7 +70,7 @@ pub view Stepper(method: Method, trails: Both<Trail>, names: Both<Text>, rules: 
     </div>
     <div class="below">
       <div class="drawings">
-        <Railway turns={@walked.turns} position={@position}/>
+        <Railway walk={@walked} position={@position}/>
         if method == :soundex { <SoundexKey steps={@walked.turns[@position].steps}/> }
       </div>
       <Commentary walk={@walked} position={@position} names={names} rules={rules}/>
