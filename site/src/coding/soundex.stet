@@ -28,6 +28,12 @@ pub fn work_out(name: [Letter]) -> Working? {
   claim (result is none) == name.is_empty()
   claim if result is some(working) { working.code[0] == name[0] }
   claim if result is some(working) { writes_only(working.steps, working.code) }
+  claim if result is some(working) {
+    working.code.bytes == ([name[0]] + digits_in(name) + "000")[..4]
+  }
+
+  // The steps show each letter of the name once, in order.
+  claim if result is some(working) { working.steps.flat_map(step => step.letters.bytes) == name }
 
   // This makes the shape of a Code a proved fact, and not just a test that's run on each one.
   claim never panics
@@ -37,6 +43,9 @@ pub fn work_out(name: [Letter]) -> Working? {
   draft.write(0, text_of([initial]), text_of([initial]), :initial)
   for at in 1..name.size {
     invariant every i in 1..draft.code.size { '0' <= draft.code[i] <= '6' }
+    invariant draft.code.bytes == [name[0]] + digits_in(name[..at]).first_items(3)
+    invariant (last_digit else '0') == sound_at_end(name[..at])
+    invariant draft.steps.flat_map(step => step.letters.bytes) == name[..at]
 
     letter = name[at]
     is_full = draft.code.size == code_size
@@ -56,6 +65,26 @@ pub fn work_out(name: [Letter]) -> Working? {
   if not zeros.is_empty() { draft.write(name.size, "", zeros, :padding) }
   Working { steps: draft.steps, code: draft.code }
 }
+
+// The digits that follow the initial, however many there are. A letter adds its digit unless the
+// sound before it has the same one.
+pub spec fn digits_in(name: [Letter]) -> [u8] {
+  if name.size <= 1 { return [] }
+
+  before = name[..name.size - 1]
+  sound = sound_of(name[name.size - 1])
+  digits_in(before)
+    + if '1' <= sound <= '6' and sound != sound_at_end(before) { [sound] } else { [] }
+}
+
+// H and W are passed over, so they don't separate two letters with the same digit.
+pub spec fn sound_at_end(name: [Letter]) -> u8 {
+  last = name.last() else return '0'
+  if sound_of(last) == '-' { sound_at_end(name[..name.size - 1]) } else { sound_of(last) }
+}
+
+// The Archives' table again, from A to Z. A vowel is 0, and H and W are a dash.
+pub spec fn sound_of(letter: Letter) -> u8 { "0123012-02245501262301-202"[letter - 'A'] }
 
 // The steps never fork, and they write this code.
 pub spec fn writes_only(steps: [Step], code: Text) -> Bool {
@@ -78,6 +107,8 @@ type Draft { steps: List<Step> = [], code: Text = "" }
 fn Draft.write(edit self, at: Size, letters: Str, written: Text, reason: SoundexReason) {
   require written.bytes.is_ascii()
   claim @code == old @code + written
+  claim @steps.flat_map(step => step.letters.bytes)
+    == (old @steps).flat_map(step => step.letters.bytes) + letters.bytes
 
   @steps.push(Step { at, letters, readings: [written], reason: :soundex(reason) })
   @code.add(written)
