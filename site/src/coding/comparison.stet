@@ -30,6 +30,8 @@ pub fn compare(names: Both<Text>, method: Method, rules: [Rule]) -> Comparison {
   claim result.method == method
   claim result.trails.first == trail_of(letters_of(names.first), method, rules)
   claim result.trails.second == trail_of(letters_of(names.second), method, rules)
+  claim never panics
+  claim terminates
 
   first = trail_of(letters_of(names.first), method, rules)
   second = trail_of(letters_of(names.second), method, rules)

@@ -13,6 +13,25 @@ pub table Layout | label: Str {
 pub data Entry { key line: Size, text: Text, surname: Text }
 
 pub fn entries_in(index: Str, layout: Layout) -> List<Entry> {
+  spec lines = index.lines()
+
+  // Each line that isn't blank is one entry, which has all of that line and its number.
+  claim every i in 1..result.size { result[i - 1].line < result[i].line }
+  claim every entry in result {
+    1 <= entry.line <= lines.size
+      and entry.text == unicode.trim(lines[entry.line - 1])
+      and entry.text != ""
+      and entry.surname == surname_in(lines[entry.line - 1], layout)
+  }
+
+  claim every position, line in lines {
+    unicode.trim(line).is_empty() or any entry in result { entry.line == position + 1 }
+  }
+
+  // The index is saved as it's pasted, so a panic here would come back at every reload.
+  claim never panics
+  claim terminates
+
   var entries = List<Entry>()
   for position, line in index.lines() {
     text = unicode.trim(line)

@@ -24,6 +24,9 @@ pub fn code_entry(entry: Entry, rules: [Rule]) -> CodedEntry {
     result.trail(method) == trail_of(letters_of(entry.surname), method, rules)
   }
 
+  claim never panics
+  claim terminates
+
   letters = letters_of(entry.surname)
   soundex = trail_of(letters, :soundex, rules)
   CodedEntry { entry, soundex, sound_rules: trail_of(letters, :sound_rules, rules) }
@@ -112,6 +115,8 @@ pub fn search(index: [CodedEntry], targets: [Target]) -> List<Hit> {
         == index.count(coded => has_code(coded, target.method, code))
     }
   }
+
+  claim never panics
 
   var hits = List<Hit>()
   for coded in index {
