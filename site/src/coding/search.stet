@@ -15,7 +15,17 @@ pub data Target { side: Side, method: Method, trail: Trail }
 // The codes that an entry shares with one spelling, by one method.
 pub data Evidence { side: Side, method: Method, found: Match }
 
-pub data Hit { entry: Entry, evidence: List<Evidence> }
+pub data Hit { entry: Entry, evidence: List<Evidence> } where evidence.size > 0
+
+// The match to step through. It's with the first spelling if there's one, and by the sound rules if
+// they match that spelling, since they have more to show.
+pub fn Hit.leading_evidence(self) -> Evidence {
+  claim @evidence.has(result)
+  claim never panics
+
+  @evidence.min_by(it => (it.side != :first, it.method != :sound_rules))
+    else panic("a hit has evidence")
+}
 
 pub fn code_entry(entry: Entry, rules: [Rule]) -> CodedEntry {
   // An entry's codes are its surname's, and no other part of its line has a say in them.

@@ -9,7 +9,18 @@ import ../coding/matching { Method }
 import ../coding/search { Hit }
 
 // `first` and `second` have the codes that the entry shares with each spelling, between spaces.
-data Row { line: Int, surname: Text, entry: Text, first: Text, second: Text, found_by: Text }
+// It's stepped through `beside` a spelling that it matches by `method`.
+data Row {
+  line: Int,
+  surname: Text,
+  entry: Text,
+  first: Text,
+  second: Text,
+  found_by: Text,
+  beside: Side,
+  method: Method,
+}
+
 pub Row is fields.Fields
 
 pub view HitsTable(hits: [Hit], names: Both<Text>) {
@@ -48,7 +59,7 @@ pub view HitsTable(hits: [Hit], names: Both<Text>) {
 
 view SharedCodes(side: Side, codes: Str) {
   <span class="shares side-{side.name}">
-    for code in codes.words().list() key code { <code class="code">{code}</code> " " }
+    for i, code in codes.words().list() key i { <code class="code">{code}</code> " " }
     if codes.is_empty() { <span class="muted">"none"</span> }
   </span>
 }
@@ -56,16 +67,13 @@ view SharedCodes(side: Side, codes: Str) {
 // It puts the entry's surname beside a spelling that it matches. Being a link, it lets Back return
 // to the visitor's own two spellings.
 view CompareLink(row: Row, names: Both<Text>) {
-  (first, second) = if row.first.is_empty() {
-    (row.surname, names.second)
-  } else {
-    (names.first, row.surname)
+  (first, second) = match row.beside {
+    :first => (names.first, row.surname)
+    :second => (row.surname, names.second)
   }
 
-  method = if row.found_by == found_by([:soundex]) { Method.soundex } else { Method.sound_rules }
-
   <a
-    href="/?first={first}&second={second}&method={method.name}"
+    href="/?first={first}&second={second}&method={row.method.name}"
     aria-label="Step through {row.surname}, line {row.line}"
     on.click={Window.scroll_into_view("masthead")}
   >
@@ -74,6 +82,7 @@ view CompareLink(row: Row, names: Both<Text>) {
 }
 
 fn row_for(hit: Hit) -> Row {
+  leading = hit.leading_evidence()
   Row {
     line: hit.entry.line,
     surname: hit.entry.surname,
@@ -81,6 +90,8 @@ fn row_for(hit: Hit) -> Row {
     first: codes_shared(hit, :first),
     second: codes_shared(hit, :second),
     found_by: found_by(methods_of(hit)),
+    beside: leading.side,
+    method: leading.method,
   }
 }
 

@@ -57,6 +57,21 @@ test "an entry can be stepped through beside the spelling that it matches, and B
   expect tab.texts(css("[aria-selected=true] .verdict")) == ["Match: both give L350"]
 }
 
+test "an entry that each method finds for a different spelling is stepped through to a match" {
+  tab = open_tab("/?first=Washington&second=Viggins")
+  tab.type("The index", "Wiggins")
+  expect tab.texts(css("tbody .shares")) == ["W252", "VGNS"]
+  tab.click("Step through Wiggins, line 1")
+  expect tab.texts(css("[aria-selected=true] .verdict")) == ["Match: both give W252"]
+}
+
+test "a code that both methods spell alike is shown" {
+  tab = open_tab("/?first=Lee&second=&method=sound_rules")
+  tab.type("Rule book", "EE = 000")
+  tab.type("The index", "Lee")
+  expect tab.texts(css("tbody .shares.side-first")) == ["L000 L000"]
+}
+
 test "a spelling with marks in it survives the link" {
   tab = searched(query: "?first=Leigh%26ton%20%23%2B")
   tab.click("Step through Lofton, line 1")
