@@ -59,6 +59,25 @@ test "entries that couldn't be searched are listed, and not just dropped" {
   ]
 }
 
+test "an entry that's silent under the rules is set aside, and Soundex still finds it" {
+  tab = open_tab("/?first=Ault&second=")
+  tab.type("The index", "Ault, Ann")
+  expect tab.texts(css("tbody .shares.side-first")) == ["A430"]
+  tab.click("Check 1 entry by eye, which couldn't be fully searched")
+  expect tab.texts(css(".unsearchable li"))
+    == ["Line 1: Ault, Ann (silent under the rules, so only Soundex was used)"]
+}
+
+test "entries to check by eye are counted once there are too many to list" {
+  (count, last) =
+    each((100, "Line 100: ? (no surname in the letters A to Z)"), (103, "And 3 more."))
+  tab = open_tab("/")
+  tab.click("Clear the index")
+  tab.paste("The index", "?\n".repeat(count))
+  tab.click("Check {count} entries by eye, which couldn't be fully searched")
+  expect tab.texts(css(".unsearchable li")).last() == last
+}
+
 test "a spelling that has too many codes says that it wasn't searched" {
   tab = open_tab("/?first={"Cha".repeat(9)}")
   expect tab.has_text(css(".by-sound_rules"), "isn't searched by these rules")

@@ -31,6 +31,16 @@ test "rewinding hides what hasn't been read, and finds where the names part" {
   expect tab.texts(css(".mark")) == ["meet", "meet"]
 }
 
+test "names that part after they first differ are rewound to the parting, by either method" {
+  tab = open_tab("/?first=Schmidt&second=Smithers&method=sound_rules")
+  expect not tab.is_visible("Go to where they differ")
+  tab.click("Go to where they part")
+  expect tab.texts(css("[aria-current=step] .tile")) == ["", "R"]
+  tab.click(css(".verdict-soundex"))
+  tab.click("Go to where they part")
+  expect tab.texts(css("[aria-current=step] .tile")) == ["end", "R"]
+}
+
 test "names that match can be rewound to where their spellings differ" {
   tab = open_tab("/?first=Dixon&second=Dickson&method=sound_rules")
   tab.click("Go to where they differ")
@@ -93,6 +103,9 @@ test "the page says why there's nothing to step through" {
   expect open_tab("/?first=&second=").has_text(css(".empty"), "Type a surname above")
   tab = open_tab("/?second={"Cha".repeat(9)}&method=sound_rules")
   expect tab.has_text(css(".empty"), "The second spelling has more than 500 codes")
+  tab.type("First spelling", "Cha".repeat(9))
+  tab.type("Second spelling", "Lee")
+  expect tab.has_text(css(".empty"), "The first spelling has more than 500 codes")
 }
 
 test "the arrow keys step, and stop at the ends" {
