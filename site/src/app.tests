@@ -15,6 +15,9 @@ test "each method says whether the spellings match, and shows the shared codes" 
 test "a tab counts the shared codes that it has no room for" {
   tab = open_tab("/?first=Jaeger&second=Jager")
   expect tab.texts(css(".verdict-sound_rules")) == ["Match: both give JGR JJR YGR and 1 more"]
+  tab.type("First spelling", "Leighton")
+  tab.type("Second spelling", "Lighton")
+  expect tab.texts(css(".verdict-sound_rules")) == ["Match: both give LTN LGTN LFTN"]
 }
 
 test "a spelling says how it's read, unless that's just as it was typed" {
@@ -23,6 +26,10 @@ test "a spelling says how it's read, unless that's just as it was typed" {
   expect tab.texts(css(".read-as")) == ["Read as OMULLER", ""]
   tab.type("Second spelling", "Иванов")
   expect tab.texts(css(".read-as"))[1] == "Only the letters A to Z can be coded."
+}
+
+test "a spelling's field takes 60 characters" {
+  expect open_tab("/").attribute(each("First spelling", "Second spelling"), "maxlength") == "60"
 }
 
 test "blank spellings don't match each other" {

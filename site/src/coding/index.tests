@@ -37,6 +37,23 @@ test "a surname after given names keeps its particles, and loses its suffix" {
   expect surname_in("Smith", :last_word) == "Smith"
 }
 
+test "each particle stays with the surname" {
+  for particle in "da de del della den der di du la le Mac Mc St. ten ter van Von".words() {
+    expect surname_in("Anna {particle} Cruz", :last_word) == "{particle} Cruz"
+  }
+}
+
+test "a birth or a death is left off though it's in capitals" {
+  expect surname_in("JOHN SMITH {each("B.", "D.")} 1850", :last_word) == "SMITH"
+}
+
+test "a name ends at a slash, a digit or a round bracket" {
+  name = "Smith{each("/Smyth", "2 Smyth", "(Smyth")}"
+  for layout in Layout.all {
+    expect surname_in(line_in(layout, "John", name, :comma), layout) == "Smith"
+  }
+}
+
 test "a note begins after the last word with a capital, if two words have one" {
   expect surname_in("John Smith Sr.: deed", :last_word) == "Smith"
   expect surname_in("Émile Écuyer m. 1850", :last_word) == "Écuyer"

@@ -40,6 +40,7 @@ test "each step says why it wrote what it did" {
   ]
   expect steps_of("Lloyd").map(step => step.readings[0]) == ["L", "", "", "", "3", "00"]
   expect steps_of("Lloyd")[1].reason == :soundex(:same_digit)
+  expect steps_of("Ashcroftshaw")[7..].all(step => step.reason == :soundex(:code_is_full))
 }
 
 // Soundex as a clerk does it on paper, striking things out of the whole name.

@@ -57,6 +57,14 @@ test "the codes grow step by step, and only a finished one is marked as shared" 
   expect tab.texts(css(".codes .shared")) == ["LTN", "LTN"]
 }
 
+test "a finished code isn't marked as shared while the other name is only passing through it" {
+  tab = at_step("first=Mill&second=Mills&method=sound_rules", 3)
+  expect tab.texts(css(".codes")) == ["1 code ML", "So far ML"]
+  expect tab.count(css(".codes .shared")) == 0
+  tab.click("Step 4")
+  expect tab.texts(css(".note.side-first .why")) == ["It has been read to the end."]
+}
+
 test "a sentence says how the names stand" {
   tab = open_tab("/")
   expect standing(tab) == "They parted at step 4, where Leighton has G and Layton has T."

@@ -34,6 +34,21 @@ test "the download has the entries that the list was narrowed to, with their cod
   ]
 }
 
+test "the download has every page of the list, and long entries and all their codes are whole" {
+  entry = "Jaeger; {"a long note ".repeat(30)}ends here"
+  tab = open_tab("/?first=Jager&second=")
+  tab.click("Clear the index")
+  tab.paste("The index", "{entry}\n".repeat(120))
+  expect tab.count(css("tbody .entry")) < 120
+  expect tab.texts(css("tbody .entry"))[0] == entry
+  expect tab.texts(css("tbody .shares.side-first"))[0] == "J260 JGR JJR YGR YJR"
+  tab.click("Download this list")
+  expect tab.downloads()[0].text().lines()[1..].map(line => Text(line)) == List.filled_by(
+    120,
+    i => "\"{i + 1}\",\"{entry}\",\"J260 JGR JJR YGR YJR\",\"\",\"Both methods\"",
+  )
+}
+
 test "an entry with a maiden name and a note is shown and downloaded whole" {
   tab = open_tab("/?first=Smith&second=")
   tab.type("The index", "Mary (Jones) Smith m. 1850")
@@ -55,6 +70,10 @@ test "an entry can be stepped through beside the spelling that it matches, and B
   tab.click("Step through Ladham, line 3")
   expect spellings(tab) == ("Ladham", "Layton")
   expect tab.texts(css("[aria-selected=true] .verdict")) == ["Match: both give L350"]
+  tab.back()
+  tab.click("Step through Lighton, line 5")
+  expect spellings(tab) == ("Leighton", "Lighton")
+  expect tab.texts(css("[aria-selected=true] .title")) == ["Sound rules"]
 }
 
 test "an entry that each method finds for a different spelling is stepped through to a match" {

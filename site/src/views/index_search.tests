@@ -11,6 +11,7 @@ test "each code says how many of the sample's entries are under it" {
   expect tab.texts(css(".by-sound_rules li"))
     == ["LTN 5 entries", "LGTN 2 entries", "LFTN 3 entries"]
   expect tab.texts(css(".look-under .shared")) == ["LTN"]
+  expect tab.texts(css(".look-under .side-first .code")) == ["L235", "LGTN", "LFTN"]
   expect tab.texts(css(".look-under .side-second .code")) == ["L350"]
 }
 
@@ -51,6 +52,7 @@ test "entries that couldn't be searched are listed, and not just dropped" {
   tab = open_tab("/")
   expect tab.count(css(".unsearchable")) == 0
   tab.type("The index", "Layton\n-----, Mary\n\n{"Cha".repeat(9)}\nИванов")
+  expect found(tab) == "1 of 4 entries found"
   tab.click("Check 3 entries by eye, which couldn't be fully searched")
   expect tab.texts(css(".unsearchable li")) == [
     "Line 2: -----, Mary (no surname in the letters A to Z)",
@@ -103,4 +105,14 @@ test "an index can be opened from a file, and is searched though it can't be sav
   tab.type(css(".pasted input[type=file]"), "deeds.csv")
   wait(1s)
   expect found(tab) == "1 of 2 entries found"
+}
+
+test "clearing the index or opening another keeps the layout" {
+  tab = open_tab("/")
+  tab.type("Where the surname is", "last_word")
+  tab.click("Clear the index")
+  tab.add_file("deeds.txt", "text/plain", "Ann Lawton\nLayton Baker\nJo Lofton".bytes)
+  tab.type(css(".pasted input[type=file]"), "deeds.txt")
+  wait(1s)
+  expect tab.texts(css("tbody .entry")) == ["Ann Lawton", "Jo Lofton"]
 }

@@ -45,6 +45,9 @@ test "names that match can be rewound to where their spellings differ" {
   tab = open_tab("/?first=Dixon&second=Dickson&method=sound_rules")
   tab.click("Go to where they differ")
   expect tab.texts(css("[aria-current=step] .tile")) == ["X", "CK"]
+  tab.type("Second spelling", "Dixan")
+  tab.click("Go to where they differ")
+  expect tab.texts(css("[aria-current=step] .tile")) == ["O", "A"]
   tab.type("Second spelling", "Dixon")
   expect not tab.is_visible("Go to where they differ")
 }
