@@ -119,5 +119,6 @@ fn download(rows: [Row], names: Both<Text>) {
     out.write_row(["{row.line}", row.entry, row.first, row.second, row.found_by])
   }
 
-  Files.download(File([out.take_text()], "entries-to-search.csv"))
+  // Without a byte order mark, Excel garbles the accents in a name.
+  Files.download(File(["\u{feff}{out.take_text()}"], "entries-to-search.csv"))
 }

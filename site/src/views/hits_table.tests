@@ -49,6 +49,14 @@ test "the download has every page of the list, and long entries and all their co
   )
 }
 
+test "the download begins with a byte order mark, without which Excel garbles accents" {
+  tab = open_tab("/?first=Muller&second=")
+  tab.type("The index", "Müller")
+  tab.click("Download this list")
+  expect tab.downloads()[0].body.starts_with("\u{feff}Line,")
+  expect tab.downloads()[0].text().lines()[1] == "1,Müller,M460 MLR,,Both methods"
+}
+
 test "an entry with a maiden name and a note is shown and downloaded whole" {
   tab = open_tab("/?first=Smith&second=")
   tab.type("The index", "Mary (Jones) Smith m. 1850")
