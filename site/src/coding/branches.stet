@@ -38,6 +38,7 @@ pub fn Trail.of(steps: [Step]) -> Trail? {
 pub fn Trail.codes_so_far(self, count: Size) -> List<Text> {
   require count <= @steps.size
   claim every code: Text { result.has(code) == spells(@steps[..count], code) }
+  claim result.all_distinct(code => code)
   claim never panics
 
   codes_after(@steps[..count]) else panic("a trail's first steps have no more codes than it has")

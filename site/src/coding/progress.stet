@@ -15,6 +15,7 @@ pub fn progress_on(trail: Trail, taken: Size) -> Progress {
 pub spec fn is_on(progress: Progress, trail: Trail) -> Bool {
   progress.taken <= trail.steps.size
     and progress.is_finished == (progress.taken == trail.steps.size)
+    and progress.codes.all_distinct(code => code)
     and every code: Text {
       progress.codes.has(code) == spells(trail.steps[..progress.taken], code)
     }
