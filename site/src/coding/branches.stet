@@ -58,6 +58,8 @@ fn codes_after(steps: [Step]) -> List<Text>? {
     // The codes are just those that the steps so far can spell.
     invariant every code: Text { codes.has(code) == spells(steps[..done], code) }
     invariant codes.size <= ways_to_read(steps[..done]) and codes.all_distinct(code => code)
+
+    // No earlier step had too many, which is why `codes_so_far` can go back to any of them.
     invariant every count in 0..=done { not has_too_many_codes(steps[..count]) }
 
     longer = branch(codes, step.readings)

@@ -120,7 +120,6 @@ fn Draft.add_station(edit self, code: Str, lines: [Line], walk: Walk) -> F64 {
     }
 
     next = branch[0].code.first_bytes(code.size + 1)
-    proof goes_on(lines, code, branch, next)
     rows.push(if next == code { @add_line(branch[0]) } else { @add_station(next, branch, walk) })
   }
 
@@ -147,16 +146,6 @@ spec fn is_branch(branch: [Line], code: Str, lines: [Line]) -> Bool {
     lines.has(line)
       and line.code.first_bytes(code.size + 1) == branch[0].code.first_bytes(code.size + 1)
   }
-}
-
-proof fn goes_on(lines: [Line], code: Str, branch: [Line], next: Str) {
-  require pass_through(lines, code) and is_branch(branch, code, lines)
-  require next == branch[0].code.first_bytes(code.size + 1)
-  claim if next == code {
-    every line in branch { line.code == code }
-  }
-
-  claim if next != code { is_next(next, code) and pass_through(branch, next) }
 }
 
 spec fn pass_through(lines: [Line], code: [u8]) -> Bool {

@@ -91,7 +91,6 @@ pub proof fn reading_only_narrows(trail: Trail, earlier: Progress, later: Progre
     any start in earlier.codes { code.starts_with(start) }
   } by {
     codes_only_grow(trail.steps[..later.taken], earlier.taken, code)
-    prove trail.steps[..later.taken][..earlier.taken] == trail.steps[..earlier.taken]
   }
 }
 

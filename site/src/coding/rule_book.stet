@@ -44,6 +44,8 @@ pub fn read_rule_book(text: Str) -> RuleBook {
   for index, written in text.lines() {
     invariant every rule in book.rules { is_written_in(rule, lines) }
     invariant every problem in book.problems { is_true_of(problem, lines, book.rules) }
+
+    // A line only adds to the book, so those above it stay accounted for.
     invariant every done in 0..index { accounts_for(book, lines[done], done + 1) }
 
     book.add_line(written, index + 1)

@@ -45,7 +45,6 @@ pub fn work_out(name: [Letter]) -> Working? {
     invariant every i in 1..draft.code.size { '0' <= draft.code[i] <= '6' }
     invariant draft.code.bytes == [name[0]] + digits_in(name[..at]).first_items(3)
     invariant (last_digit else '0') == sound_at_end(name[..at])
-    invariant draft.steps.flat_map(step => step.letters.bytes) == name[..at]
 
     letter = name[at]
     is_full = draft.code.size == code_size
