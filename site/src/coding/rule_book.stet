@@ -29,7 +29,7 @@ pub type RuleBook { pub readonly rules: List<Rule> = [], pub readonly problems: 
 pub fn read_rule_book(text: Str) -> RuleBook {
   spec lines = text.lines()
 
-  // No rule and no problem is made up, and each names the line that it comes from.
+  // Each rule and each problem comes from the line that it names.
   claim every rule in result.rules { is_written_in(rule, lines) }
   claim every problem in result.problems { is_true_of(problem, lines, result.rules) }
 
@@ -120,6 +120,13 @@ fn RuleBook.add(edit self, rule: Rule) {
   }
 
   claim is_kept_or_reported(rule, self)
+
+  // A rule is reported as a repeat only if there's one like it already, which stays as it is.
+  claim if any kept in old @rules { are_alike(kept, rule) } {
+    @rules == old @rules
+  } else {
+    @problems == old @problems
+  }
 
   if @rules.first_where(it => it.group == rule.group and it.place == rule.place) is some(first) {
     @problems.push(Problem { line: rule.line, mistake: :repeated(group_text(rule), first.line) })

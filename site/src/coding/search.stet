@@ -62,7 +62,10 @@ pub fn targets_in(comparisons: [Comparison]) -> List<Target> {
   // Nothing is searched for but a spelling's own codes, under its own side and method.
   claim every target in result {
     any comparison in comparisons {
-      comparison.method == target.method and comparison.trails.of(target.side) == target.trail
+      comparison.method == target.method and match target.side {
+        :first => comparison.trails.first == target.trail
+        :second => comparison.trails.second == target.trail
+      }
     }
   }
 
