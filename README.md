@@ -55,22 +55,56 @@ These rules have limits, and an entry that's misread isn't set aside to check by
 
 ## The rules that it keeps
 
-These are proved for every input, by the claims in site/src/coding.
+### Proved
 
-- **Every Soundex code is exactly one letter and three digits.** Every name with a letter gets one,
-  it begins with the name's initial, and the steps write just that code. That the digits are the
-  right ones is only tested, on the National Archives' examples and against a second method.
+These hold for every input, by the claims in site/src. They're about the values that the page draws,
+and start from a name's letters. That it passes in the right values and draws them is only tested.
+
+- **Every Soundex code is exactly one letter and three digits.** Every name with a letter gets one.
+  It has the name's initial and the digits that American Soundex gives it, and the steps show each
+  letter and write just that code. The reason that each step gives is only tested, and so is our
+  reading of Soundex, on the National Archives' examples.
 - **The longest matching sound rule always applies first.** A name is read from the left, each
-  letter once, and no rule that fits at a step is longer than the one that's used.
+  letter once, and no rule that fits at a step is longer than the one that's used. Between rules of
+  one length, one for the start wins, and then one for the end. The rule book never holds two rules
+  that still tie.
 - **All of a rule's readings are followed.** A name's codes are exactly those that one reading from
-  each step can spell, apart from an empty one. The list is never cut short. A name may be refused
-  instead, but only if there are more than 500 ways to read it.
-- **Two names are offered as a match only when they share a code,** and always when they do. A match
-  holds the codes that they share, and has at least one. That the page draws them is only tested.
-- **Names that are said to have parted never turn out to match.**
+  each step can spell, apart from an empty one, and each is listed once. The list is never cut
+  short. A name is refused instead just when it has more than 500 codes after one of its steps.
+- **The rule book is read as it's written.** A line is accepted just when it's blank or well formed.
+  It then gives a rule for each group, with that group's place and just the line's readings. Each
+  such rule is kept or reported as a repeat, any other line is reported, and no rule comes from
+  anywhere else. Taking off notes and capitals, and which mistake is named, are only tested.
+- **Two names are offered as a match only when they share a code,** and always when they do, unless
+  one is refused. Each side has the codes of its own spelling. A match holds just the codes that
+  they share, and has at least one.
+- **Stepping takes each step of each name once, in order.** Names are said to meet or run together
+  only while they have a code in common so far, which may be an empty one. Which steps are put side
+  by side is only tested.
+- **The parting is marked once, and just when two names don't match.** It's at the first step after
+  which no code could be shared, going by what has been written and which name has ended. It doesn't
+  look ahead at the letters that are left. Names that have parted never turn out to match.
+- **The map's lines are just the two names' codes,** and one is shared only if both names have it.
+  Where the stations go, when they're reached, and when a map is too large are only tested.
+- **Each line of an index that isn't blank is one entry,** with its number and all of its text but
+  the spaces at its ends. Its codes are those that the two methods give its surname, and it's set
+  aside to check by eye just when a method gives it none. Finding that surname is only tested.
 - **An index entry is listed only with codes that it shares with a spelling, and no such code is
-  missed.** An entry's codes are those that the two methods give its surname. Finding that surname
-  is only tested.
+  missed.** Each entry that shares one is listed once, and nothing is searched for but the
+  spellings' own codes.
+- **The count under a code is the number of entries that have it by that method.** Each code of
+  either spelling is there once, and says whose it is.
+- **No spelling, rule book or index can cause a panic** in reading, coding, comparing, searching,
+  stepping, laying out the map, finding one of its stations, or saying how two names stand. That
+  leaves out running out of memory, and of stack in the map, which stops at codes of 40 symbols.
+
+### Checked otherwise
+
+The build refuses code that sends a request or loads from an address, so the rules and the index
+stay in the browser. Links aren't covered, and the address holds the two spellings.
+
+Indexes in the views, and those by which a step's explanation finds its rule and its letters, are
+checked at run time.
 
 These two are tested, on entries that are put together from drawn parts:
 
@@ -79,8 +113,8 @@ These two are tested, on entries that are put together from drawn parts:
 - Putting a maiden name in round brackets between the given names and the surname never loses the
   entry for that surname.
 
-The rest is only tested too: turning what's typed into letters, reading the rule book, ties between
-rules, lining the two names up, laying out the map, the counts, saving, and all that's drawn.
+The rest is only tested too: turning what's typed into letters, the wording of the explanations, the
+table of entries and its download, saving, and all that's drawn.
 
 ## What the brief left open
 
@@ -91,10 +125,13 @@ rules, lining the two names up, laying out the map, the counts, saving, and all 
 - Between rules of one length, one for the start wins, and then one for the end. A letter with no
   rule stands for itself. There are no hidden rules, so even doubled letters are in the rule book.
 - A line of the rule book that has a mistake is left out and explained, and the rest still apply.
-- A name whose letters are all silent has no code, and matches nothing.
+- A name whose letters are all silent has no code, and matches nothing. It parts from the other as
+  soon as it ends, if not before.
 - A spelling with more than 500 codes is refused by the sound rules, and the page says so. An index
   entry with that many, or with no surname, is set aside to be checked by eye.
-- The map draws up to 48 codes. Beyond that they're only listed.
+- The map draws up to 48 codes, of up to 40 symbols. Beyond that they're only listed.
+- An entry is stepped through beside the first spelling if it matches that, and otherwise the
+  second. It opens on the sound rules if they match those two, and otherwise on Soundex.
 - An index of 20,000 lines took from one to one and a half seconds to search when it was pasted,
   depending on its layout, and under a tenth of a second for each change to a spelling. That was
   measured by hand.
