@@ -62,6 +62,8 @@ pub fn Comparison.verdict(self) -> Verdict {
     (result is :needs_two_names) == (first.steps.is_empty() or second.steps.is_empty())
   }
 
+  claim never panics
+
   first = @trails.first else return :too_many_codes
   second = @trails.second else return :too_many_codes
   if first.steps.is_empty() or second.steps.is_empty() { return :needs_two_names }

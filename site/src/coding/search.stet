@@ -52,6 +52,7 @@ pub fn CodedEntry.trail(self, method: Method) -> read Trail? {
 // Someone has to look over such an entry by eye, since a method gave it no code to search.
 pub fn CodedEntry.is_unsearchable(self) -> Bool {
   claim result == not (has_any_code(@soundex) and has_any_code(@sound_rules))
+  claim never panics
 
   Method.all.any(method => (@trail(method)?.codes.size else 0) == 0)
 }
@@ -81,6 +82,7 @@ pub fn targets_in(comparisons: [Comparison]) -> List<Target> {
   }
 
   claim result.size == comparisons.sum(comparison => coded_spellings(comparison))
+  claim never panics
 
   var targets = List<Target>()
   for comparison in comparisons {
@@ -208,6 +210,8 @@ pub fn tallies(comparison: Comparison, hits: [Hit]) -> List<Tally> {
       and tally.belongs_to.second == is_in(comparison.trails.second, tally.code)
       and tally.entries == hits.count(hit => is_listed_under(hit, comparison.method, tally.code))
   }
+
+  claim never panics
 
   first = comparison.trails.first?.codes else []
   second = comparison.trails.second?.codes else []
