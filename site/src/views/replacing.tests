@@ -1,15 +1,15 @@
-import test_tabs { open_tab, wait }
+import test_tabs { BrowserTab, css, open_tab, wait }
 
 with test_tabs
 
 // A text that people work on, and the button that replaces it.
-table Work | field: Str  | button: Str {
-  rules    | "Rule book" | "Restore starter rules"
-  index    | "The index" | "Clear the index"
+table Work | field: Str  | button: Str             | section: Str {
+  rules    | "Rule book" | "Restore starter rules" | ".editor"
+  index    | "The index" | "Clear the index"       | ".pasted"
 }
 
 test "Undo is withdrawn once another tab has saved, so that it can't erase that work" {
-  work = each(Work.rules, Work.index)
+  work = each(Work.all)
   (one, other) = (open_tab("/?method=sound_rules"), open_tab("/?method=sound_rules"))
   one.type(work.field, "B = P")
   one.click(work.button)
@@ -22,7 +22,7 @@ test "Undo is withdrawn once another tab has saved, so that it can't erase that 
 }
 
 test "what was typed before an Undo can be had back" {
-  work = each(Work.rules, Work.index)
+  work = each(Work.all)
   tab = open_tab("/?method=sound_rules")
   tab.type(work.field, "B = P")
   tab.click(work.button)
@@ -41,4 +41,36 @@ test "the society's rules can still be had back long after they were replaced" {
   wait(10m)
   tab.click("Undo")
   expect tab.value("Rule book") == "B = P"
+}
+
+// An offer is the button on a notice, such as Undo.
+type Press = button | open_file | newest_offer | oldest_offer
+
+fn press(tab: BrowserTab, work: Work, pressed: Press) {
+  match pressed {
+    :button => tab.click(work.button)
+    :open_file => tab.type(css("{work.section} input[type=file]"), "other.txt")
+    :newest_offer => tab.click(css(".toast:first-child button:not([aria-label=Dismiss])"))
+    :oldest_offer => tab.click(css(".toast:last-child button:not([aria-label=Dismiss])"))
+  }
+
+  wait(500ms)
+}
+
+test "whatever was pressed before, a press that replaces someone's typing offers it back" {
+  set_time_limit(120s)
+  (work, earlier) = (each(Work.all), each(Press.all))
+  tab = open_tab("/?first=&second=&method=sound_rules")
+  tab.add_file("other.txt", "text/plain", "V = F".bytes)
+  for later in Press.all {
+    tab.reload()
+    for number, pressed in [Press.button, earlier, later] {
+      tab.type(work.field, "T = {number}")
+      press(tab, work, pressed)
+    }
+
+    expect tab.value(work.field) != "T = 2"
+    press(tab, work, :newest_offer)
+    expect (later, tab.value(work.field)) == (later, "T = 2")
+  }
 }
