@@ -21,6 +21,10 @@ It's written in Stet, whose pages are experimental. It has been tried only in Ch
 The rules and the index are kept in the browser. The starter rules and the sample index were made
 up for this page, and a society will want its own.
 
+Opening a file, restoring the rules or clearing the index offers Undo, which in turn offers Redo.
+The offer lasts 20 seconds for the index, and for the rules until it's dismissed. A reload ends it,
+and so does a change to that text in another tab, so download the rules to keep a copy.
+
 ## How an entry's surname is found
 
 No rule can tell every surname from the words around it, so the page keeps to these. An entry is

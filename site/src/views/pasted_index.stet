@@ -4,7 +4,7 @@ import json { Json }
 import storage
 import ../coding/index { Layout, entries_in }
 import ../coding/search { code_entry }
-import ./replacing { OpenButton, offer_undo }
+import ./replacing { OpenButton, offer_swap }
 import ./rule_editor
 
 const sample_text: Str = embed "sample_index.txt"
@@ -32,8 +32,11 @@ task save {
 action replace_index(replacement: Index, notice: Text) {
   overlap if running
 
-  before = replace(edit @index, replacement)
-  if await offer_undo(notice) { @index = before }
+  var set_aside = replace(edit @index, replacement), is_undone = false
+  while await offer_swap(notice, is_undone, 20s) {
+    set_aside = replace(edit @index, set_aside)
+    is_undone = not is_undone
+  }
 }
 
 pub view PastedIndex() {

@@ -26,7 +26,12 @@ pub view OpenButton(children: view(), on.text: Text) {
   </uploads.FileButton>
 }
 
-// Returns whether Undo was pressed before the notice went away.
-pub fn offer_undo(notice: Str) -> Bool {
-  await toasts.show_with_button(notice, "Undo", duration: 20s)
+// Offers Undo and Redo in turn, and returns whether that was pressed before it went away. An Undo
+// replaces a text too, which may have been worked on since, so it has to be offered back as well.
+pub fn offer_swap(notice: Str, is_undone: Bool, duration: Duration) -> Bool {
+  if is_undone {
+    await toasts.show_with_button("Undone: {notice}", "Redo", duration: duration)
+  } else {
+    await toasts.show_with_button(notice, "Undo", duration: duration)
+  }
 }

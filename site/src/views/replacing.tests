@@ -53,8 +53,6 @@ fn press(tab: BrowserTab, work: Work, pressed: Press) {
     :newest_offer => tab.click(css(".toast:first-child button:not([aria-label=Dismiss])"))
     :oldest_offer => tab.click(css(".toast:last-child button:not([aria-label=Dismiss])"))
   }
-
-  wait(500ms)
 }
 
 test "whatever was pressed before, a press that replaces someone's typing offers it back" {

@@ -4,7 +4,10 @@ import icons { Icon }
 import storage
 import extra/code_view { CodeField, Mark }
 import ../coding/rule_book { Problem, read_rule_book, starter_text }
-import ./replacing { OpenButton, offer_undo }
+import ./replacing { OpenButton, offer_swap }
+
+// This browser may have the only copy of the rules, so their Undo doesn't run out.
+const until_dismissed = 0s
 
 live saved = storage.slot("sound_rules", Text(starter_text), on.outside_change: load())
 var text: Text = @saved.value
@@ -37,8 +40,11 @@ pub action go_to_line(line: Size) {
 action replace_rules(replacement: Text, notice: Text) {
   overlap if running
 
-  before = replace(edit @text, replacement)
-  if await offer_undo(notice) { @text = before }
+  var set_aside = replace(edit @text, replacement), is_undone = false
+  while await offer_swap(notice, is_undone, until_dismissed) {
+    set_aside = replace(edit @text, set_aside)
+    is_undone = not is_undone
+  }
 }
 
 pub view RuleEditor() {
