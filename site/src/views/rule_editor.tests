@@ -101,3 +101,12 @@ test "the rules can be downloaded, and opened from a file" {
   tab.click("Download rules")
   expect tab.downloads().map(file => file.text()) == ["B = P\nCH = K"]
 }
+
+test "a long index that's opened as the rules by mistake doesn't freeze the page" {
+  tab = open_rules()
+  tab.add_file("deeds.txt", "text/plain", "Smith, John; deed 1851\n".repeat(60_000).bytes)
+  tab.type(css(".editor input[type=file]"), "deeds.txt")
+  expect tab.texts(css(".rule-count")) == ["0 letter groups"]
+  tab.click(css(".toast button", text: "Undo"))
+  expect tab.value("Rule book") == starter_text
+}
