@@ -1,5 +1,6 @@
 // The society's rules, which are kept in this browser, and the field in which they're edited.
 import browser
+import cost
 import icons { Icon }
 import storage
 import extra/code_view { CodeField, Mark }
@@ -48,11 +49,7 @@ action replace_rules(replacement: Text, notice: Text) {
 }
 
 pub view RuleEditor() {
-  live marks = @book.problems.map(problem => Mark {
-    line: problem.line,
-    start: 0,
-    end: @text.lines()[problem.line - 1].size,
-  })
+  live marks = marks_for(@book.problems, @text)
 
   <section class="editor" aria-labelledby="rules-title">
     <header>
@@ -82,6 +79,17 @@ pub view RuleEditor() {
     </div>
     <Guide/>
   </section>
+}
+
+fn marks_for(problems: [Problem], written: Str) -> List<Mark> {
+  // A file that's opened by mistake may be long, and have a problem on every line.
+  claim cost.steps() <= 4 * (written.size + problems.size + 1)
+
+  problems.map(problem => Mark {
+    line: problem.line,
+    start: 0,
+    end: written.lines()[problem.line - 1].size,
+  })
 }
 
 view Problems(problems: [Problem]) {
