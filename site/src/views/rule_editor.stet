@@ -85,11 +85,8 @@ fn marks_for(problems: [Problem], written: Str) -> List<Mark> {
   // A file that's opened by mistake may be long, and have a problem on every line.
   claim cost.steps() <= 4 * (written.size + problems.size + 1)
 
-  problems.map(problem => Mark {
-    line: problem.line,
-    start: 0,
-    end: written.lines()[problem.line - 1].size,
-  })
+  lines = written.lines()
+  problems.map(problem => Mark { line: problem.line, start: 0, end: lines[problem.line - 1].size })
 }
 
 view Problems(problems: [Problem]) {
