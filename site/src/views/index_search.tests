@@ -116,3 +116,10 @@ test "clearing the index or opening another keeps the layout" {
   wait(1s)
   expect tab.texts(css("tbody .entry")) == ["Ann Lawton", "Jo Lofton"]
 }
+
+test "an index that's pasted under the sample is still said to have made-up entries" {
+  tab = open_tab("/")
+  tab.paste("The index", "Layton, Ruth")
+  expect found(tab) == "9 of 51 entries found"
+  expect tab.has_text(css(".pasted"), "50 made-up entries")
+}
