@@ -123,3 +123,17 @@ test "an index that's pasted under the sample is still said to have made-up entr
   expect found(tab) == "9 of 51 entries found"
   expect tab.has_text(css(".pasted"), "50 made-up entries")
 }
+
+test "the warning counts the sample's entries, wherever they stand among real ones" {
+  tab = open_tab("/")
+  expect tab.is_visible("This sample is made up. Clear it, and paste your own.")
+  sample = tab.value("The index").lines().map(line => Text(line))
+  (before, after) = (each("", "Lee, Ann\n  "), each(" ", "\nLee, Ann"))
+  for (from, to) in [(0, 0), (0, 1), (49, 50), (10, 30), (0, 50)] {
+    tab.type("The index", "")
+    tab.paste("The index", "{before}{sample[from..to].join("\n")}{after}")
+    count = (to - from).with_noun("made-up entry", "made-up entries")
+    expect tab.texts(css(".pasted .danger")).join("")
+      == if from == to { "" } else { "This index still has {count} from the sample." }
+  }
+}
