@@ -8,6 +8,7 @@ import ./replacing { OpenButton, offer_swap }
 import ./rule_editor
 
 const sample_text: Str = embed "sample_index.txt"
+const sample_lines: List<Text> = sample_text.lines().map(line => Text(line))
 
 data Index { text: Text = sample_text, layout: Layout = :surname_first }
 Index is Json
@@ -41,6 +42,7 @@ action replace_index(replacement: Index, notice: Text) {
 
 pub view PastedIndex() {
   live is_sample = @index.text == sample_text
+  live made_up = @entries.count(entry => sample_lines.has(entry.text))
 
   <div class="pasted stack">
     <label>
@@ -79,6 +81,9 @@ pub view PastedIndex() {
       }
       if @is_sample {
         <small class="muted">"This sample is made up. Clear it, and paste your own."</small>
+      } else if @made_up > 0 {
+        count = @made_up.with_noun("made-up entry", "made-up entries")
+        <small class="danger">"This index still has {count} from the sample."</small>
       }
     </div>
     <label>
