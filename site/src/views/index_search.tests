@@ -137,3 +137,12 @@ test "the warning counts the sample's entries, wherever they stand among real on
       == if from == to { "" } else { "This index still has {count} from the sample." }
   }
 }
+
+test "an entry to check by eye can be seen though a hundred come before it" {
+  tab = open_tab("/")
+  tab.type("The index", "")
+  tab.paste("The index", "?\n".repeat(100) + "-----, Mary")
+  tab.click(css(".unsearchable summary"))
+  tab.click("Show more")
+  expect tab.has_text(css(".unsearchable"), "Line 101: -----, Mary")
+}
