@@ -146,3 +146,14 @@ test "an entry to check by eye can be seen though a hundred come before it" {
   tab.click("Show more")
   expect tab.has_text(css(".unsearchable"), "Line 101: -----, Mary")
 }
+
+test "each entry to check by eye can be listed, however many there are" {
+  count = each(1, 100, 101, 200, 1001)
+  tab = open_tab("/")
+  tab.type("The index", "")
+  tab.paste("The index", "?\nLee\n".repeat(count))
+  tab.click(css(".unsearchable summary"))
+  while tab.is_visible("Show more") { tab.click("Show more") }
+  expect tab.texts(css(".unsearchable li"))
+    == List.filled_by(count, i => "Line {2 * i + 1}: ? (no surname in the letters A to Z)")
+}
