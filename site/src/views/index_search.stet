@@ -4,9 +4,6 @@ import ../coding/search { CodedEntry, Hit, search, tallies, targets_in }
 import ./hits_table { HitsTable }
 import ./pasted_index { PastedIndex }
 
-// The rest of the lines that couldn't be searched are only counted.
-const unsearchable_shown = 100
-
 pub view IndexSearch(comparisons: [Comparison], names: Both<Text>) {
   live hits = search(pasted_index.coded, targets_in(comparisons))
   live unsearchable = pasted_index.coded.filter(coded => coded.is_unsearchable())
@@ -68,21 +65,27 @@ view CodesToLookUnder(comparison: Comparison, hits: [Hit]) {
 }
 
 view Unsearchable(entries: [CodedEntry]) {
-  <details class="unsearchable">
+  // The wrong layout can set a whole index aside, which would be slow to draw unasked.
+  var shown: Size = 100
+
+  <details class="unsearchable" tabindex="-1">
     <summary>
       "Check {entries.size.with_noun("entry", "entries")} by eye, which couldn't be fully searched"
     </summary>
     <ul>
-      for coded in entries.first_items(unsearchable_shown) key coded.entry.line {
+      for coded in entries.first_items(@shown) key coded.entry.line {
         <li>
           "Line {coded.entry.line}: {coded.entry.text} "
           <span class="muted">"({why_unsearchable(coded)})"</span>
         </li>
       }
-      if entries.size > unsearchable_shown {
-        <li>"And {(entries.size - unsearchable_shown).with_commas()} more."</li>
+      if entries.size > @shown {
+        <li>"And {(entries.size - @shown).with_commas()} more."</li>
       }
     </ul>
+    if entries.size > @shown {
+      <button class="small" on.click={@shown *= 2}>"Show more"</button>
+    }
   </details>
 }
 
