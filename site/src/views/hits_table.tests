@@ -119,3 +119,12 @@ test "a new spelling isn't left on a page of the list that it doesn't have" {
   tab.type("Second spelling", "")
   expect tab.texts(css("tbody .entry")) == ["Baker"]
 }
+
+test "narrowing by a year leaves out an entry that only has it as its line number" {
+  tab = open_tab("/")
+  tab.click("Clear the index")
+  tab.paste("The index", "\n".repeat(1849) + "Layton, 1901\nLayton, 1850")
+  tab.type("Narrow by name, year or code", "1850")
+  wait(1s)
+  expect tab.texts(css("tbody .entry")) == ["Layton, 1850"]
+}
