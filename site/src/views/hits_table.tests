@@ -128,3 +128,20 @@ test "narrowing by a year leaves out an entry that only has it as its line numbe
   wait(1s)
   expect tab.texts(css("tbody .entry")) == ["Layton, 1850"]
 }
+
+test "narrowing by any word in the table keeps just the rows whose entry or codes have it" {
+  tab = searched()
+  entries = tab.texts(css("tbody .entry"))
+  codes = tab.texts(css("tbody .shares"))
+  rows = List.filled_by(
+    entries.size,
+    i => (entries[i], "{entries[i]} {codes[2 * i]} {codes[2 * i + 1]}"),
+  )
+  cells = tab.texts(css("tbody td")).join(" ").replace(",", "").lower_ascii()
+  for word in Set.of(cells.words().list().map(it => Text(it))) {
+    tab.type("Narrow by name, year or code", word)
+    wait(1s)
+    kept = rows.filter(row => row.1.lower_ascii().contains(word)).map(row => row.0)
+    expect (word, tab.texts(css("tbody .entry"))) == (word, kept)
+  }
+}
