@@ -28,10 +28,10 @@ pub view HitsTable(hits: [Hit], names: Both<Text>) {
   live rows = hits.sorted_by(hit => -methods_of(hit).size).map(row_for)
   live columns = [
     data_table.column("entry", "Entry"),
-    data_table.column("line", "Line", numeric: true),
+    data_table.column("line", "Line", numeric: true, searchable: false),
     data_table.column("first", heading(names, :first), sortable: false),
     data_table.column("second", heading(names, :second), sortable: false),
-    data_table.column("found_by", "Found by"),
+    data_table.column("found_by", "Found by", searchable: false),
     data_table.column("surname", "Compare", sortable: false),
   ]
   live table = data_table.table(@rows, row => "{row.line}", @columns)

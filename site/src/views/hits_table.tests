@@ -132,7 +132,7 @@ test "narrowing by a year leaves out an entry that only has it as its line numbe
 test "narrowing by any word in the table keeps just the rows whose entry or codes have it" {
   tab = searched()
   entries = tab.texts(css("tbody .entry"))
-  codes = tab.texts(css("tbody .shares"))
+  codes = tab.texts(css("tbody .shares")).map(cell => cell.replace("none", ""))
   rows = List.filled_by(
     entries.size,
     i => (entries[i], "{entries[i]} {codes[2 * i]} {codes[2 * i + 1]}"),
