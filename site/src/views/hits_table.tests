@@ -145,3 +145,12 @@ test "narrowing by any word in the table keeps just the rows whose entry or code
     expect (word, tab.texts(css("tbody .entry"))) == (word, kept)
   }
 }
+
+test "a code that a spreadsheet would change as a number is marked as text in the download" {
+  code = each("078", "1E5")
+  tab = open_tab("/?first=Abel&second=Obel&method=sound_rules")
+  tab.type("Rule book", "ABEL, EBEL, OBEL = {code}")
+  tab.type("The index", "Ebel")
+  tab.click("Download this list")
+  expect tab.downloads()[0].text().lines()[1] == "1,Ebel,'{code},'{code},Sound rules"
+}
