@@ -113,7 +113,8 @@ fn heading(names: Both<Text>, side: Side) -> Text {
 }
 
 fn download(rows: [Row], names: Both<Text>) {
-  var out = csv.Writer.for_people(',')
+  // A code such as 078 is marked as text, or a spreadsheet would drop its zero.
+  var out = csv.Writer.for_people(',', columns: [:general, :words, :words, :words])
   out.write_row(["Line", "Entry", heading(names, :first), heading(names, :second), "Found by"])
   for row in rows {
     out.write_row(["{row.line}", row.entry, row.first, row.second, row.found_by])

@@ -152,5 +152,6 @@ test "a code that a spreadsheet would change as a number is marked as text in th
   tab.type("Rule book", "ABEL, EBEL, OBEL = {code}")
   tab.type("The index", "Ebel")
   tab.click("Download this list")
-  expect tab.downloads()[0].text().lines()[1] == "1,Ebel,'{code},'{code},Sound rules"
+  expect tab.downloads()[0].text().lines()[1]
+    == "\"1\",\"Ebel\",\"'{code}\",\"'{code}\",\"Sound rules\""
 }
