@@ -113,6 +113,12 @@ test "columns are split at tabs, or else at commas outside quotes" {
   expect surname_in(`"Bath, Avon",John,Smith`, :third_column) == "Smith"
 }
 
+test "ditto marks aren't taken for the quotes round a cell" {
+  expect surname_in(`", Smith, ", Boston`, :second_column) == "Smith"
+  expect surname_in(`", ", Smith, Boston`, :third_column) == "Smith"
+  expect surname_in(`", ", Mary, Boston`, :second_column) == ""
+}
+
 test "a given name isn't taken for a surname that's missing" {
   expect surname_in("-----, Mary", :surname_first) == ""
   expect surname_in("-----, Mary\t1850", :surname_first) == ""
