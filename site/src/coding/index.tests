@@ -316,3 +316,31 @@ test "Jr. after the surname never changes which spellings find an entry" (
     }
   }
 }
+
+// Each is one whole cell, as a clerk or a spreadsheet would write it.
+table OtherCell   | text: Str {
+  empty           | ""
+  word            | "Boston"
+  ditto           | `"`
+  two_dittos      | `" "`
+  three_dittos    | `" " "`
+  nickname        | `John "Jack"`
+  quoted          | `"Bath, Avon; England"`
+  quoted_blank    | `", Avon"`
+  quoted_nickname | `"""Jack"", or John"`
+}
+
+test "a surname is found in its column, whatever the other cells hold" (
+  first: OtherCell,
+  second: OtherCell,
+  surname: Surname,
+  rest: List<OtherCell>,
+  gap: Gap,
+) {
+  for column, layout in [Layout.surname_first, :second_column, :third_column] {
+    var cells: List<Text> = [first.text, second.text]
+    cells.insert(column, surname.text)
+    cells.append(rest.map(cell => Text(cell.text)))
+    expect surname_in(cells.join(gap.text), layout) == surname.text
+  }
+}
