@@ -84,18 +84,24 @@ fn with_brackets_emptied(line: Str) -> Text {
 fn cells_of(line: Str) -> List<Text> {
   if line.has('\t') { return line.split('\t').list().map(cell => Text(cell)) }
 
-  var cells = List<Text>(), cell = "", is_quoted = false
-  for char in line.chars {
-    if char == '"' { is_quoted = not is_quoted }
-    if char is ',' | ';' and not is_quoted {
-      cells.push(replace(edit cell, ""))
-    } else {
-      cell.push_char(char)
+  var cells = List<Text>(), start: Size = 0, is_quoted = false
+  for at, byte in line.bytes {
+    if byte == '"' { is_quoted = not is_quoted }
+    if byte is ',' | ';' and (not is_quoted or is_ditto(line[start..at], line[at..])) {
+      cells.push(line[start..at])
+      (start, is_quoted) = (at + 1, false)
     }
   }
 
-  cells.push(cell)
+  cells.push(line[start..])
   cells
+}
+
+// A quote that stands alone is a ditto mark, unless the next one closes it, as in ", Avon".
+fn is_ditto(cell: [u8], rest: [u8]) -> Bool {
+  if not cell.all(byte => byte is '"' | ' ') { return false }
+  (between, after_quote) = rest.cut('"')
+  after_quote is none or between.last() is some(',' | ';' | ' ')
 }
 
 // Leaves out a number or a mark before the name, and given names, a date or a note after it.
