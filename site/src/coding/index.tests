@@ -113,6 +113,12 @@ test "columns are split at tabs, or else at commas outside quotes" {
   expect surname_in(`"Bath, Avon",John,Smith`, :third_column) == "Smith"
 }
 
+test "a semicolon ends a name in a spreadsheet's cell too" {
+  expect surname_in("Smith; John\t1850", :surname_first) == "Smith"
+  expect surname_in("John Smith; Deed Book 4\t1850", :last_word) == "Smith"
+  expect surname_in(`"John Smith; Deed Book 4",1850`, :last_word) == "Smith"
+}
+
 test "ditto marks aren't taken for the quotes round a cell" {
   expect surname_in(`", Smith, ", Boston`, :second_column) == "Smith"
   expect surname_in(`", ", Smith, Boston`, :third_column) == "Smith"
