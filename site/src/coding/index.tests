@@ -350,3 +350,19 @@ test "a surname is found in its column, whatever the other cells hold" (
     expect surname_in(cells.join(gap.text), layout) == surname.text
   }
 }
+
+test "an entry is read the same in a spreadsheet's cell as on a line of its own" (
+  given: GivenNames,
+  surname: Surname?,
+  suffixes: List<Suffix>,
+  aside: Aside,
+) {
+  name = "{surname?.text else "-----"}{written(suffixes)}{aside.text}"
+  for layout in [Layout.surname_first, :first_word, :last_word] {
+    for gap in [Gap.comma, :semicolon] {
+      line = line_in(layout, given.text, name, gap)
+      expect surname_in("{line}\t1850", layout) == surname_in(line, layout)
+      expect surname_in("\"{line}\",1850", layout) == surname_in(line, layout)
+    }
+  }
+}
