@@ -32,7 +32,7 @@ always shown and downloaded whole.
 
 - **Cells** are split at tabs, or in a line with no tab, at commas and semicolons outside quotes. A
   quote that stands alone is a ditto mark. A name begins at its cell's first letter, and ends at a
-  comma, a slash, a digit or a round bracket.
+  comma, a semicolon, a slash, a digit or an opening round bracket.
 - **The suffixes** are Jr, Sr, Jun, Junr, Sen, Senr, Esq, II, III and IV, in capitals or not, with
   or without a full stop. Jr is passed over anywhere after a name's first word.
 - **"Smith, John" and the two columns** take the name in their cell. It also ends before a square

@@ -106,7 +106,8 @@ fn is_ditto(cell: [u8], rest: [u8]) -> Bool {
 
 // Leaves out a number or a mark before the name, and given names, a date or a note after it.
 fn name_in(cell: Str) -> Str {
-  (_, from_name) = unicode.split_prefix_where(cell.cut(',').0, char => not unicode.is_letter(char))
+  first_part = cell.cut(',').0.cut(';').0
+  (_, from_name) = unicode.split_prefix_where(first_part, char => not unicode.is_letter(char))
   (name, _) = unicode.split_prefix_where(from_name, char => char is not '(' | '/' | '0'..='9')
   without_marks(name)
 }
