@@ -102,6 +102,19 @@ test "a surname in a column may be all in round brackets" {
   expect surname_in("12, John, (Smith) Jr.", :third_column) == "Smith"
 }
 
+test "a suffix isn't taken for the surname because of the marks round either" {
+  expect surname_in("12, John, (Smith) Sr.", :third_column) == "Smith"
+  expect surname_in("12, John, (Smith) [sic]", :third_column) == "Smith"
+  expect surname_in("John Smith [Sr.]", :last_word) == "Smith"
+  expect surname_in("JOHN SMITH SR.: B. 1850", :last_word) == "SMITH"
+  expect surname_in("John Smith [sic] Sr.", :last_word) == "Smith"
+}
+
+test "an entry whose surname could only be read as a suffix has none" {
+  expect surname_in("(John Smith) Sr.", :last_word) == ""
+  expect surname_in("----- Smith Sr.", :last_word) == ""
+}
+
 test "the first word is taken as it stands, whatever follows it" {
   expect surname_in("Smith Jr. John", :first_word) == "Smith"
   expect surname_in("(Jones) Smith Mary", :first_word) == "Jones)"
