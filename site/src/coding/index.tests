@@ -379,3 +379,33 @@ test "an entry is read the same in a spreadsheet's cell as on a line of its own"
     }
   }
 }
+
+table Marks | before: Str | after: Str {
+  bare      | ""          | ""
+  square    | "["         | "]"
+  doubted   | ""          | "?"
+  colon     | ""          | ":"
+  after_sic | "[sic] "    | ""
+}
+
+test "a surname is found, whatever marks are round its suffix" (
+  given: GivenNames,
+  surname: Surname,
+  suffix: Suffix,
+  marks: Marks,
+  gap: Gap,
+) {
+  marked = "{marks.before}{written([suffix]).trim()}{marks.after}"
+  for layout in [Layout.surname_first, :last_word, :second_column, :third_column] {
+    if layout == :last_word and is_taken_for_suffix(given, surname) { continue }
+    expect surname_in(line_in(layout, given.text, "{surname.text} {marked}", gap), layout)
+      == surname.text
+  }
+
+  // These are surnames too, so the brackets before them are taken for a maiden name.
+  if suffix.word is :sen | :jun | :ii | :iv { return }
+  for layout in [Layout.surname_first, :second_column, :third_column] {
+    expect surname_in(line_in(layout, given.text, "({surname.text}) {marked}", gap), layout)
+      == surname.text
+  }
+}
