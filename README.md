@@ -44,11 +44,12 @@ always shown and downloaded whole.
 - **"John Smith"** reads the name in the first cell, but passes over words in round brackets, so
   `Mary (Jones) Smith` is Smith. Only a bracket that's never closed ends the name. Then, if two or
   more words have a capital, any words after the last of those are a note, such as `m. 1850` or
-  `et al`, and are left off. So are suffixes, "b." and "d.", so long as two words remain. The
-  surname is the last word, with any particles such as "van der".
+  `et al`, and are left off. So are suffixes, "b.", "d." and "sic", with any marks round them, so
+  long as two words remain. The surname is the last word, with any particles such as "van der".
 
 Words that are passed over or left off aren't searched, so Jones doesn't find that Mary. An entry
-with nothing left, such as `(John Smith)`, is set aside to check by eye.
+with nothing left, such as `(John Smith)`, is set aside to check by eye. In "John Smith", so is one
+whose surname would be sic or a suffix, apart from Sen, Jun, Ii and Iv, which are surnames too.
 
 These rules have limits, and an entry that's misread isn't set aside to check by eye. In "John Smith":
 

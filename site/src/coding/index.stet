@@ -63,8 +63,11 @@ fn in_column(line: Str, position: Int) -> Text {
   surname_alone(cells_of(line).get(position) else return "")
 }
 
-// A name that's all in brackets leaves nothing behind, or only its Jr.
-fn is_missing(surname: Str) -> Bool { surname.is_empty() or after_junior(surname) == "" }
+// Sen, Jun, Ii and Iv aren't here, since they're surnames too.
+const never_surnames: List<Text> = ["esq", "iii", "jr", "junr", "senr", "sic", "sr"]
+
+// A name that's all in brackets leaves nothing behind, or only what followed it.
+fn is_missing(surname: Str) -> Bool { surname.is_empty() or never_surnames.has(bare(surname)) }
 
 // This comes before a line is split into cells, since "(Jones, widow)" has a comma in it. A round
 // bracket that isn't closed before the next tab is left as it is.
@@ -127,10 +130,9 @@ fn surname_alone(cell: Str) -> Text {
   joined_without_junior(words.first_items(last + 1))
 }
 
-fn is_suffix_or_mark(word: Str) -> Bool {
-  bare = without_marks(word).lower_ascii()
-  bare.is_empty() or suffixes.has(bare)
-}
+fn is_suffix_or_mark(word: Str) -> Bool { bare(word).is_empty() or suffixes.has(bare(word)) }
+
+fn bare(word: Str) -> Text { without_marks(word).lower_ascii() }
 
 // Jr. must never change how an entry is read, so it's left out even where other words follow it.
 // As the first word it stays, since there it may be someone's initials.
@@ -160,17 +162,17 @@ const particles: List<Text> = [
   "van", "von",
 ]
 
-// These are "b. 1850" and "d. 1910", which have lost their years by now.
-const date_marks: List<Text> = ["b", "d"]
+// "b. 1850" and "d. 1910" have lost their years by now.
+const remarks: List<Text> = ["b", "d", "sic"]
 
 // Particles stay with the surname, as in Jan van der Berg, and a suffix such as Jr. is left off.
 fn after_given_names(cell: Str) -> Text {
   name = without_note(joined_without_junior(unicode.words(name_in(cell))))
   var words = unicode.words(name)
-  while words.size > 2 and is_left_off(plain(words[words.size - 1])) { words.pop() }
+  while words.size > 2 and is_left_off(bare(words[words.size - 1])) { words.pop() }
 
   var start = max(words.size - 1, 0)
-  while start > 1 and particles.has(plain(words[start - 1])) { start -= 1 }
+  while start > 1 and is_particle(words[start - 1]) { start -= 1 }
   words[start..].map(word => Text(word)).join(" ")
 }
 
@@ -186,6 +188,7 @@ fn without_note(name: Str) -> Text {
 
 fn has_capital(word: Str) -> Bool { word.chars.any(unicode.is_upper) }
 
-fn is_left_off(word: Text) -> Bool { suffixes.has(word) or date_marks.has(word) }
+fn is_left_off(word: Text) -> Bool { suffixes.has(word) or remarks.has(word) }
 
-fn plain(word: Str) -> Text { word.trim_suffix(".").lower_ascii() }
+// Its other marks count here, since "Mac" in quotes is a nickname.
+fn is_particle(word: Str) -> Bool { particles.has(word.trim_suffix(".").lower_ascii()) }
