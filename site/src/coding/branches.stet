@@ -11,13 +11,14 @@ pub type Trail { pub readonly steps: List<Step>, pub readonly codes: List<Text> 
   claim @codes.all_distinct(code => code)
   claim not outgrows_limit(@steps)
 
-// Whether there are more than `max_codes` different codes after some of the steps.
+// Whether there are more than 500 different codes after some of the steps. The number is written
+// again here, so that a slip in `max_codes` can't change what's claimed too.
 pub spec fn outgrows_limit(steps: [Step]) -> Bool {
   any count in 0..=steps.size { has_too_many_codes(steps[..count]) }
 }
 
 pub spec fn has_too_many_codes(steps: [Step]) -> Bool {
-  any codes: List<Text> { codes.size > max_codes and are_codes_of(codes, steps) }
+  any codes: List<Text> { codes.size > 500 and are_codes_of(codes, steps) }
 }
 
 pub spec fn are_codes_of(codes: [Text], steps: [Step]) -> Bool {

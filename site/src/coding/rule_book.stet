@@ -100,6 +100,11 @@ fn RuleBook.add_line(edit self, written: Str, line: Size) {
 
   claim accounts_for(self, written, line)
 
+  // Each rule is dealt with once, so none is both kept and reported as a repeat of itself.
+  claim if read_line(written, line) returns given {
+    @rules.size + @problems.size == old @rules.size + old @problems.size + given.size
+  }
+
   rules = read_line(written, line) catch mistake {
     @problems.push(Problem { line, mistake })
     return
@@ -120,6 +125,7 @@ fn RuleBook.add(edit self, rule: Rule) {
   }
 
   claim is_kept_or_reported(rule, self)
+  claim @rules.size + @problems.size == old @rules.size + old @problems.size + 1
 
   // A rule is reported as a repeat only if there's one like it already, which stays as it is.
   claim if any kept in old @rules { are_alike(kept, rule) } {
