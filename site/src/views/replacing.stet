@@ -30,7 +30,7 @@ pub view OpenButton(children: view(), on.text: Text) {
 // replaces a text too, which may have been worked on since, so it has to be offered back as well.
 pub fn offer_swap(notice: Str, is_undone: Bool, duration: Duration) -> Bool {
   if is_undone {
-    await toasts.show_with_button("Undone: {notice}", "Redo", duration: duration)
+    await toasts.show_with_button("The change was undone.", "Redo", duration: duration)
   } else {
     await toasts.show_with_button(notice, "Undo", duration: duration)
   }
