@@ -12,18 +12,21 @@ It's written in Stet, whose pages are experimental. It has been tried only in Ch
    by which codes. The address holds the spellings, so a comparison can be bookmarked.
 2. **Step through them** with Replay, the slider, the arrow keys or a click on a column. The ledger
    lines up the letters, and the map shows the codes forking. "Go to where they part" rewinds to the
-   step at which a match became impossible.
+   first step after which the codes so far rule out a match.
 3. **Edit the sound rules** under their tab. A line such as `CH = K or SH` has two readings, `KN-`
-   applies only at the start of a name, `-MB` only at the end, and `silent` writes nothing.
+   applies only at the start of a name, `-MB` only at the end, and `silent` writes nothing. To
+   leave that field by the keyboard, press Escape and then Tab.
 4. **Paste an index,** with one entry on each line, and say where the surname is. The entries that
    share a code are listed with those codes, and can be downloaded or stepped through.
 
 The rules and the index are kept in the browser. The starter rules and the sample index were made
-up for this page, and a society will want its own.
+up for this page, and a society will want its own. The page warns while the index has any of the
+sample's entries.
 
 Opening a file, restoring the rules or clearing the index offers Undo, which in turn offers Redo.
 The offer lasts 20 seconds for the index, and for the rules until it's dismissed. A reload ends it,
-and so does a change to that text in another tab, so download the rules to keep a copy.
+and so does a change to that text in another tab, so download the rules to keep a copy. A browser
+that crashes can also lose the latest edits.
 
 ## How an entry's surname is found
 
@@ -58,6 +61,16 @@ These rules have limits, and an entry that's misread isn't set aside to check by
   capital isn't counted, so that Jr. never changes which spellings find an entry.
 - `Amartya Kumar Sen` is read as Kumar, since Sen looks like a suffix.
 - `Mary Smith [Jones]` is read as Jones, just as `Mary [Smith]` is read as Smith.
+- `Mary Della Smith` is read as Della Smith, since Della looks like a particle.
+- `JOHN SMITH M. 1850` and `John Smith M.D.` are read as M and MD, since those have capitals.
+- `Mary -----`, `Mary (Smith)` and `John /Smith/` are read as their given names.
+
+In the other layouts:
+
+- "Smith John" reads `van der Berg Jan` as van, and `----- Mary` or `" Mary` as Mary.
+- "Smith, John" and the columns read all of `Smith or Smyth` or `Smith Snr` as one surname. So they
+  do `(Jones) Smith`, except in the third column, since it can't be told from `(Van) Dyke`.
+- A ditto is never filled in from the line above, and `do., Mary` is read as Do.
 
 ## The rules that it keeps
 
@@ -81,6 +94,8 @@ and start from a name's letters. That it passes in the right values and draws th
   It then gives a rule for each group, with that group's place and just the line's readings. Each
   such rule is kept or reported as a repeat, any other line is reported, and no rule comes from
   anywhere else. Taking off notes and capitals, and which mistake is named, are only tested.
+- **Working out where to mark the mistakes takes steps in proportion to the rule book's size.**
+  Reading and drawing a long one are only tested.
 - **Two names are offered as a match only when they share a code,** and always when they do, unless
   one is refused. Each side has the codes of its own spelling. A match holds just the codes that
   they share, and has at least one.
@@ -138,6 +153,7 @@ table of entries and its download, saving, and all that's drawn.
 - The map draws up to 48 codes, of up to 40 symbols. Beyond that they're only listed.
 - An entry is stepped through beside the first spelling if it matches that, and otherwise the
   second. It opens on the sound rules if they match those two, and otherwise on Soundex.
+- In the download, a code such as 078 gets a ' before it, so that a spreadsheet keeps its zero.
 - An index of 20,000 lines took from one to one and a half seconds to search when it was pasted,
   depending on its layout, and under a tenth of a second for each change to a spelling. That was
   measured by hand.
