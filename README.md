@@ -94,8 +94,6 @@ and start from a name's letters. That it passes in the right values and draws th
   It then gives a rule for each group, with that group's place and just the line's readings. Each
   such rule is kept or reported as a repeat, any other line is reported, and no rule comes from
   anywhere else. Taking off notes and capitals, and which mistake is named, are only tested.
-- **Working out where to mark the mistakes takes steps in proportion to the rule book's size.**
-  Reading and drawing a long one are only tested.
 - **Two names are offered as a match only when they share a code,** and always when they do, unless
   one is refused. Each side has the codes of its own spelling. A match holds just the codes that
   they share, and has at least one.

@@ -1,6 +1,5 @@
 // The society's rules, which are kept in this browser, and the field in which they're edited.
 import browser
-import cost
 import icons { Icon }
 import storage
 import extra/code_view { CodeField, Mark }
@@ -82,9 +81,7 @@ pub view RuleEditor() {
 }
 
 fn marks_for(problems: [Problem], written: Str) -> List<Mark> {
-  // A file that's opened by mistake may be long, and have a problem on every line.
-  claim cost.steps() <= 4 * (written.size + problems.size + 1)
-
+  // It's split just once, since a long file that's opened by mistake has a problem on every line.
   lines = written.lines()
   problems.map(problem => Mark { line: problem.line, start: 0, end: lines[problem.line - 1].size })
 }

@@ -110,3 +110,11 @@ test "a long index that's opened as the rules by mistake doesn't freeze the page
   tab.click(css(".toast button", text: "Undo"))
   expect tab.value("Rule book") == starter_text
 }
+
+// Work that grew with the square of the lines would run far past a test's time limit.
+test "a very long rule book is read and marked, whatever is wrong with its lines" {
+  line = each("Smith", "= K", "C3 = K", "C =", "C = ?", "C = K S", "A = K")
+  written = "A = B\n" + "{line}\n".repeat(100_000)
+  expect marks_for(read_rule_book(written).problems, written)
+    == List.filled_by(100_000, i => Mark { line: i + 2, start: 0, end: line.size })
+}
