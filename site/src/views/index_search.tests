@@ -1,4 +1,5 @@
 import test_tabs { BrowserTab, css, open_tab, wait }
+import ../coding/index { Layout }
 
 with test_tabs
 
@@ -156,4 +157,80 @@ test "each entry to check by eye can be listed, however many there are" {
   while tab.is_visible("Show more") { tab.click("Show more") }
   expect tab.texts(css(".unsearchable li"))
     == List.filled_by(count, i => "Line {2 * i + 1}: ? (no surname in the letters A to Z)")
+}
+
+fn searched(spelling: Str, layout: Layout, lines: [Str]) -> BrowserTab {
+  tab = open_tab("/?first={spelling}&second=")
+  tab.type("The index", "")
+  tab.type("Where the surname is", layout.name)
+  tab.paste("The index", lines.join("\n"))
+  tab
+}
+
+// Opens each group of the net, and gives its heading and then its entries.
+fn groups(tab: BrowserTab) -> List<Text> {
+  for heading in tab.texts(css(".net summary")) { tab.click(heading) }
+  tab.texts(css(".net summary, .net li"))
+}
+
+test "an entry whose surname is misread is listed to check by eye, but isn't counted as found" {
+  tab = searched("Smyth", :last_word, [
+    "John Smith of Boston",
+    "Mary Della Smith",
+    "JOHN SMITH M. 1850",
+    "John Smith (1820-1890) Oak Hill Cemetery",
+    "Ann Smith",
+    "Tom Jones, witness Smith",
+  ])
+  expect found(tab) == "1 of 6 entries found"
+  expect tab.texts(css("tbody .line")) == ["5"]
+  expect tab.texts(css(".look-under li")) == ["S530 1 entry", "SMT 1 entry"]
+  expect groups(tab) == [
+    "Smith 4 entries S530 SMT",
+    "Line 1: John Smith of Boston",
+    "Line 2: Mary Della Smith",
+    "Line 3: JOHN SMITH M. 1850",
+    "Line 4: John Smith (1820-1890) Oak Hill Cemetery",
+  ]
+  tab.click("Download this list")
+  expect tab.downloads()[0].text().lines()[1..].map(line => Text(line.cut(',').0)) == ["5"]
+}
+
+test "an entry is listed under each word that shares a code, apart from Jr and initials" {
+  tab = searched("Moore", :last_word, [
+    "Mary Baker",
+    "Mary Moore of Boston",
+    "Mary Moore",
+    "John M. Smith Jr.",
+  ])
+  expect tab.texts(css("tbody .line")) == ["3"]
+  expect groups(tab) == [
+    "Mary 2 entries M600 MR",
+    "Line 1: Mary Baker",
+    "Line 2: Mary Moore of Boston",
+    "Moore 1 entry M600 MR",
+    "Line 2: Mary Moore of Boston",
+  ]
+  for spelling in ["Jury", "May"] {
+    tab.type("First spelling", spelling)
+    expect found(tab) == "0 of 4 entries found" and tab.count(css(".net")) == 0
+    expect tab.has_text(css(".no-hits"), "No entry shares a code")
+  }
+}
+
+test "while entries are listed to check by eye, the page doesn't say that none shares a code" {
+  tab = searched("Smyth", :surname_first, [
+    "(Jones) Smith, Mary",
+    "Smith or Smyth, John",
+    "Baker, Smith",
+  ])
+  expect found(tab) == "0 of 3 entries found"
+  expect not tab.screen().contains("No entry shares a code")
+  expect groups(tab) == [
+    "Smith 2 entries S530 SMT",
+    "Line 1: (Jones) Smith, Mary",
+    "Line 2: Smith or Smyth, John",
+    "Smyth 1 entry S530 SMT",
+    "Line 2: Smith or Smyth, John",
+  ]
 }
