@@ -159,7 +159,7 @@ test "each entry to check by eye can be listed, however many there are" {
     == List.filled_by(count, i => "Line {2 * i + 1}: ? (no surname in the letters A to Z)")
 }
 
-fn searched(spelling: Str, layout: Layout, lines: [Str]) -> BrowserTab {
+fn searched(spelling: Str, layout: Layout, lines: [Text]) -> BrowserTab {
   tab = open_tab("/?first={spelling}&second=")
   tab.type("The index", "")
   tab.type("Where the surname is", layout.name)
@@ -233,4 +233,66 @@ test "while entries are listed to check by eye, the page doesn't say that none s
     "Smyth 1 entry S530 SMT",
     "Line 2: Smith or Smyth, John",
   ]
+}
+
+// Each of these can hide a surname that stands beside it.
+table Neighbor | text: Str {
+  given        | " Mary "
+  particle     | " della "
+  place        | " of Boston "
+  initials     | " M.D. "
+  suffix       | " Snr "
+  year         | " 1850 "
+  slash        | "/"
+  hyphen       | "-"
+  round        | "(Jones)"
+  round_comma  | " (Jones, widow) "
+  square       | " [Jones] "
+}
+
+table Writing | text: Str {
+  plain       | "Smith"
+  lower       | "smith"
+  capitals    | "SMYTHE"
+  guessed     | "Sm[i]th"
+  square      | "[Smith]"
+  round       | "(Smith)"
+  in_note     | "(see Jones; Smith)"
+  nickname    | `"Smith"`
+  apostrophe  | "S’mith"
+  accented    | "Smi\u{308}th"
+}
+
+data Cell { before: List<Neighbor>, smith: Writing, after: List<Neighbor> }
+
+test "a Smith anywhere in the surname's cell is found, or listed with the codes" (
+  cells: List<Cell>,
+  layout: Layout,
+  has_tabs: Bool,
+) {
+  set_time_limit(120s)
+  lines = cells.first_items(20).map(cell => {
+    var columns: List<Text> = ["12", "Ann", "1850"]
+    columns.insert(
+      match layout {
+        :second_column => 1
+        :third_column => 2
+        else => 0
+      },
+      cell.before.map(it => Text(it.text)).join("")
+        + cell.smith.text
+        + cell.after.map(it => Text(it.text)).join(""),
+    )
+    columns.join(if has_tabs { "\t" } else { ", " })
+  })
+
+  tab = searched("Smyth", layout, lines)
+  in_table = tab.texts(css("tbody .line"))
+  listed = groups(tab)
+  for i, line in lines {
+    is_listed = listed.any(it => it.starts_with("Line {i + 1}: "))
+    expect (line, is_listed) == (line, not in_table.has("{i + 1}"))
+  }
+
+  expect tab.texts(css(".net summary")).all(heading => heading.ends_with(" S530 SMT"))
 }
