@@ -1,5 +1,6 @@
 // Reads a pasted index, which has an entry on each line, and finds each entry's surname.
 import unicode
+import ./words { words_in }
 
 pub table Layout | label: Str {
   surname_first  | "Smith, John (before the first comma or tab)"
@@ -9,8 +10,9 @@ pub table Layout | label: Str {
   third_column   | "12, John, Smith (the third column)"
 }
 
-// `line` counts from 1, and `surname` is empty if none was found.
-pub data Entry { key line: Size, text: Text, surname: Text }
+// `line` counts from 1, and `surname` is empty if none was found. `words` are those in the
+// surname's cell, any of which may be the real surname.
+pub data Entry { key line: Size, text: Text, surname: Text, words: List<Text> }
 
 pub fn entries_in(index: Str, layout: Layout) -> List<Entry> {
   spec lines = index.lines()
@@ -22,6 +24,7 @@ pub fn entries_in(index: Str, layout: Layout) -> List<Entry> {
       and entry.text == unicode.trim(lines[entry.line - 1])
       and entry.text != ""
       and entry.surname == surname_in(lines[entry.line - 1], layout)
+      and entry.words == words_in(surname_cell(lines[entry.line - 1], layout))
   }
 
   claim every position, line in lines {
@@ -36,7 +39,8 @@ pub fn entries_in(index: Str, layout: Layout) -> List<Entry> {
   for position, line in index.lines() {
     text = unicode.trim(line)
     if text.is_empty() { continue }
-    entries.push(Entry { line: position + 1, text, surname: surname_in(line, layout) })
+    words = words_in(surname_cell(line, layout))
+    entries.push(Entry { line: position + 1, text, surname: surname_in(line, layout), words })
   }
 
   entries
@@ -81,6 +85,34 @@ fn with_brackets_emptied(line: Str) -> Text {
   }
 
   Text.from_chars(kept)
+}
+
+// The cell is taken whole, so it runs on past a comma in round brackets.
+fn surname_cell(line: Str, layout: Layout) -> Text {
+  column = match layout {
+    :surname_first | :first_word | :last_word => 0
+    :second_column => 1
+    :third_column => 2
+  }
+
+  cells_of(with_brackets_unbroken(line)).get(column) else (cells_of(line).get(column) else "")
+}
+
+// Puts a space for each mark in closed round brackets that could have a say in where a cell ends.
+fn with_brackets_unbroken(line: Str) -> Text {
+  var chars = List<Char>(), marks = List<Size>(), open_brackets = List<Size>()
+  for char in line.chars {
+    if char == ')' and open_brackets.pop() is some(marks_before) {
+      while marks.size > marks_before and marks.pop() is some(at) { chars[at] = ' ' }
+    }
+
+    if char is ',' | ';' | '"' { marks.push(chars.size) }
+    if char == '(' { open_brackets.push(marks.size) }
+    if char == '\t' { open_brackets.clear() }
+    chars.push(char)
+  }
+
+  Text.from_chars(chars)
 }
 
 // A spreadsheet pastes its cells with tabs between them, and then a comma is just part of a cell.
