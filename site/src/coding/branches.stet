@@ -45,6 +45,20 @@ pub fn Trail.codes_so_far(self, count: Size) -> List<Text> {
   codes_after(@steps[..count]) else panic("a trail's first steps have no more codes than it has")
 }
 
+// Those of `sought` that the steps can spell. It drops a branch as soon as that can't become one of
+// them, so it's quick, and never has to refuse a name for having too many codes.
+pub fn codes_among(sought: [Text], steps: [Step]) -> List<Text> {
+  claim every code: Text { result.has(code) == (sought.has(code) and spells(steps, code)) }
+
+  var codes: List<Text> = [""]
+  for step in steps {
+    codes = branch(codes, step.readings).filter(code => sought.any(it => it.starts_with(code)))
+    if codes.is_empty() { return [] }
+  }
+
+  sought.filter(code => codes.has(code))
+}
+
 fn codes_after(steps: [Step]) -> List<Text>? {
   claim if result is some(codes) {
     codes.all_distinct(code => code) and every code: Text { codes.has(code) == spells(steps, code) }

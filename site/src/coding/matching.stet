@@ -3,7 +3,7 @@ import ./branches { Trail, max_codes, outgrows_limit }
 import ./letters { Letter }
 import ./sound_rules { Rule, steps_for }
 import ./soundex
-import ./steps { spells, ways_to_read }
+import ./steps { Step, spells, ways_to_read }
 
 pub table Method | title: Str {
   soundex        | "Soundex"
@@ -44,9 +44,13 @@ pub fn trail_of(name: [Letter], method: Method, rules: [Rule]) -> Trail? {
 
   claim (result is none) == (method == :sound_rules and outgrows_limit(steps_for(name, rules)))
 
+  Trail.of(steps_by(method, rules, name))
+}
+
+pub fn steps_by(method: Method, rules: [Rule], name: [Letter]) -> List<Step> {
   match method {
-    :soundex => Trail.of(soundex.work_out(name)?.steps else [])
-    :sound_rules => Trail.of(steps_for(name, rules))
+    :soundex => soundex.work_out(name)?.steps else []
+    :sound_rules => steps_for(name, rules)
   }
 }
 

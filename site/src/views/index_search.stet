@@ -1,11 +1,15 @@
 // The codes to look under, and what they find in the pasted index.
 import ../coding/comparison { Both, Comparison }
+import ../coding/net { cast_net }
 import ../coding/search { CodedEntry, Hit, search, tallies, targets_in }
 import ./hits_table { HitsTable }
+import ./net_groups { NetGroups }
 import ./pasted_index { PastedIndex }
 
 pub view IndexSearch(comparisons: [Comparison], names: Both<Text>) {
-  live hits = search(pasted_index.coded, targets_in(comparisons))
+  live targets = targets_in(comparisons)
+  live hits = search(pasted_index.coded, @targets)
+  live groups = cast_net(pasted_index.words, @targets, @hits)
   live unsearchable = pasted_index.coded.filter(coded => coded.is_unsearchable())
 
   <section class="sheet stack" aria-labelledby="search-title">
@@ -20,9 +24,10 @@ pub view IndexSearch(comparisons: [Comparison], names: Both<Text>) {
       </div>
     </div>
     if not @unsearchable.is_empty() { <Unsearchable entries={@unsearchable}/> }
+    if not @groups.is_empty() { <NetGroups groups={@groups}/> }
     if not @hits.is_empty() {
       <HitsTable hits={@hits} names={names}/>
-    } else if not pasted_index.coded.is_empty() {
+    } else if @groups.is_empty() and not pasted_index.coded.is_empty() {
       <p class="empty no-hits">
         "No entry shares a code with these spellings. Check where the surname is, or try another spelling."
       </p>

@@ -235,64 +235,48 @@ test "while entries are listed to check by eye, the page doesn't say that none s
   ]
 }
 
-// Each of these can hide a surname that stands beside it.
-table Neighbor | text: Str {
-  given        | " Mary "
-  particle     | " della "
-  place        | " of Boston "
-  initials     | " M.D. "
-  suffix       | " Snr "
-  year         | " 1850 "
-  slash        | "/"
-  hyphen       | "-"
-  round        | "(Jones)"
-  round_comma  | " (Jones, widow) "
-  square       | " [Jones] "
+test "groups start closed, and open and close one by one, by the mouse or the keys" {
+  tab = searched("Moore", :last_word, ["Mary Baker", "Tom Moore of Boston"])
+  expect tab.count(css(".net li")) == 0 and tab.count(css(".net details[open]")) == 0
+  tab.click("Moore 1 entry M600 MR")
+  expect tab.texts(css(".net li")) == ["Line 2: Tom Moore of Boston"]
+  tab.press_in("Mary 1 entry M600 MR", "enter")
+  tab.click("Moore 1 entry M600 MR")
+  expect tab.texts(css(".net li")) == ["Line 1: Mary Baker"]
 }
 
-table Writing | text: Str {
-  plain       | "Smith"
-  lower       | "smith"
-  capitals    | "SMYTHE"
-  guessed     | "Sm[i]th"
-  square      | "[Smith]"
-  round       | "(Smith)"
-  in_note     | "(see Jones; Smith)"
-  nickname    | `"Smith"`
-  apostrophe  | "S’mith"
-  accented    | "Smi\u{308}th"
+test "the groups follow the second spelling and the rules too" {
+  tab = searched("", :last_word, ["Ann Pach of Bath"])
+  tab.type("Second spelling", "Bach")
+  expect groups(tab) == []
+  tab.click(css(".verdict-sound_rules"))
+  tab.type("Rule book", "P = B")
+  expect groups(tab) == ["Pach 1 entry BACH", "Line 1: Ann Pach of Bath"]
 }
 
-data Cell { before: List<Neighbor>, smith: Writing, after: List<Neighbor> }
+test "each entry in a group can be listed whole, however many there are" {
+  count = each(100, 101, 401)
+  entry = "Mary Baker, {"a long note ".repeat(20)}ends here"
+  tab = searched("Moore", :last_word, List.filled(count, entry))
+  tab.click("Mary {count} entries M600 MR")
+  while tab.is_visible("Show more") { tab.click("Show more") }
+  expect tab.texts(css(".net li")) == List.filled_by(count, i => "Line {i + 1}: {entry}")
+}
 
-test "a Smith anywhere in the surname's cell is found, or listed with the codes" (
-  cells: List<Cell>,
-  layout: Layout,
-  has_tabs: Bool,
-) {
+test "each group can be listed, however many there are" {
+  words = List.filled_by(each(100, 101, 201), i => "M{"a".repeat(i % 20)}r{"e".repeat(i / 20 + 1)}")
+  tab = searched("Moore", :last_word, words.map(word => "{word} Baker"))
+  while tab.is_visible("Show more words") { tab.click("Show more words") }
+  expect tab.texts(css(".net summary")) == words.map(word => "{word} 1 entry M600 MR")
+}
+
+test "in 20,000 lines, the Marys don't bury a Moore, and aren't drawn at each keystroke" {
   set_time_limit(120s)
-  lines = cells.first_items(20).map(cell => {
-    var columns: List<Text> = ["12", "Ann", "1850"]
-    columns.insert(
-      match layout {
-        :second_column => 1
-        :third_column => 2
-        else => 0
-      },
-      cell.before.map(it => Text(it.text)).join("")
-        + cell.smith.text
-        + cell.after.map(it => Text(it.text)).join(""),
-    )
-    columns.join(if has_tabs { "\t" } else { ", " })
-  })
-
-  tab = searched("Smyth", layout, lines)
-  in_table = tab.texts(css("tbody .line"))
-  listed = groups(tab)
-  for i, line in lines {
-    is_listed = listed.any(it => it.starts_with("Line {i + 1}: "))
-    expect (line, is_listed) == (line, not in_table.has("{i + 1}"))
-  }
-
-  expect tab.texts(css(".net summary")).all(heading => heading.ends_with(" S530 SMT"))
+  lines = List.filled(19_999, Text("Mary Baker")) + [Text("Tom Moore of Boston")]
+  tab = searched("", :last_word, lines)
+  for typed in ["M", "Mo", "Moo", "Moor", "Moore"] { tab.type("First spelling", typed) }
+  expect tab.count(css(".net li")) == 0
+  tab.click("Moore 1 entry M600 MR")
+  expect tab.texts(css(".net summary, .net li"))
+    == ["Mary 19,999 entries M600 MR", "Moore 1 entry M600 MR", "Line 20000: Tom Moore of Boston"]
 }

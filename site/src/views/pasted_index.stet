@@ -3,6 +3,7 @@ import icons { Icon }
 import json { Json }
 import storage
 import ../coding/index { Layout, entries_in }
+import ../coding/net { code_words }
 import ../coding/search { code_entry }
 import ./replacing { OpenButton, offer_swap }
 import ./rule_editor
@@ -17,6 +18,7 @@ live saved = storage.slot("index", Index {}, on.outside_change: load())
 var index: Index = @saved.value
 live entries = entries_in(@index.text, @index.layout)
 pub live coded = @entries.map(entry => code_entry(entry, rule_editor.book.rules))
+pub live words = code_words(@entries, rule_editor.book.rules)
 
 // An Undo that's still on offer is withdrawn, since it would erase what another tab has just saved.
 fn load() {

@@ -1,0 +1,112 @@
+import ./comparison { Both, compare }
+import ./helpers { Piece, name_from, trail }
+import ./index { Layout, entries_in }
+import ./rule_book { read_rule_book, starter_text }
+import ./search { code_entry, search, targets_in }
+
+const rules = read_rule_book(starter_text).rules
+
+// The lines that are found, and each group as its word, its codes and its lines.
+data Shown { found: List<Size>, groups: List<Text> }
+
+fn shown(index: Str, first: Str, second: Str = "", layout: Layout = :last_word) -> Shown {
+  names = Both { first: Text(first), second: Text(second) }
+  targets = targets_in(Method.all.map(method => compare(names, method, rules)))
+  entries = entries_in(index, layout)
+  hits = search(entries.map(entry => code_entry(entry, rules)), targets)
+  groups = cast_net(code_words(entries, rules), targets, hits).map(group => {
+    lines = group.entries.map(entry => "{entry.line}")
+    "{group.word} {group.codes.join("+")}: {lines.join(" ")}"
+  })
+
+  Shown { found: hits.map(hit => hit.entry.line), groups }
+}
+
+test "a word is caught by either spelling and either method, with just the codes that it shares" {
+  index = "Lofton Ng\nLadham Ng\nLawton Ng\nBaker Ng"
+  expect shown(index, "Leighton", second: "Layton").groups
+    == ["Lofton LFTN: 1", "Ladham L350: 2", "Lawton L350+LTN: 3"]
+  expect shown(index, "").groups == []
+}
+
+test "a word has one group whatever its capitals, and an entry is in it once" {
+  expect shown("Müller Ng\nMÜLLER müller Ng\nMuller Ng", "Miller").groups
+    == ["Müller M460+MLR: 1 2", "Muller M460+MLR: 3"]
+}
+
+test "an entry that one spelling finds isn't listed for the other" {
+  expect shown("Mary Baker", "Moore", second: "Baker") == Shown { found: [1], groups: [] }
+}
+
+test "an entry with no surname is listed under its words too" {
+  expect shown("(John Smith)", "Smyth").groups == ["Smith S530+SMT: 1"]
+}
+
+test "a word is caught though it has too many codes to list" {
+  long = "Cha".repeat(9)
+  expect shown("{long} of Bath", "Ka".repeat(9)).groups == ["{long} {"K".repeat(9)}: 1"]
+}
+
+// Each of these can hide a surname that stands beside it.
+table Neighbor | text: Str {
+  given        | " Mary "
+  particle     | " della "
+  place        | " of Boston "
+  initials     | " M.D. "
+  suffix       | " Snr "
+  year         | " 1850 "
+  slash        | "/"
+  hyphen       | "-"
+  round        | "(Jones)"
+  round_comma  | " (Jones, widow) "
+  square       | " [Jones] "
+}
+
+table Writing | text: Str {
+  plain       | "Smith"
+  lower       | "smith"
+  capitals    | "SMYTHE"
+  guessed     | "Sm[i]th"
+  square      | "[Smith]"
+  round       | "(Smith)"
+  in_note     | "(see Jones; Smith)"
+  nickname    | `"Smith"`
+  apostrophe  | "S’mith"
+  accented    | "Smi\u{308}th"
+}
+
+data Cell { before: List<Neighbor>, smith: Writing, after: List<Neighbor> }
+
+test "a Smith anywhere in the surname's cell is found, or listed with the codes" (
+  cell: Cell,
+  layout: Layout,
+  has_tabs: Bool,
+) {
+  var columns: List<Text> = ["12", "Ann", "1850"]
+  columns.insert(
+    match layout {
+      :second_column => 1
+      :third_column => 2
+      else => 0
+    },
+    cell.before.map(it => Text(it.text)).join("")
+      + cell.smith.text
+      + cell.after.map(it => Text(it.text)).join(""),
+  )
+
+  result = shown(columns.join(if has_tabs { "\t" } else { ", " }), "Smyth", layout: layout)
+  expect result.found.size + result.groups.size == 1
+  expect result.groups.all(group => group.ends_with(" S530+SMT: 1"))
+}
+
+test "a word is caught by just the codes that it would share as a surname" (
+  word: List<Piece>,
+  spelling: List<Piece>,
+) {
+  (written, typed) = (name_from(word), name_from(spelling))
+  codes = Method.all.flat_map(
+    method => trail(typed, method).codes.filter(code => trail(written, method).codes.has(code))
+  )
+  expect shown("{written} Ng", typed).groups
+    == if codes.is_empty() or written.size < 2 { [] } else { ["{written} {codes.join("+")}: 1"] }
+}
