@@ -24,7 +24,6 @@ pub view IndexSearch(comparisons: [Comparison], names: Both<Text>) {
       </div>
     </div>
     if not @unsearchable.is_empty() { <Unsearchable entries={@unsearchable}/> }
-    if not @groups.is_empty() { <NetGroups groups={@groups}/> }
     if not @hits.is_empty() {
       <HitsTable hits={@hits} names={names}/>
     } else if @groups.is_empty() and not pasted_index.coded.is_empty() {
@@ -32,6 +31,7 @@ pub view IndexSearch(comparisons: [Comparison], names: Both<Text>) {
         "No entry shares a code with these spellings. Check where the surname is, or try another spelling."
       </p>
     }
+    if not @groups.is_empty() { <NetGroups groups={@groups}/> }
   </section>
 }
 

@@ -280,3 +280,12 @@ test "in 20,000 lines, the Marys don't bury a Moore, and aren't drawn at each ke
   expect tab.texts(css(".net summary, .net li"))
     == ["Mary 19,999 entries M600 MR", "Moore 1 entry M600 MR", "Line 20000: Tom Moore of Boston"]
 }
+
+test "on a phone, a group fits though its word and its codes are long" {
+  long = "Cha".repeat(4) + "a".repeat(60)
+  tab = searched("Cha".repeat(4), :last_word, ["{long} Baker"])
+  tab.resize(360, 740)
+  expect groups(tab).size == 2
+  expect not tab.overflows_horizontally(css("html"))
+  expect tab.bounding_boxes(css(".net .code")).all(box => box.height < 30.0)
+}

@@ -2,3 +2,4 @@
 .net h3 { margin: 0; font: 600 1.05rem var(--font-heading) }
 .net p { margin: 0.2rem 0 0.5rem }
 .net ul { max-height: 14rem; overflow-y: auto }
+.net summary { flex-wrap: wrap }
