@@ -48,15 +48,46 @@ pub fn Trail.codes_so_far(self, count: Size) -> List<Text> {
 // Those of `sought` that the steps can spell. It drops a branch as soon as that can't become one of
 // them, so it's quick, and never has to refuse a name for having too many codes.
 pub fn codes_among(sought: [Text], steps: [Step]) -> List<Text> {
-  claim every code: Text { result.has(code) == (sought.has(code) and spells(steps, code)) }
+  claim every code: Text {
+    result.has(code) == (sought.has(code) and spells(steps, code))
+  }
 
   var codes: List<Text> = [""]
-  for step in steps {
-    codes = branch(codes, step.readings).filter(code => sought.any(it => it.starts_with(code)))
-    if codes.is_empty() { return [] }
+  for done, step in steps {
+    invariant are_beginnings(codes, sought, steps[..done])
+
+    longer = if codes.is_empty() { [] } else { branch(codes, step.readings) }
+    kept = longer.filter(code => begins_any(sought, code))
+    proof one_more_step_toward(sought, steps[..done + 1], codes, longer, kept)
+    codes = kept
   }
 
   sought.filter(code => codes.has(code))
+}
+
+fn begins_any(sought: [Text], code: Text) -> Bool { sought.any(it => it.starts_with(code)) }
+
+// The steps spell each of these codes, and none that could become one that's sought is missing.
+spec fn are_beginnings(codes: [Text], sought: [Text], steps: [Step]) -> Bool {
+  (every code in codes { spells(steps, code) }) and every code: Text {
+    if spells(steps, code) and begins_any(sought, code) { codes.has(code) }
+  }
+}
+
+proof fn one_more_step_toward(
+  sought: [Text],
+  steps: [Step],
+  codes: [Text],
+  longer: [Text],
+  kept: [Text],
+) {
+  require steps.size > 0 and are_beginnings(codes, sought, steps[..steps.size - 1])
+  require is_branched(codes, steps[steps.size - 1].readings, longer)
+  require every code: Text {
+    kept.has(code) == (longer.has(code) and begins_any(sought, code))
+  }
+
+  claim are_beginnings(kept, sought, steps)
 }
 
 fn codes_after(steps: [Step]) -> List<Text>? {

@@ -48,6 +48,10 @@ pub fn trail_of(name: [Letter], method: Method, rules: [Rule]) -> Trail? {
 }
 
 pub fn steps_by(method: Method, rules: [Rule], name: [Letter]) -> List<Step> {
+  claim every code: Text {
+    (code != "" and spells(result, code)) == gives(method, rules, name, code)
+  }
+
   match method {
     :soundex => soundex.work_out(name)?.steps else []
     :sound_rules => steps_for(name, rules)

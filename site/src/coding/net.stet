@@ -4,14 +4,15 @@ import unicode
 import ./branches { codes_among, distinct }
 import ./index { Entry }
 import ./letters { letters_of }
-import ./matching { Method, steps_by }
+import ./matching { Method, gives, steps_by }
 import ./search { Hit, Target }
 import ./sound_rules { Rule }
-import ./steps { Step }
+import ./steps { Step, spells }
 
 // A word as it's first written in the index, and the entries that have it in any capitals. It's
 // read once, and can then be searched again at each keystroke in a spelling.
 pub data CodedWord {
+  id: Text,
   text: Text,
   soundex: List<Step>,
   sound_rules: List<Step>,
@@ -19,33 +20,100 @@ pub data CodedWord {
 }
 
 // The entries to check by eye under one word, and the codes that the word shares.
-pub data Group { key word: Text, codes: List<Text>, entries: List<Entry> }
+pub data Group { key id: Text, word: Text, codes: List<Text>, entries: List<Entry> }
 
 pub fn code_words(entries: [Entry], rules: [Rule]) -> List<CodedWord> {
+  // Each word of each entry is there, with that entry.
+  claim every entry in entries {
+    every word in entry.words {
+      any coded in result {
+        coded.id == unicode.name_key(word) and has_line(coded.entries, entry.line)
+      }
+    }
+  }
+
+  claim every coded in result { is_true_to(coded, entries, rules) }
+  claim result.all_distinct(coded => coded.id)
+
+  // The index is saved as it's pasted, so a panic here would come back at every reload.
+  claim never panics
+
   var words = Map<Text, CodedWord>()
-  for entry in entries {
-    for word in entry.words {
-      key = unicode.name_key(word)
-      if not words.has(key) { words[key] = code_word(word, rules) }
-      edit coded = words[key]
-      if coded.entries.last()?.line != entry.line { coded.entries.push(entry) }
+  for entries_done, entry in entries {
+    invariant are_filed(words, entries, rules)
+    invariant every earlier in entries[..entries_done] {
+      every word in earlier.words { is_filed_under(word, earlier.line, words) }
+    }
+
+    for words_done, word in entry.words {
+      invariant are_filed(words, entries, rules)
+      invariant every earlier in entries[..entries_done] {
+        every it in earlier.words { is_filed_under(it, earlier.line, words) }
+      }
+
+      invariant every it in entry.words[..words_done] { is_filed_under(it, entry.line, words) }
+
+      file_under(word, entry, edit words, rules)
     }
   }
 
   words.values()
 }
 
-fn code_word(word: Text, rules: [Rule]) -> CodedWord {
-  letters = letters_of(word)
+fn file_under(word: Text, entry: Entry, edit words: Map<Text, CodedWord>, rules: [Rule]) {
+  claim is_filed_under(word, entry.line, words)
+  claim every other: Text {
+    every line: Size {
+      if is_filed_under(other, line, old words) { is_filed_under(other, line, words) }
+    }
+  }
+
+  claim every entries: List<Entry> {
+    if entries.has(entry) and entry.words.has(word) and are_filed(old words, entries, rules) {
+      are_filed(words, entries, rules)
+    }
+  }
+
+  id = unicode.name_key(word)
+  if not words.has(id) { words[id] = code_word(id, word, rules) }
+  edit coded = words[id]
+  if coded.entries.last()?.line != entry.line { coded.entries.push(entry) }
+}
+
+spec fn is_filed_under(word: Text, line: Size, words: Map<Text, CodedWord>) -> Bool {
+  words.get(unicode.name_key(word)) is some(coded) and has_line(coded.entries, line)
+}
+
+spec fn are_filed(words: Map<Text, CodedWord>, entries: [Entry], rules: [Rule]) -> Bool {
+  every id, coded in words { id == coded.id and is_true_to(coded, entries, rules) }
+}
+
+pub spec fn has_line(entries: [Entry], line: Size) -> Bool {
+  any entry in entries { entry.line == line }
+}
+
+// The word has its own steps, and only entries that it's in.
+pub spec fn is_true_to(coded: CodedWord, entries: [Entry], rules: [Rule]) -> Bool {
+  (every method: Method {
+    coded.steps(method) == steps_by(method, rules, letters_of(coded.id))
+  })
+    and every entry in coded.entries {
+      entries.has(entry) and any word in entry.words { coded.id == unicode.name_key(word) }
+    }
+}
+
+fn code_word(id: Text, text: Text, rules: [Rule]) -> CodedWord {
+  letters = letters_of(id)
   CodedWord {
-    text: word,
+    id,
+    text,
     soundex: steps_by(:soundex, rules, letters),
     sound_rules: steps_by(:sound_rules, rules, letters),
     entries: [],
   }
 }
 
-fn CodedWord.steps(self, method: Method) -> [Step] {
+pub fn CodedWord.steps(self, method: Method) -> [Step] {
   match method {
     :soundex => @soundex
     :sound_rules => @sound_rules
@@ -53,14 +121,104 @@ fn CodedWord.steps(self, method: Method) -> [Step] {
 }
 
 pub fn cast_net(words: [CodedWord], targets: [Target], hits: [Hit]) -> List<Group> {
+  // Each code that a word shares is shown, over each of that word's entries that wasn't found.
+  claim every word in words {
+    every entry in word.entries {
+      every code: Text {
+        if shares(word, targets, code) and not is_found(entry.line, hits) {
+          any group in result {
+            group.id == word.id and group.codes.has(code) and group.entries.has(entry)
+          }
+        }
+      }
+    }
+  }
+
+  claim every group in result {
+    any word in words { is_group_of(group, word, targets, hits) }
+  }
+
+  claim never panics
+
   found = Set.of(hits.map(hit => hit.entry.line))
+  prove every line: Size { found.has(line) == is_found(line, hits) }
   words.filter_map(word => group_for(word, targets, found))
 }
 
+pub spec fn shares(word: CodedWord, targets: [Target], code: Text) -> Bool {
+  any target in targets {
+    target.trail.codes.has(code) and spells(word.steps(target.method), code)
+  }
+}
+
+pub spec fn is_found(line: Size, hits: [Hit]) -> Bool {
+  any hit in hits { hit.entry.line == line }
+}
+
+// A group has just the codes that its word shares, and just its entries that weren't found.
+pub spec fn is_group_of(group: Group, word: CodedWord, targets: [Target], hits: [Hit]) -> Bool {
+  group.id == word.id
+    and group.word == word.text
+    and not group.codes.is_empty()
+    and not group.entries.is_empty()
+    and (every code: Text { group.codes.has(code) == shares(word, targets, code) })
+    and every entry: Entry {
+      group.entries.has(entry) == (word.entries.has(entry) and not is_found(entry.line, hits))
+    }
+}
+
 fn group_for(word: CodedWord, targets: [Target], found: Set<Size>) -> Group? {
+  claim (result is none)
+    == (word.entries.all(entry => found.has(entry.line))
+      or every code: Text { not shares(word, targets, code) })
+  claim if result is some(group) {
+    group.id == word.id
+      and group.word == word.text
+      and not group.codes.is_empty()
+      and not group.entries.is_empty()
+      and (every code: Text { group.codes.has(code) == shares(word, targets, code) })
+      and every entry: Entry {
+        group.entries.has(entry) == (word.entries.has(entry) and not found.has(entry.line))
+      }
+  }
+
   codes = targets.flat_map(target => codes_among(target.trail.codes, word.steps(target.method)))
   if codes.is_empty() { return none }
 
   entries = word.entries.filter(entry => not found.has(entry.line))
-  if entries.is_empty() { none } else { Group { word: word.text, codes: distinct(codes), entries } }
+  if entries.is_empty() {
+    none
+  } else {
+    Group { id: word.id, word: word.text, codes: distinct(codes), entries }
+  }
+}
+
+// No entry is left out in silence. If a word in its surname's cell has a code that a spelling has,
+// the entry is found, or it's listed under that word with that code.
+pub proof fn nothing_is_missed(
+  entries: [Entry],
+  rules: [Rule],
+  targets: [Target],
+  hits: [Hit],
+  entry: Entry,
+  word: Text,
+  target: Target,
+  code: Text,
+) {
+  require entries.has(entry) and entry.words.has(word) and targets.has(target)
+  require target.trail.codes.has(code)
+  require gives(target.method, rules, letters_of(unicode.name_key(word)), code)
+  claim if cast_net(code_words(entries, rules), targets, hits) returns groups {
+    is_found(entry.line, hits) or any group in groups {
+      group.id == unicode.name_key(word)
+        and group.codes.has(code)
+        and has_line(group.entries, entry.line)
+    }
+  }
+
+  prove code != ""
+    and spells(steps_by(target.method, rules, letters_of(unicode.name_key(word))), code)
+  prove every coded in code_words(entries, rules) {
+    if coded.id == unicode.name_key(word) { shares(coded, targets, code) }
+  }
 }

@@ -110,3 +110,10 @@ test "a word is caught by just the codes that it would share as a surname" (
   expect shown("{written} Ng", typed).groups
     == if codes.is_empty() or written.size < 2 { [] } else { ["{written} {codes.join("+")}: 1"] }
 }
+
+// The claims go by the letters of a word's id, so those have to be the word's own. The exception is
+// a phonetic sign that has no capital, which a surname skips and an id spells out as an A.
+test "a letter is read the same once its capital is ignored" {
+  chars = List.filled_by(0xd800, number => "{Char(number)}")
+  expect chars.filter(char => letters_of(unicode.name_key(char)) != letters_of(char)) == ["ẚ"]
+}

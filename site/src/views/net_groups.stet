@@ -32,7 +32,9 @@ view NetGroup(group: Group) {
     </summary>
     if @is_open {
       <ul>
-        for entry in group.entries.first_items(@shown) { <li>"Line {entry.line}: {entry.text}"</li> }
+        for entry in group.entries.first_items(@shown) {
+          <li>"Line {entry.line}: {entry.text}"</li>
+        }
       </ul>
       if group.entries.size > @shown {
         <p>
