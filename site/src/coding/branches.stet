@@ -54,6 +54,7 @@ pub fn codes_among(sought: [Text], steps: [Step]) -> List<Text> {
 
   var codes: List<Text> = [""]
   for done, step in steps {
+    // Only branches that lead nowhere have been dropped.
     invariant are_beginnings(codes, sought, steps[..done])
 
     longer = if codes.is_empty() { [] } else { branch(codes, step.readings) }

@@ -9,8 +9,8 @@ import ./search { Hit, Target }
 import ./sound_rules { Rule }
 import ./steps { Step, spells }
 
-// A word as it's first written in the index, and the entries that have it in any capitals. It's
-// read once, and can then be searched again at each keystroke in a spelling.
+// A word as it's first written in the index, and the entries that have it. Its `id` is the same
+// whatever its capitals. It's read once, and can then be searched at each keystroke in a spelling.
 pub data CodedWord {
   id: Text,
   text: Text,
@@ -216,8 +216,6 @@ pub proof fn nothing_is_missed(
     }
   }
 
-  prove code != ""
-    and spells(steps_by(target.method, rules, letters_of(unicode.name_key(word))), code)
   prove every coded in code_words(entries, rules) {
     if coded.id == unicode.name_key(word) { shares(coded, targets, code) }
   }
