@@ -289,3 +289,52 @@ test "on a phone, a group fits though its word and its codes are long" {
   expect not tab.overflows_horizontally(css("html"))
   expect tab.bounding_boxes(css(".net .code")).all(box => box.height < 30.0)
 }
+
+// Opens the list of entries that are set aside, and gives their line numbers.
+fn set_aside(tab: BrowserTab) -> List<Text> {
+  if tab.count(css(".unsearchable")) > 0 { tab.click(css(".unsearchable summary")) }
+  tab.texts(css(".unsearchable li")).map(item => Text(item.cut(':').0))
+}
+
+test "a family that's written with dittos is found under the surname above it" {
+  tab = searched("Smyth", :surname_first, [
+    `", Tom`,
+    "Smith, John",
+    `", Mary`,
+    "",
+    "do., Ann",
+    `" Eliza`,
+    "Do, Minh",
+    "Ditto, Lan",
+  ])
+  expect found(tab) == "4 of 7 entries found"
+  expect tab.texts(css("tbody .line")) == ["2", "3", "5", "6"]
+  expect tab.texts(css("tbody .entry")) == ["Smith, John", `", Mary`, "do., Ann", `" Eliza`]
+  expect set_aside(tab) == ["Line 1"]
+  tab.type("First spelling", "Doe")
+  expect tab.texts(css("tbody .line")) == ["7", "8"]
+  expect groups(tab) == []
+}
+
+test "a dash or an empty quoted cell isn't a ditto, and a ditto under one is set aside" {
+  tab = searched("Smyth", :surname_first, [
+    "Smith, John",
+    `"",Sam`,
+    "Smith, Ann",
+    "-----, Eliza",
+    `", Tom`,
+  ])
+  expect tab.texts(css("tbody .line")) == ["1", "3"]
+  expect set_aside(tab) == ["Line 2", "Line 4", "Line 5"]
+}
+
+test "a ditto after given names is found, and a nickname's quotes aren't dittos" {
+  tab = searched("Smyth", :last_word, [
+    "John Smith",
+    "Mary ”",
+    "John do. Jr.",
+    `Robert "Bob" Jones`,
+  ])
+  expect tab.texts(css("tbody .line")) == ["1", "2", "3"]
+  expect groups(tab) == [] and set_aside(tab) == []
+}
