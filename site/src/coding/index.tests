@@ -433,3 +433,70 @@ test "a surname is found, whatever marks are round its suffix" (
       == surname.text
   }
 }
+
+table Ditto | text: Str {
+  straight  | `"`
+  opening   | "“"
+  closing   | "”"
+  short     | "do."
+  title     | "Do."
+  capitals  | "DO."
+  word      | "ditto"
+  stopped   | "DiTTo."
+  square    | "[do.]"
+}
+
+table Missing | text: Str {
+  dashes      | "-----"
+  long_dash   | "—"
+  quoted      | `""`
+}
+
+type Row =
+  | named(GivenNames, Surname)
+  | dittoed(GivenNames, Ditto, has_junior: Bool, Aside)
+  | missing(Missing)
+  | blank
+
+// A spreadsheet may put quotes round each cell that it saves, and then doubles those inside it.
+fn saved_as_csv(line: Str) -> Text {
+  line.split('\t').list().map(cell => "\"{cell.replace(`"`, `""`)}\"").join(",")
+}
+
+test "each ditto has the surname of the entry above it, and every other entry has its own" (
+  rows: List<Row>,
+  layout: Layout,
+  gap: Gap,
+  is_saved_as_csv: Bool,
+) {
+  var lines = List<Text>(), surnames = List<Text>()
+  for row in rows {
+    line = match row {
+      :named(given, surname) => line_in(layout, given.text, surname.text, gap)
+      :dittoed(given, ditto, has_junior, aside) => {
+        // In "John Smith", the last word with a capital is the surname, even in square brackets.
+        after = if layout == :last_word and aside == :other_spelling { "" } else { aside.text }
+        line_in(
+          layout,
+          given.text,
+          "{ditto.text}{if has_junior { " Jr." } else { "" }}{after}",
+          gap,
+        )
+      }
+      :missing(mark) => line_in(layout, "", mark.text, gap)
+      :blank => {
+        lines.push(" ")
+        continue
+      }
+    }
+
+    lines.push(if is_saved_as_csv and gap == :tab { saved_as_csv(line) } else { line })
+    surnames.push(match row {
+      :dittoed(_, _, _, _) => surnames.last() else ""
+      :missing(_) => ""
+      else => surname_in(lines[lines.size - 1], layout)
+    })
+  }
+
+  expect entries_in(lines.join("\n"), layout).map(entry => entry.surname) == surnames
+}
