@@ -1,6 +1,6 @@
 // Reads a pasted index, which has an entry on each line, and finds each entry's surname.
 import unicode
-import ./words { words_in }
+import ./words { begins_with_ditto, ended_after_ditto_mark, with_ditto_marks_spelled, words_in }
 
 pub table Layout | label: Str {
   surname_first  | "Smith, John (before the first comma or tab)"
@@ -23,12 +23,23 @@ pub fn entries_in(index: Str, layout: Layout) -> List<Entry> {
     1 <= entry.line <= lines.size
       and entry.text == unicode.trim(lines[entry.line - 1])
       and entry.text != ""
-      and entry.surname == surname_in(lines[entry.line - 1], layout)
       and entry.words == words_in(surname_cell(lines[entry.line - 1], layout))
   }
 
   claim every position, line in lines {
     unicode.trim(line).is_empty() or any entry in result { entry.line == position + 1 }
+  }
+
+  // A ditto has the surname of the entry above it, if there is one. Any other entry has its own.
+  claim every i, entry in result {
+    entry.surname
+      == if not is_dittoed(surname_cell(lines[entry.line - 1], layout), layout) {
+        surname_in(lines[entry.line - 1], layout)
+      } else if i > 0 {
+        result[i - 1].surname
+      } else {
+        ""
+      }
   }
 
   // The index is saved as it's pasted, so a panic here would come back at every reload.
@@ -39,8 +50,15 @@ pub fn entries_in(index: Str, layout: Layout) -> List<Entry> {
   for position, line in index.lines() {
     text = unicode.trim(line)
     if text.is_empty() { continue }
-    words = words_in(surname_cell(line, layout))
-    entries.push(Entry { line: position + 1, text, surname: surname_in(line, layout), words })
+
+    cell = surname_cell(line, layout)
+    surname = if is_dittoed(cell, layout) {
+      entries.last()?.surname else ""
+    } else {
+      surname_in(line, layout)
+    }
+
+    entries.push(Entry { line: position + 1, text, surname, words: words_in(cell) })
   }
 
   entries
@@ -95,7 +113,9 @@ fn surname_cell(line: Str, layout: Layout) -> Text {
     :third_column => 2
   }
 
-  cells_of(with_brackets_unbroken(line)).get(column) else (cells_of(line).get(column) else "")
+  cell =
+    cells_of(with_brackets_unbroken(line)).get(column) else (cells_of(line).get(column) else "")
+  if line.has('\t') { cell } else { ended_after_ditto_mark(cell) }
 }
 
 // Puts a space for each mark in closed round brackets that could have a say in where a cell ends.
@@ -224,3 +244,38 @@ fn is_left_off(word: Text) -> Bool { suffixes.has(word) or remarks.has(word) }
 
 // Its other marks count here, since "Mac" in quotes is a nickname.
 fn is_particle(word: Str) -> Bool { particles.has(word.trim_suffix(".").lower_ascii()) }
+
+// Whether a ditto stands where the surname would.
+fn is_dittoed(cell: Str, layout: Layout) -> Bool {
+  spelled = with_ditto_marks_spelled(cell)
+  match layout {
+    :surname_first | :first_word | :second_column => is_first_word_ditto(spelled)
+    :last_word => is_last_word_ditto(with_brackets_emptied(spelled).replace("()", " "))
+    :third_column => {
+      past_maiden_name = with_brackets_emptied(spelled)
+      is_first_word_ditto(
+        if is_missing(surname_alone(past_maiden_name)) { spelled } else { past_maiden_name }
+      )
+    }
+  }
+}
+
+fn is_first_word_ditto(cell: Str) -> Bool { begins_with_ditto(cell.cut(',').0.cut(';').0) }
+
+// A ditto is given capitals unless the word before it has none. So it's read as the surname in
+// "Mary Ann do.", but as part of the note in "Mary Jones of do.".
+fn is_last_word_ditto(cell: Str) -> Bool {
+  var name = "", follows_capital = true
+  for word in unicode.words(cell) {
+    var written = Text(word)
+    if begins_with_ditto(word) {
+      written = word.lower_ascii().replace("do.", "ditto ")
+      if follows_capital { written = written.upper_ascii() }
+    }
+
+    if after_junior(word) is none { follows_capital = has_capital(written) }
+    name.add(" {written}")
+  }
+
+  begins_with_ditto(unicode.words(after_given_names(name)).last() else "")
+}

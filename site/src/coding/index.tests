@@ -338,10 +338,14 @@ table Clutter | text: Str {
   round       | " (Jones)"
   opening     | " ("
   closing     | ") "
+  ditto       | " do."
+  ditto_mark  | " ” "
 }
 
 // Both methods read only a surname's letters, so those settle which spellings find the entry.
-fn letters_read(line: Str, layout: Layout) -> Text { text_of(letters_of(surname_in(line, layout))) }
+fn letters_read(line: Str, layout: Layout) -> Text {
+  text_of(letters_of(under_a_jones(line, layout)))
+}
 
 test "Jr. after the surname never changes which spellings find an entry" (
   given: GivenNames,
@@ -499,4 +503,135 @@ test "each ditto has the surname of the entry above it, and every other entry ha
   }
 
   expect entries_in(lines.join("\n"), layout).map(entry => entry.surname) == surnames
+}
+
+fn under_a_jones(line: Str, layout: Layout) -> Text {
+  entries_in("{line_in(layout, "John", "Jones", :comma)}\n{line}", layout)[1].surname
+}
+
+test "a ditto counts as the first word of its cell, whatever is round it" {
+  line = each(
+    `"`,
+    `",Mary`,
+    `".; Mary`,
+    `12. ", Mary`,
+    "12. do., Ann",
+    "do.Ann",
+    "(ditto), Ann",
+    `" " "`,
+    `" Eliza "Lizzie"`,
+    `" Eliza, ", 1850`,
+    `" Eliza, "Bath, Avon"`,
+    "” Eliza ”",
+    "„ Eliza",
+    `"""",Mary`,
+    `"do., Ann",1850`,
+    "\", Mary\t1850",
+    "\"\u{a0}Eliza",
+  )
+  expect under_a_jones(line, each(Layout.surname_first, Layout.first_word)) == "Jones"
+}
+
+test "an entry whose first word isn't a ditto is read as it's written" {
+  line = each(
+    "Do, Minh",
+    "Do Minh",
+    "D.O., Minh",
+    "Dittomer, Al",
+    "Orlando., Al",
+    "Lee do., Ann",
+    `Lee, "`,
+    "-----, do.",
+    "—, Ann",
+    `"",Sam`,
+    `" ",Sam`,
+    "“”, Sam",
+    `"Lee",Ann`,
+    `" Lee",Ann`,
+    `" Lee ",Ann`,
+    `" Lee, Ann ",1850`,
+    "“ Lee ”, Ann",
+    `", Avon",Lee`,
+    `"Bo" Lee`,
+    "\t\"",
+  )
+  layout = each(Layout.surname_first, Layout.first_word)
+  expect under_a_jones(line, layout) == surname_in(line, layout)
+}
+
+test "after given names, a ditto counts as the last word of the name" {
+  line = each(
+    `"`,
+    `" " "`,
+    "do. do.",
+    `" " m. 1850`,
+    "Mary Ann do.",
+    "mary ann DO.",
+    `Mary Ann ", 1850`,
+    `Mary Ann " m. 1850`,
+    `Mary Ann do. of do.`,
+    `John " Sr.`,
+    "Mary Ann jr. do.",
+    `Mary (Lea, widow) "`,
+    "Mary(Lea)do.",
+    `Mary " (Lea)`,
+    `Robert "Bob" "`,
+    "Mary do./Lea",
+    "Mary do.1850",
+    `"Mary """,1850`,
+  )
+  expect under_a_jones(line, :last_word) == "Jones"
+}
+
+test "a ditto for a given name, or in a note, doesn't replace the surname after given names" {
+  line = each(
+    `" Lee`,
+    "do. Lee",
+    `Ann " Lee`,
+    "Ann Lee of do.",
+    `Ann Lee b. "`,
+    "Ann Lee (do.)",
+    `Ann Lee, "`,
+    `Ann Lee 1850 "`,
+    `"Ann Lee ",1850`,
+    `Ann Lee "(Nan)"`,
+    `"Ann Lee (?)"`,
+  )
+  expect under_a_jones(line, :last_word) == "Lee"
+  expect under_a_jones("Minh Do", :last_word) == "Do"
+}
+
+test "a ditto counts only in the surname's column, where a maiden name doesn't hide it" {
+  expect under_a_jones(`", Lee, "`, :second_column) == "Lee"
+  expect under_a_jones(`", do., Lee`, :third_column) == "Lee"
+  expect under_a_jones("12, Mary, (do.) Lee", :third_column) == "Lee"
+  line = each(`", ", "`, `12, Mary, (Lea) "`, `12, Mary (Lea, widow), "`, "12, Mary, (do.)")
+  expect under_a_jones(line, :third_column) == "Jones"
+}
+
+test "a ditto mark doesn't bring the later cells' words into the surname's cell" {
+  expect words_of(`" Eliza, witness Jones`, :surname_first) == "Eliza"
+  expect words_of(`Mary (Lee, widow) "; witness Jones`, :last_word) == "Mary Lee widow"
+  expect words_of(`" Lee, Ann ",deed`, :surname_first) == "Lee Ann"
+  expect words_of("\" Lee, Ann\tdeed", :surname_first) == "Lee Ann"
+}
+
+test "an entry with no ditto for its surname is read the same whatever is above it" (
+  given: GivenNames,
+  maiden: List<MaidenPart>,
+  surname: Surname,
+  suffixes: List<Suffix>,
+  aside: Aside,
+  rest: List<OtherCell>,
+  gap: Gap,
+) {
+  with_maiden = "{given.text} ({maiden.map(part => Text(part.text)).join("")})"
+  name = "{surname.text}{written(suffixes)}{aside.text}"
+  others = rest.map(cell => "{gap.text}{cell.text}").join("")
+  for layout in Layout.all {
+    plain = line_in(layout, with_maiden, name, gap) + others
+    for line in [plain, saved_as_csv(plain)] {
+      expect under_a_jones(line, layout) == surname_in(line, layout)
+    }
+  }
 }

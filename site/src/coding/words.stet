@@ -1,4 +1,4 @@
-// Finds the words in a cell that could be a surname.
+// Finds the words in a cell that could be a surname, and tells them from dittos.
 import unicode
 
 // A word is a run of letters, which may have apostrophes and square brackets in it. Jr, dittos and
@@ -9,7 +9,7 @@ pub fn words_in(cell: Str) -> List<Text> {
     // Each run keeps its full stop for now, since that tells do. from the surname Do.
     for run in part.split_inclusive('.') {
       word = without_outer_marks(run.trim_suffix("."))
-      if word.chars.list().count(unicode.is_letter) < 2 or is_ditto_word(run) { continue }
+      if word.chars.list().count(unicode.is_letter) < 2 or begins_with_ditto(run) { continue }
       if not without_marks(word).equals_no_case_ascii("jr") { words.push(word) }
     }
   }
@@ -17,9 +17,44 @@ pub fn words_in(cell: Str) -> List<Text> {
   words
 }
 
-fn is_ditto_word(word: Str) -> Bool {
-  lower = word.lower_ascii()
-  without_marks(lower) == "ditto" or (without_marks(lower) == "do" and lower.contains("do."))
+// Whether the first word is do. or ditto, in any capitals.
+pub fn begins_with_ditto(text: Str) -> Bool {
+  (_, from_word) = unicode.split_prefix_where(text, char => not unicode.is_letter(char))
+  (run, rest) = unicode.split_prefix_where(from_word, is_in_word)
+  word = without_marks(run).lower_ascii()
+  word == "ditto" or (word == "do" and rest.starts_with("."))
+}
+
+const ditto_marks: List<Text> = [`"`, "“", "”", "„"]
+
+// Returns what a cell holds, with the word ditto for each quote that stands alone.
+pub fn with_ditto_marks_spelled(cell: Str) -> Text {
+  spaced = without_outer_quotes(cell).replace(",", " , ").replace(";", " ; ")
+  unicode.words(spaced)
+    .map(word => Text(if is_ditto_mark(word) { "ditto" } else { word }))
+    .join(" ")
+}
+
+fn is_ditto_mark(word: Str) -> Bool { ditto_marks.has(word.trim_suffix(".")) }
+
+fn without_outer_quotes(cell: Str) -> Text { inside_quotes(cell)?.replace(`""`, `"`) else cell }
+
+// Returns none unless there's a pair of quotes round the cell. A last quote that follows a comma
+// is the next cell's ditto.
+fn inside_quotes(cell: Str) -> Str? {
+  text = unicode.trim(cell)
+  if text.strip_prefix("“") is some(rest) { return rest.strip_suffix("”") }
+
+  inside = try (try text.strip_prefix(`"`)).strip_suffix(`"`)
+  is_paired = inside.bytes.count(byte => byte == '"') % 2 == 0
+  if is_paired and inside.trim().bytes.last() is not some(',' | ';') { inside } else { none }
+}
+
+// A ditto mark doesn't open a quoted cell, so the next comma still ends the cell that it's in.
+pub fn ended_after_ditto_mark(cell: Str) -> Str {
+  first_part = cell.cut(',').0.cut(';').0
+  has_mark = inside_quotes(cell) is none and unicode.words(first_part).any(is_ditto_mark)
+  if has_mark { first_part } else { cell }
 }
 
 fn is_in_word(char: Char) -> Bool {
