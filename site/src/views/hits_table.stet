@@ -114,10 +114,17 @@ fn heading(names: Both<Text>, side: Side) -> Text {
 
 fn download(rows: [Row], names: Both<Text>) {
   // A code such as 078 is marked as text, or a spreadsheet would drop its zero.
-  var out = csv.Writer.for_people(',', columns: [:general, :words, :words, :words])
-  out.write_row(["Line", "Entry", heading(names, :first), heading(names, :second), "Found by"])
+  var out = csv.Writer.for_people(',', columns: [:general, :words, :words, :words, :words, :words])
+  out.write_row([
+    "Line",
+    "Entry",
+    heading(names, :first),
+    heading(names, :second),
+    "Found by",
+    "Surname",
+  ])
   for row in rows {
-    out.write_row(["{row.line}", row.entry, row.first, row.second, row.found_by])
+    out.write_row(["{row.line}", row.entry, row.first, row.second, row.found_by, row.surname])
   }
 
   // Without a byte order mark, Excel garbles the accents in a name.

@@ -28,9 +28,9 @@ test "the download has the entries that the list was narrowed to, with their cod
   wait(1s)
   tab.click("Download this list")
   expect tab.downloads()[0].text().trim_prefix("\u{feff}").lines() == [
-    "Line,Entry,Shares with Leighton,Shares with Layton,Found by",
-    `5,"Lighton, Abigail, 1850",L235 LTN LGTN LFTN,LTN,Both methods`,
-    `1,"Lofton, Isaac, 1850",LFTN,,Sound rules`,
+    "Line,Entry,Shares with Leighton,Shares with Layton,Found by,Surname",
+    `5,"Lighton, Abigail, 1850",L235 LTN LGTN LFTN,LTN,Both methods,Lighton`,
+    `1,"Lofton, Isaac, 1850",LFTN,,Sound rules,Lofton`,
   ]
 }
 
@@ -45,7 +45,7 @@ test "the download has every page of the list, and long entries and all their co
   tab.click("Download this list")
   expect tab.downloads()[0].text().lines()[1..].map(line => Text(line)) == List.filled_by(
     120,
-    i => "\"{i + 1}\",\"{entry}\",\"J260 JGR JJR YGR YJR\",\"\",\"Both methods\"",
+    i => "\"{i + 1}\",\"{entry}\",\"J260 JGR JJR YGR YJR\",\"\",\"Both methods\",\"Jaeger\"",
   )
 }
 
@@ -54,7 +54,7 @@ test "the download begins with a byte order mark, without which Excel garbles ac
   tab.type("The index", "Müller")
   tab.click("Download this list")
   expect tab.downloads()[0].body.starts_with("\u{feff}Line,")
-  expect tab.downloads()[0].text().lines()[1] == "1,Müller,M460 MLR,,Both methods"
+  expect tab.downloads()[0].text().lines()[1] == "1,Müller,M460 MLR,,Both methods,Müller"
 }
 
 test "an entry with a maiden name and a note is shown and downloaded whole" {
@@ -65,7 +65,7 @@ test "an entry with a maiden name and a note is shown and downloaded whole" {
   expect tab.texts(css("tbody a")) == ["Smith"]
   tab.click("Download this list")
   expect tab.downloads()[0].text().lines()[1]
-    == "1,Mary (Jones) Smith m. 1850,S530 SMT,,Both methods"
+    == "1,Mary (Jones) Smith m. 1850,S530 SMT,,Both methods,Smith"
 }
 
 test "an entry can be stepped through beside the spelling that it matches, and Back returns" {
@@ -153,5 +153,21 @@ test "a code that a spreadsheet would change as a number is marked as text in th
   tab.type("The index", "Ebel")
   tab.click("Download this list")
   expect tab.downloads()[0].text().lines()[1]
-    == "\"1\",\"Ebel\",\"'{code}\",\"'{code}\",\"Sound rules\""
+    == "\"1\",\"Ebel\",\"'{code}\",\"'{code}\",\"Sound rules\",\"Ebel\""
+}
+
+test "a dittoed entry is downloaded as it's written, and is narrowed to by the surname it took" {
+  tab = open_tab("/?first=Smyth&second=")
+  tab.type("The index", "Schmidt, Jo\nSmith, John\n\", Mary\n\ndo., Ann\n\" Eliza")
+  tab.type("Narrow by name, year or code", "Smith")
+  wait(1s)
+  tab.click("Download this list")
+  expect tab.downloads()[0].text().lines()[1..] == [
+    `2,"Smith, John",S530 SMT,,Both methods,Smith`,
+    `"3",""", Mary","S530 SMT","","Both methods","Smith"`,
+    `5,"do., Ann",S530 SMT,,Both methods,Smith`,
+    `"6",""" Eliza","S530 SMT","","Both methods","Smith"`,
+  ]
+  tab.click("Step through Smith, line 3")
+  expect spellings(tab) == ("Smyth", "Smith")
 }
