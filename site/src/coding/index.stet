@@ -106,7 +106,7 @@ fn with_brackets_emptied(line: Str) -> Text {
 }
 
 // The cell is taken whole, so it runs on past a comma in round brackets.
-fn surname_cell(line: Str, layout: Layout) -> Text {
+pub fn surname_cell(line: Str, layout: Layout) -> Text {
   column = match layout {
     :surname_first | :first_word | :last_word => 0
     :second_column => 1
@@ -246,7 +246,7 @@ fn is_left_off(word: Text) -> Bool { suffixes.has(word) or remarks.has(word) }
 fn is_particle(word: Str) -> Bool { particles.has(word.trim_suffix(".").lower_ascii()) }
 
 // Whether a ditto stands where the surname would.
-fn is_dittoed(cell: Str, layout: Layout) -> Bool {
+pub fn is_dittoed(cell: Str, layout: Layout) -> Bool {
   spelled = with_ditto_marks_spelled(cell)
   match layout {
     :surname_first | :first_word | :second_column => is_first_word_ditto(spelled)

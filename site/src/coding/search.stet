@@ -1,7 +1,7 @@
 // Searches an index for every code that either spelling has, by either method.
 import ./branches { Trail, distinct }
 import ./comparison { Both, Comparison, Side }
-import ./index { Entry }
+import ./index { Entry, Layout, entries_in, is_dittoed, surname_cell }
 import ./letters { letters_of }
 import ./matching { Match, Method, match_between, trail_of }
 import ./sound_rules { Rule }
@@ -233,4 +233,25 @@ pub proof fn counts_are_true(index: [CodedEntry], comparisons: [Comparison], sho
   claim every tally in tallies(shown, search(index, targets_in(comparisons))) {
     tally.entries == index.count(coded => has_code(coded, shown.method, tally.code))
   }
+}
+
+// A dittoed entry is found by just the spellings that find the entry above it, and with the same
+// codes. With no entry above, it has no surname.
+pub proof fn dittos_follow_the_entry_above(index: Str, layout: Layout, rules: [Rule], at: Size) {
+  spec entries = entries_in(index, layout)
+
+  require at < entries.size
+  require is_dittoed(surname_cell(index.lines()[entries[at].line - 1], layout), layout)
+
+  spec dittoed = code_entry(entries[at], rules)
+  claim if at > 0 {
+    every method: Method {
+      every code: Text {
+        has_code(dittoed, method, code)
+          == has_code(code_entry(entries[at - 1], rules), method, code)
+      }
+    }
+  }
+
+  claim if at == 0 { dittoed.entry.surname == "" }
 }
