@@ -31,3 +31,9 @@ test "the starter rules join well-known variants" {
     expect (pair, shared(first, second, :sound_rules).is_empty()) == (pair, false)
   }
 }
+
+test "by the starter rules, AULT may be sounded or silent" {
+  (first, second) =
+    each(("Ault", "Ault"), ("Ault", "Alt"), ("Gault", "Galt"), ("Thibault", "Thibeau"))
+  expect not shared(first, second, :sound_rules).is_empty()
+}
