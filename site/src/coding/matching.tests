@@ -1,4 +1,6 @@
-import ./helpers { trail }
+import ./helpers { Piece, name_from, trail }
+import ./letters { text_of }
+import ./rule_book { read_rule_book, starter_text }
 
 fn shared(first: Str, second: Str, method: Method) -> List<Text> {
   match_between(trail(first, method), trail(second, method))?.codes else []
@@ -36,4 +38,24 @@ test "by the starter rules, AULT may be sounded or silent" {
   (first, second) =
     each(("Ault", "Ault"), ("Ault", "Alt"), ("Gault", "Galt"), ("Thibault", "Thibeau"))
   expect not shared(first, second, :sound_rules).is_empty()
+}
+
+// Only the rules' own groups can be silent, so these are the names that could lose every letter.
+test "by the starter rules, every name matches itself" {
+  rules = read_rule_book(starter_text).rules
+  groups = rules.map(rule => rule.group)
+  names = groups + groups.flat_map(first => groups.map(second => first + second))
+  unmatched = names.filter(name => {
+    trail_of(name, :sound_rules, rules) is not some(it) or match_between(it, it) is none
+  })
+
+  expect unmatched.map(name => text_of(name)) == []
+}
+
+test "by the starter rules, a name in AULT matches both its spellings in ALT and EAU" (
+  start: List<Piece>,
+) {
+  stem = "B{name_from(start)}r"
+  expect not shared("{stem}ault", "{stem}alt", :sound_rules).is_empty()
+  expect not shared("{stem}ault", "{stem}eau", :sound_rules).is_empty()
 }
