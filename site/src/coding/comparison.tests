@@ -20,5 +20,7 @@ test "a verdict is withheld whichever spelling is blank, or has too many codes" 
 }
 
 test "a name that's silent throughout is still a name, which matches nothing" {
-  expect compared("Ault", "Ault", :sound_rules).verdict() == :unmatched
+  names = Both { first: Text("Ault"), second: Text("Ault") }
+  expect compare(names, :sound_rules, read_rule_book("-AULT = silent").rules).verdict()
+    == :unmatched
 }

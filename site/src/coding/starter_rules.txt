@@ -2,7 +2,7 @@
 A, E, I, O, U, Y = silent
 A-, E-, I-, O-, U- = A
 Y- = Y or A
--EAUX, -AULT = silent
+-EAUX = silent
 
 # Letters that come and go
 H = silent
@@ -57,3 +57,8 @@ PP = P
 RR = R
 SS = S
 TT = T
+
+# AULT may be sounded, and no name is all silent.
+-AULT = silent or LT
+AULT- = ALT
+EAUX- = A or AKS

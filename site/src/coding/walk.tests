@@ -46,9 +46,10 @@ test "names that are silent throughout part at their ends" {
 }
 
 test "a name that ends with no code parts there, though the other has written nothing yet" {
-  expect told(trails("Ault", "Alt", :sound_rules))
+  expect told(trails("Ault", "Alt", :sound_rules, rules: "-AULT = silent"))
     == "AULT/. parting, ./A apart, ./L apart, ./T apart"
-  expect told(trails("Alt", "Ault", :sound_rules)).starts_with("./AULT parting, A/. apart")
+  expect told(trails("Alt", "Ault", :sound_rules, rules: "-AULT = silent"))
+    .starts_with("./AULT parting, A/. apart")
 }
 
 test "one name can be walked alone, and so can none" {

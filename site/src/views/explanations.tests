@@ -5,8 +5,8 @@ import ../coding/walk { walk }
 
 const rules = read_rule_book(starter_text).rules
 
-fn story(first: Text, second: Text) -> List<Text> {
-  walked = walk(trails(first, second, :sound_rules))
+fn story(first: Text, second: Text, book: Str = starter_text) -> List<Text> {
+  walked = walk(trails(first, second, :sound_rules, rules: book))
   List.filled_by(walked.turns.size, turn => explain_turn(walked, turn, Both { first, second }))
 }
 
@@ -17,7 +17,8 @@ test "a name that's behind isn't said to have parted" {
 test "a parting names whichever spelling took the step" {
   expect story("Mills", "Mill")[4]
     == "They part here: only Mills has S, and no code can now be shared."
-  expect story("Alt", "Ault")[4] == "They parted at step 1, where only Ault has AULT."
+  expect story("Alt", "Ault", book: "-AULT = silent")[4]
+    == "They parted at step 1, where only Ault has AULT."
 }
 
 // A step points into its name and the rules, and no claim says that it's explained with the same.

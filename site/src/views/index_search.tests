@@ -63,7 +63,8 @@ test "entries that couldn't be searched are listed, and not just dropped" {
 }
 
 test "an entry that's silent under the rules is set aside, and Soundex still finds it" {
-  tab = open_tab("/?first=Ault&second=")
+  tab = open_tab("/?first=Ault&second=&method=sound_rules")
+  tab.type("Rule book", "-AULT = silent")
   tab.type("The index", "Ault, Ann")
   expect tab.texts(css("tbody .shares.side-first")) == ["A430"]
   tab.click("Check 1 entry by eye, which couldn't be fully searched")

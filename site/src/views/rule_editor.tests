@@ -16,6 +16,16 @@ test "a change to the rules applies at once, and is kept" {
   expect verdict(tab) == "Match: both give PAK"
 }
 
+test "a rule book that was edited under earlier starter rules stays as it is" {
+  tab = open_tab("/?first=Gault&second=Galt&method=sound_rules")
+  expect verdict(tab) == "Match: both give GLT"
+  expect tab.stored(:local, "sound_rules") is none
+  tab.store(:local, "sound_rules", `"-EAUX, -AULT = silent\nB = P"`, is_heard: false)
+  tab.reload()
+  expect tab.value("Rule book") == "-EAUX, -AULT = silent\nB = P"
+  expect verdict(tab) == "No match: they share no code"
+}
+
 test "an emptied rule book stays empty" {
   tab = open_rules()
   tab.type("Rule book", "")
@@ -51,9 +61,9 @@ test "a step's rule leads to the rule book" {
   wait(1s)
   expect tab.is_focused("Rule book")
 
-  // The field has 60 lines, and has to have scrolled to this one.
+  // The field has 65 lines, and has to have scrolled to this one.
   (frame, lines) = (tab.bounding_box(css(".field")), tab.bounding_box("Rule book"))
-  expect frame.y < lines.y + lines.height * 19.5 / 60.0 < frame.y + frame.height
+  expect frame.y < lines.y + lines.height * 19.5 / 65.0 < frame.y + frame.height
   tab.press("#")
   expect tab.value("Rule book").lines()[19] == "#CH = K or SH"
 }
