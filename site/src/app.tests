@@ -1,4 +1,4 @@
-import test_tabs { css, open_tab, wait }
+import test_tabs { BrowserTab, css, open_tab, wait }
 
 with test_tabs
 
@@ -72,4 +72,18 @@ test "on a phone, the page fits and the ledger follows the walk" {
 test "clicking and typing at random breaks nothing" {
   set_time_limit(120s)
   open_tab("/").run_random_steps(60)
+}
+
+fn spellings(tab: BrowserTab) -> (Text, Text) {
+  (tab.value("First spelling"), tab.value("Second spelling"))
+}
+
+test "Back brings back the spellings that a pair replaced" {
+  tab = open_tab("/")
+  tab.type("First spelling", "Kowalski")
+  tab.type("Second spelling", "Covalsky")
+  tab.click("Schmidt & Smith")
+  expect spellings(tab) == ("Schmidt", "Smith")
+  tab.back()
+  expect spellings(tab) == ("Kowalski", "Covalsky")
 }
