@@ -87,3 +87,28 @@ test "Back brings back the spellings that a pair replaced" {
   tab.back()
   expect spellings(tab) == ("Kowalski", "Covalsky")
 }
+
+test "whichever control replaces the spellings, one Back restores them, and the method" {
+  set_time_limit(120s)
+  pause = each(0s, 1s)
+  tab = open_tab("/")
+  tab.click(css(".verdict-sound_rules"))
+  for control in tab.texts(css(".examples button")) + [Text("Step through Lofton, line 23")] {
+    typed = (Text("Leigh&ton #+"), "{control.size}")
+    tab.type("First spelling", typed.0)
+    tab.type("Second spelling", typed.1)
+    wait(pause)
+    tab.click(control)
+    replaced = spellings(tab)
+    expect replaced != typed and tab.texts(css("[aria-selected=true] .title")) == ["Sound rules"]
+
+    // A second press changes nothing, so it mustn't need a second Back.
+    tab.click(control)
+    wait(pause)
+    tab.back()
+    expect (control, spellings(tab)) == (control, typed)
+    expect tab.texts(css("[aria-selected=true] .title")) == ["Sound rules"]
+    tab.forward()
+    expect spellings(tab) == replaced
+  }
+}
