@@ -112,3 +112,16 @@ test "whichever control replaces the spellings, one Back restores them, and the 
     expect spellings(tab) == replaced
   }
 }
+
+test "by the keys too, Back restores what was typed over a pair, however quickly" {
+  tab = open_tab("/")
+  tab.press_in("Schmidt & Smith", "enter")
+  for typed in 0..30 { tab.type("First spelling", "Smit{typed}") }
+  tab.press_in("Schmidt & Smith", "enter")
+  expect spellings(tab) == ("Schmidt", "Smith") and tab.is_focused("Schmidt & Smith")
+  wait(1s)
+  tab.back()
+  expect spellings(tab) == ("Smit29", "Smith")
+  tab.back()
+  expect spellings(tab) == ("Leighton", "Layton")
+}

@@ -1,4 +1,5 @@
 // The two fields in which the spellings are typed, and some pairs to try.
+import router
 import ../coding/comparison { Side }
 import ../coding/letters { letters_of, text_of }
 
@@ -22,13 +23,18 @@ pub view Spellings(edit first: Text, edit second: Text) {
         <button
           class="small"
           aria-pressed={@first == one and @second == other}
-          on.click={(@first, @second) = (one, other)}
+          on.click={try_pair(one, other)}
         >
           "{one} & {other}"
         </button>
       }
     </div>
   </section>
+}
+
+// It goes by the address, so that Back returns to the visitor's own two spellings.
+fn try_pair(first: Str, second: Str) {
+  router.step(router.with_current_query("/?first={first}&second={second}"))
 }
 
 view Spelling(side: Side, label: Str, edit name: Text) {
