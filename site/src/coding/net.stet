@@ -9,6 +9,11 @@ import ./search { Hit, Target }
 import ./sound_rules { Rule }
 import ./steps { Step, spells }
 
+// An entry without its words, which would be slow to copy under each one of them.
+pub data Listing { key line: Size, text: Text }
+
+pub fn listing_of(entry: Entry) -> Listing { Listing { line: entry.line, text: entry.text } }
+
 // A word as it's first written in the index, and the entries that have it. Its `id` is the same
 // whatever its capitals. It's read once, and can then be searched at each keystroke in a spelling.
 pub data CodedWord {
@@ -16,18 +21,18 @@ pub data CodedWord {
   text: Text,
   soundex: List<Step>,
   sound_rules: List<Step>,
-  entries: List<Entry>,
+  entries: List<Listing>,
 }
 
 // The entries to check by eye under one word, and the codes that the word shares.
-pub data Group { key id: Text, word: Text, codes: List<Text>, entries: List<Entry> }
+pub data Group { key id: Text, word: Text, codes: List<Text>, entries: List<Listing> }
 
 pub fn code_words(entries: [Entry], rules: [Rule]) -> List<CodedWord> {
   // Each word of each entry is there, with that entry.
   claim every entry in entries {
     every word in entry.words {
       any coded in result {
-        coded.id == unicode.name_key(word) and has_line(coded.entries, entry.line)
+        coded.id == unicode.name_key(word) and coded.entries.has(listing_of(entry))
       }
     }
   }
@@ -42,16 +47,18 @@ pub fn code_words(entries: [Entry], rules: [Rule]) -> List<CodedWord> {
   for entries_done, entry in entries {
     invariant are_filed(words, entries, rules)
     invariant every earlier in entries[..entries_done] {
-      every word in earlier.words { is_filed_under(word, earlier.line, words) }
+      every word in earlier.words { is_filed_under(word, listing_of(earlier), words) }
     }
 
     for words_done, word in entry.words {
       invariant are_filed(words, entries, rules)
       invariant every earlier in entries[..entries_done] {
-        every it in earlier.words { is_filed_under(it, earlier.line, words) }
+        every it in earlier.words { is_filed_under(it, listing_of(earlier), words) }
       }
 
-      invariant every it in entry.words[..words_done] { is_filed_under(it, entry.line, words) }
+      invariant every it in entry.words[..words_done] {
+        is_filed_under(it, listing_of(entry), words)
+      }
 
       file_under(word, entry, edit words, rules)
     }
@@ -61,10 +68,10 @@ pub fn code_words(entries: [Entry], rules: [Rule]) -> List<CodedWord> {
 }
 
 fn file_under(word: Text, entry: Entry, edit words: Map<Text, CodedWord>, rules: [Rule]) {
-  claim is_filed_under(word, entry.line, words)
+  claim is_filed_under(word, listing_of(entry), words)
   claim every other: Text {
-    every line: Size {
-      if is_filed_under(other, line, old words) { is_filed_under(other, line, words) }
+    every listing: Listing {
+      if is_filed_under(other, listing, old words) { is_filed_under(other, listing, words) }
     }
   }
 
@@ -77,19 +84,16 @@ fn file_under(word: Text, entry: Entry, edit words: Map<Text, CodedWord>, rules:
   id = unicode.name_key(word)
   if not words.has(id) { words[id] = code_word(id, word, rules) }
   edit coded = words[id]
-  if coded.entries.last()?.line != entry.line { coded.entries.push(entry) }
+  listing = listing_of(entry)
+  if coded.entries.last() != listing { coded.entries.push(listing) }
 }
 
-spec fn is_filed_under(word: Text, line: Size, words: Map<Text, CodedWord>) -> Bool {
-  words.get(unicode.name_key(word)) is some(coded) and has_line(coded.entries, line)
+spec fn is_filed_under(word: Text, listing: Listing, words: Map<Text, CodedWord>) -> Bool {
+  words.get(unicode.name_key(word)) is some(coded) and coded.entries.has(listing)
 }
 
 spec fn are_filed(words: Map<Text, CodedWord>, entries: [Entry], rules: [Rule]) -> Bool {
   every id, coded in words { id == coded.id and is_true_to(coded, entries, rules) }
-}
-
-pub spec fn has_line(entries: [Entry], line: Size) -> Bool {
-  any entry in entries { entry.line == line }
 }
 
 // The word has its own steps, and only entries that it's in.
@@ -97,8 +101,11 @@ pub spec fn is_true_to(coded: CodedWord, entries: [Entry], rules: [Rule]) -> Boo
   (every method: Method {
     coded.steps(method) == steps_by(method, rules, letters_of(coded.id))
   })
-    and every entry in coded.entries {
-      entries.has(entry) and any word in entry.words { coded.id == unicode.name_key(word) }
+    and every listing in coded.entries {
+      any entry in entries {
+        listing == listing_of(entry)
+          and any word in entry.words { coded.id == unicode.name_key(word) }
+      }
     }
 }
 
@@ -162,7 +169,7 @@ pub spec fn is_group_of(group: Group, word: CodedWord, targets: [Target], hits: 
     and not group.codes.is_empty()
     and not group.entries.is_empty()
     and (every code: Text { group.codes.has(code) == shares(word, targets, code) })
-    and every entry: Entry {
+    and every entry: Listing {
       group.entries.has(entry) == (word.entries.has(entry) and not is_found(entry.line, hits))
     }
 }
@@ -177,7 +184,7 @@ fn group_for(word: CodedWord, targets: [Target], found: Set<Size>) -> Group? {
       and not group.codes.is_empty()
       and not group.entries.is_empty()
       and (every code: Text { group.codes.has(code) == shares(word, targets, code) })
-      and every entry: Entry {
+      and every entry: Listing {
         group.entries.has(entry) == (word.entries.has(entry) and not found.has(entry.line))
       }
   }
@@ -212,7 +219,7 @@ pub proof fn nothing_is_missed(
     is_found(entry.line, hits) or any group in groups {
       group.id == unicode.name_key(word)
         and group.codes.has(code)
-        and has_line(group.entries, entry.line)
+        and group.entries.has(listing_of(entry))
     }
   }
 

@@ -339,3 +339,11 @@ test "a ditto after given names is found, and a nickname's quotes aren't dittos"
   expect tab.texts(css("tbody .line")) == ["1", "2", "3"]
   expect groups(tab) == [] and set_aside(tab) == []
 }
+
+// Work that grew with the square of the words would run far past a test's time limit.
+test "an index that has lost its line ends doesn't freeze the page" {
+  syllables: List<Text> = ["ba", "ke", "li", "no", "pu", "ra", "te", "vi", "fo", "du"]
+  words = List.filled_by(30_000, i => "{i}".bytes.map(digit => syllables[digit - '0']).join(""))
+  tab = searched("Smyth", :last_word, ["Smith {words.join(" ")}"])
+  expect tab.texts(css(".net summary")) == ["Smith 1 entry S530 SMT"]
+}
