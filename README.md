@@ -9,7 +9,8 @@ It's written in Stet, whose pages are experimental. It has been tried only in Ch
 ## Using it
 
 1. **Type two spellings,** or try one of the pairs. Each method's tab says whether they match, and
-   by which codes. The address holds the spellings, so a comparison can be bookmarked.
+   by which codes. The address holds the spellings, so a comparison can be bookmarked, and Back
+   restores them after trying a pair or stepping through an entry.
 2. **Step through them** with Replay, the slider, the arrow keys or a click on a column. The ledger
    lines up the letters, and the map shows the codes forking. "Go to where they part" rewinds to the
    first step after which the codes so far rule out a match.
@@ -17,11 +18,13 @@ It's written in Stet, whose pages are experimental. It has been tried only in Ch
    applies only at the start of a name, `-MB` only at the end, and `silent` writes nothing. To
    leave that field by the keyboard, press Escape and then Tab.
 4. **Paste an index,** with one entry on each line, and say where the surname is. The entries that
-   share a code are listed with those codes, and can be downloaded or stepped through.
+   share a code are listed with those codes, and can be downloaded or stepped through. Below them
+   are any that the safety net has caught, to check by eye.
 
 The rules and the index are kept in the browser. The starter rules and the sample index were made
 up for this page, and a society will want its own. The page warns while the index has any of the
-sample's entries.
+sample's entries. A rule book that has been saved here is never changed by newer starter rules, until
+someone presses "Restore starter rules".
 
 Opening a file, restoring the rules or clearing the index offers Undo, which in turn offers Redo.
 The offer lasts 20 seconds for the index, and for the rules until it's dismissed. A reload ends it,
@@ -31,7 +34,7 @@ that crashes can also lose the latest edits.
 ## How an entry's surname is found
 
 No rule can tell every surname from the words around it, so the page keeps to these. An entry is
-always shown and downloaded whole.
+always shown and downloaded as it's written, and the download's last column has its surname.
 
 - **Cells** are split at tabs, or in a line with no tab, at commas and semicolons outside quotes. A
   quote that stands alone is a ditto mark. A name begins at its cell's first letter, and ends at a
@@ -50,11 +53,12 @@ always shown and downloaded whole.
   `et al`, and are left off. So are suffixes, "b.", "d." and "sic", with any marks round them, so
   long as two words remain. The surname is the last word, with any particles such as "van der".
 
-Words that are passed over or left off aren't searched, so Jones doesn't find that Mary. An entry
-with nothing left, such as `(John Smith)`, is set aside to check by eye. In "John Smith", so is one
-whose surname would be sic or a suffix, apart from Sen, Jun, Ii and Iv, which are surnames too.
+Words that are passed over or left off don't find an entry, so Jones only lists that Mary in the
+net. An entry with nothing left, such as `(John Smith)`, is set aside to check by eye. In "John
+Smith", so is one whose surname would be sic or a suffix, apart from Sen, Jun, Ii and Iv, which are
+surnames too.
 
-These rules have limits, and an entry that's misread isn't set aside to check by eye. In "John Smith":
+These rules have limits, and an entry that's misread is left to the net. In "John Smith":
 
 - `John Smith of Boston` is read as Boston unless a comma follows Smith.
 - `Mary Ann smith` is read as Ann, since smith looks like a note. It's Ann with a Jr. too, whose
@@ -67,10 +71,58 @@ These rules have limits, and an entry that's misread isn't set aside to check by
 
 In the other layouts:
 
-- "Smith John" reads `van der Berg Jan` as van, and `----- Mary` or `" Mary` as Mary.
+- "Smith John" reads `van der Berg Jan` as van, and `----- Mary` as Mary.
 - "Smith, John" and the columns read all of `Smith or Smyth` or `Smith Snr` as one surname. So they
   do `(Jones) Smith`, except in the third column, since it can't be told from `(Van) Dyke`.
-- A ditto is never filled in from the line above, and `do., Mary` is read as Do.
+
+### The safety net
+
+An entry that isn't found is listed to check by eye when any word in its surname's cell shares a code
+with either spelling, by either method.
+
+- **The cell** is the first, or the chosen column, with its brackets and notes. For this, a comma or
+  a semicolon in closed round brackets doesn't end a cell.
+- **A word** is a run of letters, which may have apostrophes and square brackets in it. Jr, dittos
+  and single letters don't count. A word is caught even if it has more than 500 codes.
+- **Each word has a group,** whatever its capitals, in the order and the spelling in which the index
+  first has it. A group shows its count and the shared codes, and starts closed. Groups and their
+  entries are shown 100 at first, and then more on request.
+- These entries aren't counted as found or under a code, and aren't narrowed or downloaded. While
+  there are any, the page doesn't say that no entry shares a code.
+
+The net still misses these, with no warning:
+
+- A surname in another cell, as in `Tom Jones, witness Smith`, or `Baker, Smith` in "Smith, John".
+- A misread surname of several words, which is caught only word by word. In "Smith John",
+  `van der Berg Jan` is listed for Berg, but not for Vanderberg.
+- A misread surname with letters run on to it, as in `Smith[sic]` or `John Smith's Farm`.
+- A dittoed entry under a misread one. Under `John Smith of Boston`, `Mary "` is a Boston, and only
+  John's cell has Smith in it.
+
+### Dittos
+
+A dittoed entry takes the surname of the entry above it, past any blank lines, and is then searched
+like any other. If that entry has no surname, or there's none, it's set aside to check by eye.
+
+- **A ditto** is a lone double quote, straight or curly, or `do.` or `ditto` in any capitals. Dashes
+  aren't dittos. Nor are `Do` with no full stop, the quotes round a cell, or an empty quoted cell,
+  even `" "`. A spreadsheet's `""""` holds one.
+- **It counts as the first word** of the surname's cell. In the third column, that's after any maiden
+  name in round brackets.
+- **In "John Smith" it counts only as the last word** of the name, as in `Mary Ann do. m. 1850`. So
+  `" Jones` and `Mary Jones of do.` are both Jones.
+
+Dittos are still misread in these ways:
+
+- Other marks, such as `''`, `〃` and `do` with no full stop, aren't dittos, and nor is a quote that
+  touches a word, as in `"Eliza`. Such an entry is read by its own letters, with no warning if it has
+  any, and the dittos under it follow it.
+- A cell that begins and ends with a ditto mark, such as `" Eliza "`, is taken to be in quotes.
+- In "John Smith", a ditto is lost wherever a surname would be, as in `Mary " of Boston` or
+  `" m. 1850`, and the net can't catch it. One that stands for a place, as in `Ann Lee do.`, is taken
+  for the surname, and then Lee is only in the net.
+- The surname Ditto, and Do with a full stop after it, are taken for dittos, and aren't in the net.
+- A ditto takes whatever was read on the line above, even if that's a heading.
 
 ## The rules that it keeps
 
@@ -108,14 +160,22 @@ and start from a name's letters. That it passes in the right values and draws th
 - **Each line of an index that isn't blank is one entry,** with its number and all of its text but
   the spaces at its ends. Its codes are those that the two methods give its surname, and it's set
   aside to check by eye just when a method gives it none. Finding that surname is only tested.
+- **A dittoed entry is found by just the spellings that find the entry above it,** since it has that
+  entry's surname, or none if it's the first. Any other entry's surname comes from its own line
+  alone. Telling which entries are dittoed is only tested.
 - **An index entry is listed only with codes that it shares with a spelling, and no such code is
   missed.** Each entry that shares one is listed once, and nothing is searched for but the
   spellings' own codes.
+- **An entry is never left out in silence when a word in its surname's cell shares a code with a
+  spelling.** It's found, or it's listed under that word with that code. A group has just the codes
+  that its word shares, and just the entries with that word that weren't found. Finding the cell and
+  its words is only tested, and so is that an entry is in a group only once.
 - **The count under a code is the number of entries that have it by that method.** Each code of
   either spelling is there once, and says whose it is.
 - **No spelling, rule book or index can cause a panic** in reading, coding, comparing, searching,
-  stepping, laying out the map, finding one of its stations, or saying how two names stand. That
-  leaves out running out of memory, and of stack in the map, which stops at codes of 40 symbols.
+  casting the net, stepping, laying out the map, finding one of its stations, or saying how two names
+  stand. That leaves out running out of memory, and of stack in the map, which stops at codes of 40
+  symbols.
 
 ### Checked otherwise
 
@@ -125,12 +185,13 @@ stay in the browser. Links aren't covered, and the address holds the two spellin
 Indexes in the views, and those by which a step's explanation finds its rule and its letters, are
 checked at run time.
 
-These two are tested, on entries that are put together from drawn parts:
+These are tested, on entries that are put together from drawn parts:
 
 - Putting Jr. after the surname in a full name never changes which spellings find that entry, in
   any layout.
 - Putting a maiden name in round brackets between the given names and the surname never loses the
   entry for that surname.
+- An entry with no ditto is read by the surname rules alone, whatever is above it.
 
 The rest is only tested too: turning what's typed into letters, the wording of the explanations, the
 table of entries and its download, saving, and all that's drawn.
@@ -152,9 +213,9 @@ table of entries and its download, saving, and all that's drawn.
 - An entry is stepped through beside the first spelling if it matches that, and otherwise the
   second. It opens on the sound rules if they match those two, and otherwise on Soundex.
 - In the download, a code such as 078 gets a ' before it, so that a spreadsheet keeps its zero.
-- An index of 20,000 lines took from one to one and a half seconds to search when it was pasted,
-  depending on its layout, and under a tenth of a second for each change to a spelling. That was
-  measured by hand.
+- An index of 20,000 lines took up to a second to search when it was pasted, and about a twentieth of
+  a second for each change to a spelling. With some 70,000 different words in the surnames' cells, it
+  took two seconds, and about an eighth of a second. That was measured by hand.
 
 ## Working on it
 
@@ -170,7 +231,10 @@ It uses Stet's look, tabs, toasts, tooltips, shortcuts, icons, uploads, data_tab
 zoomable. These parts might have fitted, and were left:
 
 - **tree_view** draws an outline to open and select from, but the map has to show two names on
-  shared tracks, and grow with each step.
+  shared tracks, and grow with each step. The net's groups have nothing to select, so they're plain
+  `<details>`.
+- **data_table's groups** fold the rows of one table, but the net would have to make a row of every
+  Mary at each keystroke, where a closed group needs only its count.
 - **diff_view** compares letters, but the ledger lines names up by how they sound.
 - **dialog** would ask before the rules or the index are replaced, but a toast with Undo is quicker.
 - **panes** suit an app that fills the window, and this page is read from top to bottom.
