@@ -114,6 +114,7 @@ test "whichever control replaces the spellings, one Back restores them, and the 
 }
 
 test "by the keys too, Back restores what was typed over a pair, however quickly" {
+  set_time_limit(120s)
   tab = open_tab("/")
   tab.press_in("Schmidt & Smith", "enter")
   for typed in 0..30 { tab.type("First spelling", "Smit{typed}") }

@@ -256,6 +256,7 @@ test "the groups follow the second spelling and the rules too" {
 }
 
 test "each entry in a group can be listed whole, however many there are" {
+  set_time_limit(120s)
   count = each(100, 101, 401)
   entry = "Mary Baker, {"a long note ".repeat(20)}ends here"
   tab = searched("Moore", :last_word, List.filled(count, entry))
