@@ -20,6 +20,8 @@ It's written in Stet, whose pages are experimental. It has been tried only in Ch
 4. **Paste an index,** with one entry on each line, and say where the surname is. The entries that
    share a code are listed with those codes, and can be downloaded or stepped through. Below them
    are any that the safety net has caught, to check by eye.
+5. **Add the family's other spellings** in "Also search for", and **rule out other families** in the
+   list of spellings found. "New visitor" clears them for the next person.
 
 The rules and the index are kept in the browser. The starter rules and the sample index were made
 up for this page, and a society will want its own. The page warns while the index has any of the
@@ -30,6 +32,49 @@ Opening a file, restoring the rules or clearing the index offers Undo, which in 
 The offer lasts 20 seconds for the index, and for the rules until it's dismissed. A reload ends it,
 and so does a change to that text in another tab, so download the rules to keep a copy. A browser
 that crashes can also lose the latest edits.
+
+## Searching for a whole family
+
+Two spellings are the same when they're read as the same letters, as O'Byrne and Obyrne are.
+
+### More spellings
+
+"Also search for" takes spellings with commas between them. Each is searched like the first two, by
+both methods and in the net, and its codes join those to look under. The comparison doesn't change.
+
+- One that has no letters, or repeats an earlier spelling, is ignored. The first ten that are left
+  are searched, of up to 60 characters each, not counting spaces at their ends. One that's too long
+  takes none of the ten places, and a shorter way of writing it is still searched.
+- The page names any that those limits leave out. It also names any that the sound rules refuse,
+  which Soundex still searches.
+- While any is searched, the table and the download have the column "Shares with others". It names
+  each that the entry matches, with the shared codes. Narrowing goes by those codes and not by those
+  names, so that narrowing to Burns doesn't keep every Byrnes.
+- An entry that only these find is stepped through as the second spelling, beside the earliest that
+  it matches. Those two take the place of the first two spellings, until Back is pressed.
+
+### The spellings found
+
+Above the table, each found surname is listed once, as the index first writes it, with its count and
+shared codes. The largest count comes first, and ties keep the index's order. A ditto counts under
+the surname that it takes. They're shown 24 at first, and then more on request.
+
+- **Ruling one out** takes its entries from the table and the download, and the summary counts them
+  apart. It keeps its place and its count, and is marked. The counts under the codes still include
+  its entries, and the page doesn't say that no entry shares a code.
+- **The net loses nothing** by a ruling. It also lists a ruled-out entry under any word in its
+  surname's cell that shares a code and isn't ruled out, so `Brown (Byrne), Mary` isn't lost with the
+  Browns.
+- **A spelling that's being searched can't be ruled out.** An earlier ruling on it waits until it's
+  no longer searched. The list says so, and that ruling can be dropped meanwhile.
+- **Rulings outlast changes** to the spellings, the index, the layout and the rules. One whose
+  surname isn't found is still shown, last, with no entries, and can be brought back.
+
+### One visitor at a time
+
+The address holds the added spellings and the rulings, so a reload, a bookmark and stepping through
+an entry all keep them. A "Try" pair clears them. "New visitor" clears them and both spellings, and
+keeps the index, the rules and the method. One Back undoes either.
 
 ## How an entry's surname is found
 
@@ -78,7 +123,7 @@ In the other layouts:
 ### The safety net
 
 An entry that isn't found is listed to check by eye when any word in its surname's cell shares a code
-with either spelling, by either method.
+with any searched spelling, by either method.
 
 - **The cell** is the first, or the chosen column, with its brackets and notes. For this, a comma or
   a semicolon in closed round brackets doesn't end a cell.
@@ -210,8 +255,9 @@ table of entries and its download, saving, and all that's drawn.
 - A spelling with more than 500 codes is refused by the sound rules, and the page says so. An index
   entry with that many, or with no surname, is set aside to be checked by eye.
 - The map draws up to 48 codes, of up to 40 symbols. Beyond that they're only listed.
-- An entry is stepped through beside the first spelling if it matches that, and otherwise the
-  second. It opens on the sound rules if they match those two, and otherwise on Soundex.
+- An entry is stepped through beside the first spelling if it matches that, then the second, and then
+  an added one. It opens on the sound rules if they match those two, and otherwise on Soundex.
+- A list of codes to look under, or of a name's codes so far, shows 20 and offers the rest.
 - In the download, a code such as 078 gets a ' before it, so that a spreadsheet keeps its zero.
 - An index of 20,000 lines took up to a second to search when it was pasted, and about a twentieth of
   a second for each change to a spelling. With some 70,000 different words in the surnames' cells, it
