@@ -32,7 +32,7 @@ pub view HitsTable(hits: [Hit], names: Both<Text>) {
     data_table.column("first", heading(names, :first), sortable: false),
     data_table.column("second", heading(names, :second), sortable: false),
     data_table.column("found_by", "Found by", searchable: false),
-    data_table.column("surname", "Compare", sortable: false),
+    data_table.column("surname", "Surname", sortable: false),
   ]
   live table = data_table.table(@rows, row => "{row.line}", @columns)
 

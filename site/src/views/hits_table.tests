@@ -171,3 +171,10 @@ test "a dittoed entry is downloaded as it's written, and is narrowed to by the s
   tab.click("Step through Smith, line 3")
   expect spellings(tab) == ("Smyth", "Smith")
 }
+
+test "the column that shows a ditto's surname is headed Surname" {
+  tab = open_tab("/?first=Smyth&second=")
+  tab.type("The index", "Smith, John\n\", Mary")
+  expect tab.texts(css("thead th")).last() == "Surname"
+  expect tab.texts(css("tbody td:last-child")) == ["Smith", "Smith"]
+}
