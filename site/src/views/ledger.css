@@ -1,4 +1,5 @@
-.ledger { display: flex; overflow-x: auto; border-block: 1px solid var(--ruling) }
+/* The scroll padding keeps a column that takes the focus clear of the headings. */
+.ledger { display: flex; overflow-x: auto; scroll-padding-left: 5rem; border-block: 1px solid var(--ruling) }
 
 .headings, .turn {
   display: grid;
@@ -9,7 +10,7 @@
   padding: 0.4rem 0;
 }
 
-.headings { flex: none; padding-right: 1rem }
+.headings { position: sticky; left: 0; z-index: 1; flex: none; padding-right: 1rem; background: var(--paper) }
 .headings .name { color: var(--side) }
 
 .turn { flex: 1 0 auto; justify-content: stretch; justify-items: center; min-width: 3.4rem; max-width: 16rem; border-radius: 0; outline-offset: -2px; transition: background 0.2s }
@@ -54,6 +55,7 @@
 @media (prefers-reduced-motion: reduce) { .rails svg { animation: none } }
 
 @media (max-width: 40rem) {
+  .ledger { scroll-padding-left: 0 }
   .headings { display: none }
   .turn { min-width: 2.4rem }
   .tile { min-width: 2rem; height: 2.3rem; margin-inline: 0.15rem; padding-inline: 0.25rem; font-size: 1.25rem }

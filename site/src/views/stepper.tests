@@ -145,3 +145,15 @@ test "the rails run together, draw apart where the names part, and stay apart" {
   expect tab.count(css(`[aria-label="Step 4"] .side-second[d^="M0 2 "][d$=" 15 H100"]`)) == 1
   expect tab.count(css(`.rails .side-first[d^="M0 -15 "][d$=" -15 H100"]`)) == 4
 }
+
+test "the ledger's row headings stay in view with a long name, and don't cover the current step" {
+  tab = open_tab("/?first={"Featherstonehaugh".repeat(3)}&second=Fanshaw")
+  tab.resize(each(700, 1280), 800)
+  for step in ["51", "25", "1"] {
+    tab.type("Step", step)
+    wait(1s)
+    headings = tab.bounding_box(css(".headings"))
+    expect headings.x == tab.bounding_box(css(".ledger")).x
+    expect tab.bounding_box(css("[aria-current=step]")).x >= headings.x + headings.width - 1.0
+  }
+}
