@@ -5,6 +5,7 @@ import ../coding/rule_book { rule_text }
 import ../coding/sound_rules { Rule }
 import ../coding/walk { Turn, Walk }
 import ./explanations { explain_step, explain_turn }
+import ./long_codes { MoreCodes, shown_codes }
 import ./rule_editor
 
 pub view Commentary(walk: Walk, position: Int, names: Both<Text>, rules: [Rule]) {
@@ -49,6 +50,8 @@ view Note(side: Side, name: Str, turn: Turn, rules: [Rule]) {
 
 // Green is kept for a code that both names end with, since that alone is a match.
 view Codes(progress: Progress, other: Progress) {
+  var shows_all = false
+
   codes = progress.codes.filter(code => code != "")
   is_over = progress.is_finished and other.is_finished
 
@@ -56,12 +59,13 @@ view Codes(progress: Progress, other: Progress) {
     <span class="eyebrow">
       if progress.is_finished { {codes.size.with_noun("code", "codes")} } else { "So far" }
     </span>
-    for code in codes {
+    for code in shown_codes(codes, @shows_all) {
       " "
       <code class="code" class.shared={is_over and other.codes.has(code)}>{code}</code>
     }
     if progress.codes.has("") and not progress.is_finished {
       " " <span class="muted">"(nothing)"</span>
     }
+    <MoreCodes count={codes.size} shows_all={edit @shows_all}/>
   </p>
 }

@@ -3,6 +3,7 @@ import ../coding/comparison { Both, Comparison }
 import ../coding/net { cast_net }
 import ../coding/search { CodedEntry, Hit, search, tallies, targets_in }
 import ./hits_table { HitsTable }
+import ./long_codes { MoreCodes, shown_codes }
 import ./net_groups { NetGroups }
 import ./pasted_index { PastedIndex }
 
@@ -41,12 +42,13 @@ fn summary(hits: Int, entries: Int) -> Text {
 }
 
 view CodesToLookUnder(comparison: Comparison, hits: [Hit]) {
+  var shows_all = false
   live counted = tallies(comparison, hits)
 
   <div class="look-under by-{comparison.method.name}">
     <h3 class="eyebrow">"{comparison.method.title}: look under"</h3>
     <ul>
-      for tally in @counted {
+      for tally in shown_codes(@counted, @shows_all) {
         <li
           class.side-first={not tally.belongs_to.second}
           class.side-second={not tally.belongs_to.first}
@@ -61,6 +63,7 @@ view CodesToLookUnder(comparison: Comparison, hits: [Hit]) {
         </li>
       }
     </ul>
+    <MoreCodes count={@counted.size} shows_all={edit @shows_all}/>
     if comparison.verdict() is :too_many_codes {
       <p class="danger">"A spelling has too many codes, so it isn't searched by these rules."</p>
     } else if @counted.is_empty() {
