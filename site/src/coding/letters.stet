@@ -23,6 +23,9 @@ pub fn text_of(letters: [Letter]) -> Text {
   text
 }
 
+// Two spellings are the same just when this is.
+pub fn read_as(name: Str) -> Text { text_of(letters_of(name)) }
+
 // The library leaves thorn as it is, but old records and Icelandic names use it for TH.
 fn without_accents(name: Str) -> Text { text_search.fold(name).replace("þ", "th") }
 

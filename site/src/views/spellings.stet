@@ -1,7 +1,7 @@
 // The two fields in which the spellings are typed, and some pairs to try.
 import router
 import ../coding/comparison { Side }
-import ../coding/letters { letters_of, text_of }
+import ../coding/letters { read_as }
 
 const examples: List<(Text, Text)> = [
   ("Leighton", "Layton"),
@@ -54,7 +54,7 @@ view Spelling(side: Side, label: Str, edit name: Text) {
 }
 
 fn how_it_is_read(name: Str) -> Text {
-  letters = text_of(letters_of(name))
+  letters = read_as(name)
   if letters == name.trim().upper_ascii() { return "" }
   if letters.is_empty() { "Only the letters A to Z can be coded." } else { "Read as {letters}" }
 }
