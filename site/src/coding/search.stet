@@ -1,4 +1,4 @@
-// Searches an index for every code that either spelling has, by either method.
+// Searches an index for every code that any spelling has, by either method.
 import ./branches { Trail, distinct }
 import ./comparison { Both, Comparison, Side }
 import ./index { Entry, Layout, entries_in, is_dittoed, surname_cell }
@@ -9,21 +9,32 @@ import ./sound_rules { Rule }
 // An entry is coded once, and can then be searched again at each keystroke in a spelling.
 pub data CodedEntry { entry: Entry, soundex: Trail?, sound_rules: Trail? }
 
+// A spelling that's searched for: one of the two that are compared, or one that was added to them.
+pub type Source = compared(Side) | added(position: Size, name: Text)
+
+// The order in which they stand on the page.
+fn Source.rank(self) -> Int {
+  match self {
+    :compared(side) => Int(side)
+    :added(position, _) => 2 + position
+  }
+}
+
 // One spelling's codes by one method.
-pub data Target { side: Side, method: Method, trail: Trail }
+pub data Target { source: Source, method: Method, trail: Trail }
 
 // The codes that an entry shares with one spelling, by one method.
-pub data Evidence { side: Side, method: Method, found: Match }
+pub data Evidence { source: Source, method: Method, found: Match }
 
 pub data Hit { entry: Entry, evidence: List<Evidence> } where evidence.size > 0
 
-// The match to step through. It's with the first spelling if there's one, and by the sound rules if
-// they match that spelling, since they have more to show.
+// The match to step through. It's with the earliest spelling that has one, and by the sound rules
+// if they match that spelling, since they have more to show.
 pub fn Hit.leading_evidence(self) -> Evidence {
   claim @evidence.has(result)
   claim never panics
 
-  @evidence.min_by(it => (it.side != :first, it.method != :sound_rules))
+  @evidence.min_by(it => (it.source.rank(), it.method != :sound_rules))
     else panic("a hit has evidence")
 }
 
@@ -63,9 +74,10 @@ pub fn targets_in(comparisons: [Comparison]) -> List<Target> {
   // Nothing is searched for but a spelling's own codes, under its own side and method.
   claim every target in result {
     any comparison in comparisons {
-      comparison.method == target.method and match target.side {
-        :first => comparison.trails.first == target.trail
-        :second => comparison.trails.second == target.trail
+      comparison.method == target.method and match target.source {
+        :compared(:first) => comparison.trails.first == target.trail
+        :compared(:second) => comparison.trails.second == target.trail
+        :added(_, _) => false
       }
     }
   }
@@ -75,7 +87,9 @@ pub fn targets_in(comparisons: [Comparison]) -> List<Target> {
     every side: Side {
       if comparison.trails.of(side) is some(trail) {
         any target in result {
-          target.side == side and target.method == comparison.method and target.trail == trail
+          target.source == :compared(side)
+            and target.method == comparison.method
+            and target.trail == trail
         }
       }
     }
@@ -88,7 +102,7 @@ pub fn targets_in(comparisons: [Comparison]) -> List<Target> {
   for comparison in comparisons {
     for side in Side.all {
       trail = comparison.trails.of(side) else continue
-      targets.push(Target { side, method: comparison.method, trail })
+      targets.push(Target { source: :compared(side), method: comparison.method, trail })
     }
   }
 
@@ -98,6 +112,19 @@ pub fn targets_in(comparisons: [Comparison]) -> List<Target> {
 pub spec fn coded_spellings(comparison: Comparison) -> Int {
   (if comparison.trails.first is none { 0 } else { 1 })
     + (if comparison.trails.second is none { 0 } else { 1 })
+}
+
+// A spelling that the sound rules refuse is still searched for by Soundex.
+pub fn added_targets(added: [Text], rules: [Rule]) -> List<Target> {
+  var targets = List<Target>()
+  for position, name in added {
+    for method in Method.all {
+      trail = trail_of(letters_of(name), method, rules) else continue
+      targets.push(Target { source: :added(position, name), method, trail })
+    }
+  }
+
+  targets
 }
 
 pub fn search(index: [CodedEntry], targets: [Target]) -> List<Hit> {
@@ -159,7 +186,7 @@ pub spec fn is_earned(hit: Hit, coded: CodedEntry, targets: [Target]) -> Bool {
 }
 
 pub spec fn is_shared(evidence: Evidence, coded: CodedEntry, target: Target) -> Bool {
-  evidence.side == target.side
+  evidence.source == target.source
     and evidence.method == target.method
     and every code in evidence.found.codes {
       target.trail.codes.has(code) and has_code(coded, target.method, code)
@@ -168,7 +195,7 @@ pub spec fn is_shared(evidence: Evidence, coded: CodedEntry, target: Target) -> 
 
 pub spec fn shows(evidence: [Evidence], target: Target, code: Text) -> Bool {
   any it in evidence {
-    it.side == target.side and it.method == target.method and it.found.codes.has(code)
+    it.source == target.source and it.method == target.method and it.found.codes.has(code)
   }
 }
 
@@ -191,47 +218,52 @@ fn hit_for(coded: CodedEntry, targets: [Target]) -> Hit? {
 
 fn evidence_for(coded: CodedEntry, target: Target) -> Evidence? {
   found = try match_between(target.trail, try coded.trail(target.method))
-  Evidence { side: target.side, method: target.method, found }
+  Evidence { source: target.source, method: target.method, found }
 }
 
-// A code to look under, whose it is, and how many of the hits have it.
+// A code to look under, which of the compared spellings have it, and how many of the hits do.
 pub data Tally { key code: Text, belongs_to: Both<Bool>, entries: Int }
 
-pub fn tallies(comparison: Comparison, hits: [Hit]) -> List<Tally> {
-  // Each code of either spelling is there once, and no other.
+pub fn tallies(method: Method, targets: [Target], hits: [Hit]) -> List<Tally> {
+  // Each code of any spelling is there once, and no other.
   claim result.all_distinct(tally => tally.code)
   claim every code: Text {
     (any tally in result { tally.code == code })
-      == (is_in(comparison.trails.first, code) or is_in(comparison.trails.second, code))
+      == any target in targets { target.method == method and target.trail.codes.has(code) }
   }
 
   claim every tally in result {
-    tally.belongs_to.first == is_in(comparison.trails.first, tally.code)
-      and tally.belongs_to.second == is_in(comparison.trails.second, tally.code)
-      and tally.entries == hits.count(hit => is_listed_under(hit, comparison.method, tally.code))
+    tally.belongs_to.first == is_code_of(:first, method, targets, tally.code)
+      and tally.belongs_to.second == is_code_of(:second, method, targets, tally.code)
+      and tally.entries == hits.count(hit => is_listed_under(hit, method, tally.code))
   }
 
   claim never panics
 
-  first = comparison.trails.first?.codes else []
-  second = comparison.trails.second?.codes else []
-  distinct(first + second).map(code => Tally {
+  own = targets.filter(target => target.method == method)
+  distinct(own.flat_map(target => target.trail.codes)).map(code => Tally {
     code,
-    belongs_to: Both { first: first.has(code), second: second.has(code) },
+    belongs_to: Both {
+      first: own.any(it => it.source == :compared(:first) and it.trail.codes.has(code)),
+      second: own.any(it => it.source == :compared(:second) and it.trail.codes.has(code)),
+    },
     entries: hits.count(
-      hit => hit.evidence.any(it => it.method == comparison.method and it.found.codes.has(code))
+      hit => hit.evidence.any(it => it.method == method and it.found.codes.has(code))
     ),
   })
 }
 
-pub spec fn is_in(trail: Trail?, code: Text) -> Bool { trail is some(it) and it.codes.has(code) }
+pub spec fn is_code_of(side: Side, method: Method, targets: [Target], code: Text) -> Bool {
+  any it in targets {
+    it.source == :compared(side) and it.method == method and it.trail.codes.has(code)
+  }
+}
 
 // The count beside a code is the number of entries in the whole index that have that code by that
 // method, however many spellings or methods found them.
-pub proof fn counts_are_true(index: [CodedEntry], comparisons: [Comparison], shown: Comparison) {
-  require comparisons.has(shown)
-  claim every tally in tallies(shown, search(index, targets_in(comparisons))) {
-    tally.entries == index.count(coded => has_code(coded, shown.method, tally.code))
+pub proof fn counts_are_true(index: [CodedEntry], targets: [Target], method: Method) {
+  claim every tally in tallies(method, targets, search(index, targets)) {
+    tally.entries == index.count(coded => has_code(coded, method, tally.code))
   }
 }
 

@@ -14,9 +14,16 @@ fn comparisons(first: Str, second: Str) -> List<Comparison> {
   )
 }
 
+fn name_of(source: Source) -> Text {
+  match source {
+    :compared(side) => side.name
+    :added(_, name) => name
+  }
+}
+
 fn found(index: Str, first: Str, second: Str, layout: Layout = :surname_first) -> List<Text> {
   search(coded(index, layout: layout), targets_in(comparisons(first, second))).map(hit => {
-    evidence = hit.evidence.map(it => "{it.side.name} {it.found.codes.join("+")}")
+    evidence = hit.evidence.map(it => "{name_of(it.source)} {it.found.codes.join("+")}")
     "{hit.entry.surname}: {evidence.join(", ")}"
   })
 }
@@ -42,9 +49,9 @@ test "an entry that a method can't code is flagged, and the other method still f
 }
 
 test "an entry counts once under a code, though both spellings have it" {
-  compared = comparisons("Leighton", "Layton")
-  hits = search(coded("Lofton\nLawton\nLawton"), targets_in(compared))
-  expect tallies(compared[1], hits) == [
+  targets = targets_in(comparisons("Leighton", "Layton"))
+  hits = search(coded("Lofton\nLawton\nLawton"), targets)
+  expect tallies(:sound_rules, targets, hits) == [
     Tally { code: "LTN", belongs_to: Both { first: true, second: true }, entries: 2 },
     Tally { code: "LGTN", belongs_to: Both { first: true, second: false }, entries: 0 },
     Tally { code: "LFTN", belongs_to: Both { first: true, second: false }, entries: 1 },
@@ -54,11 +61,26 @@ test "an entry counts once under a code, though both spellings have it" {
 test "a Soundex code isn't counted under a rule's code that's spelled the same" {
   own_rules = read_rule_book("LEE = L000").rules
   names = Both { first: Text("Lee"), second: Text("") }
-  compared = Method.all.map(method => compare(names, method, own_rules))
+  targets = targets_in(Method.all.map(method => compare(names, method, own_rules)))
   index = entries_in("Lea", :surname_first).map(entry => code_entry(entry, own_rules))
-  hits = search(index, targets_in(compared))
-  expect compared.flat_map(it => tallies(it, hits)).map(it => "{it.code} {it.entries}")
+  hits = search(index, targets)
+  expect Method.all.flat_map(it => tallies(it, targets, hits)).map(it => "{it.code} {it.entries}")
     == ["L000 1", "L000 0"]
+}
+
+test "an added spelling's codes are counted after the pair's, and belong to neither of those" {
+  targets = targets_in(comparisons("Byrne", "")) + added_targets(["Burns", "Bruen"], rules)
+  expect tallies(:soundex, targets, search(coded("Brown\nByrnes\nBurns\nLee"), targets)) == [
+    Tally { code: "B650", belongs_to: Both { first: true, second: false }, entries: 1 },
+    Tally { code: "B652", belongs_to: Both { first: false, second: false }, entries: 2 },
+  ]
+}
+
+test "an entry is led by the earliest spelling that it matches, whichever method that's by" {
+  added = added_targets(["Washington", "Viggins", "Wiggins", "Lee", "Lofton"], rules)
+  hits = search(coded("Wiggins\nLofton\nLea"), targets_in(comparisons("", "Leighton")) + added)
+  expect hits.map(hit => hit.leading_evidence()).map(it => "{name_of(it.source)} {it.method.name}")
+    == ["Washington soundex", "second sound_rules", "Lee sound_rules"]
 }
 
 fn is_found_as_smith(line: Str, layout: Layout) -> Bool {

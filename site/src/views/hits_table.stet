@@ -6,7 +6,7 @@ import icons { Icon }
 import extra/data_table
 import ../coding/comparison { Both, Side }
 import ../coding/matching { Method }
-import ../coding/search { Hit }
+import ../coding/search { Hit, Source }
 
 // `first` and `second` have the codes that the entry shares with each spelling, between spaces.
 // It's stepped through `beside` a spelling that it matches by `method`.
@@ -17,7 +17,7 @@ data Row {
   first: Text,
   second: Text,
   found_by: Text,
-  beside: Side,
+  beside: Source,
   method: Method,
 }
 
@@ -68,8 +68,9 @@ view SharedCodes(side: Side, codes: Str) {
 // to the visitor's own two spellings.
 view CompareLink(row: Row, names: Both<Text>) {
   (first, second) = match row.beside {
-    :first => (names.first, row.surname)
-    :second => (row.surname, names.second)
+    :compared(:first) => (names.first, row.surname)
+    :compared(:second) => (row.surname, names.second)
+    :added(_, name) => (name, row.surname)
   }
 
   <a
@@ -87,16 +88,16 @@ fn row_for(hit: Hit) -> Row {
     line: hit.entry.line,
     surname: hit.entry.surname,
     entry: hit.entry.text,
-    first: codes_shared(hit, :first),
-    second: codes_shared(hit, :second),
+    first: codes_shared(hit, :compared(:first)),
+    second: codes_shared(hit, :compared(:second)),
     found_by: found_by(methods_of(hit)),
-    beside: leading.side,
+    beside: leading.source,
     method: leading.method,
   }
 }
 
-fn codes_shared(hit: Hit, side: Side) -> Text {
-  hit.evidence.filter(it => it.side == side).flat_map(it => it.found.codes).join(" ")
+fn codes_shared(hit: Hit, source: Source) -> Text {
+  hit.evidence.filter(it => it.source == source).flat_map(it => it.found.codes).join(" ")
 }
 
 fn methods_of(hit: Hit) -> List<Method> {

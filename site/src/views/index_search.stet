@@ -1,7 +1,7 @@
 // The codes to look under, and what they find in the pasted index.
 import ../coding/comparison { Both, Comparison }
 import ../coding/net { cast_net }
-import ../coding/search { CodedEntry, Hit, search, tallies, targets_in }
+import ../coding/search { CodedEntry, Hit, Target, search, tallies, targets_in }
 import ./hits_table { HitsTable }
 import ./long_codes { MoreCodes, shown_codes }
 import ./net_groups { NetGroups }
@@ -21,7 +21,9 @@ pub view IndexSearch(comparisons: [Comparison], names: Both<Text>) {
     <div class="inputs">
       <PastedIndex/>
       <div class="stack">
-        for comparison in comparisons { <CodesToLookUnder comparison={comparison} hits={@hits}/> }
+        for comparison in comparisons {
+          <CodesToLookUnder comparison={comparison} targets={@targets} hits={@hits}/>
+        }
       </div>
     </div>
     if not @unsearchable.is_empty() { <Unsearchable entries={@unsearchable}/> }
@@ -41,9 +43,9 @@ fn summary(hits: Int, entries: Int) -> Text {
   "{hits.with_commas()} of {entries.with_noun("entry", "entries")} found"
 }
 
-view CodesToLookUnder(comparison: Comparison, hits: [Hit]) {
+view CodesToLookUnder(comparison: Comparison, targets: [Target], hits: [Hit]) {
   var shows_all = false
-  live counted = tallies(comparison, hits)
+  live counted = tallies(comparison.method, targets, hits)
 
   <div class="look-under by-{comparison.method.name}">
     <h3 class="eyebrow">"{comparison.method.title}: look under"</h3>
