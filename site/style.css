@@ -14,13 +14,15 @@
   --ruling: light-dark(#ddd2ba, #453f35);
   --first: light-dark(#1d5a96, #84b9ee);
   --second: light-dark(#ad4316, #f2a077);
+  --added: light-dark(#6d3f9c, #c7a4ee);
   --shared: light-dark(#23693e, #86d3a0);
   --highlight: light-dark(#fbeeb8, #433a1c);
 }
 
 .side-first { --side: var(--first) }
 .side-second { --side: var(--second) }
-.side-first, .side-second { --side-wash: color-mix(in srgb, var(--side) 10%, var(--paper)) }
+.side-added { --side: var(--added) }
+.side-first, .side-second, .side-added { --side-wash: color-mix(in srgb, var(--side) 10%, var(--paper)) }
 
 html, body { background: var(--desk) }
 main { display: grid; grid-template-columns: minmax(0, 1fr); gap: 1.1rem; max-width: 76rem; margin: 0 auto; padding: 1.5rem clamp(0.75rem, 3vw, 2rem) 3rem }

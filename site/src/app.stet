@@ -16,6 +16,7 @@ view Page(
   edit first: Text = "Leighton",
   edit second: Text = "Layton",
   edit method: Method = :soundex,
+  edit also: Text = "",
 ) at "/" {
   live names = Both { first: @first, second: @second }
   live comparisons = Method.all.map(method => compare(@names, method, rule_editor.book.rules))
@@ -50,7 +51,7 @@ view Page(
         if @method == :sound_rules { <RuleEditor/> }
       </tabs.Panel>
     </section>
-    <IndexSearch comparisons={@comparisons} names={@names}/>
+    <IndexSearch comparisons={@comparisons} names={@names} also={edit @also}/>
     <Colophon/>
   </main>
   <toasts.ToastList/>

@@ -1,14 +1,18 @@
 // The codes to look under, and what they find in the pasted index.
+import ../coding/added { read_added }
 import ../coding/comparison { Both, Comparison }
 import ../coding/net { cast_net }
-import ../coding/search { CodedEntry, Hit, Target, search, tallies, targets_in }
+import ../coding/search { CodedEntry, Hit, Target, added_targets, search, tallies, targets_in }
+import ./also_search { AlsoSearch }
 import ./hits_table { HitsTable }
 import ./long_codes { MoreCodes, shown_codes }
 import ./net_groups { NetGroups }
 import ./pasted_index { PastedIndex }
+import ./rule_editor
 
-pub view IndexSearch(comparisons: [Comparison], names: Both<Text>) {
-  live targets = targets_in(comparisons)
+pub view IndexSearch(comparisons: [Comparison], names: Both<Text>, edit also: Text) {
+  live added = read_added(@also, names)
+  live targets = targets_in(comparisons) + added_targets(@added.searched, rule_editor.book.rules)
   live hits = search(pasted_index.coded, @targets)
   live groups = cast_net(pasted_index.words, @targets, @hits)
   live unsearchable = pasted_index.coded.filter(coded => coded.is_unsearchable())
@@ -18,6 +22,7 @@ pub view IndexSearch(comparisons: [Comparison], names: Both<Text>) {
       <h2 id="search-title">"Entries to search"</h2>
       <span class="found muted" role="status">{summary(@hits.size, pasted_index.coded.size)}</span>
     </header>
+    <AlsoSearch typed={edit @also} added={@added} targets={@targets}/>
     <div class="inputs">
       <PastedIndex/>
       <div class="stack">
@@ -28,7 +33,7 @@ pub view IndexSearch(comparisons: [Comparison], names: Both<Text>) {
     </div>
     if not @unsearchable.is_empty() { <Unsearchable entries={@unsearchable}/> }
     if not @hits.is_empty() {
-      <HitsTable hits={@hits} names={names}/>
+      <HitsTable hits={@hits} names={names} has_others={not @added.searched.is_empty()}/>
     } else if @groups.is_empty() and not pasted_index.coded.is_empty() {
       <p class="empty no-hits">
         "No entry shares a code with these spellings. Check where the surname is, or try another spelling."
@@ -51,13 +56,13 @@ view CodesToLookUnder(comparison: Comparison, targets: [Target], hits: [Hit]) {
     <h3 class="eyebrow">"{comparison.method.title}: look under"</h3>
     <ul>
       for tally in shown_codes(@counted, @shows_all) {
+        Both { first, second } = tally.belongs_to
         <li
-          class.side-first={not tally.belongs_to.second}
-          class.side-second={not tally.belongs_to.first}
+          class.side-first={first and not second}
+          class.side-second={second and not first}
+          class.side-added={not first and not second}
         >
-          <code class="code" class.shared={tally.belongs_to.first and tally.belongs_to.second}>
-            {tally.code}
-          </code>
+          <code class="code" class.shared={first and second}>{tally.code}</code>
           " "
           <span class.muted={tally.entries == 0}>
             {tally.entries.with_noun("entry", "entries")}

@@ -1,0 +1,91 @@
+import test_tabs { css, wait }
+import ./helpers { downloaded, lines, netted, searched_for_byrne, spellings, summary }
+
+with test_tabs
+
+test "added spellings are searched by both methods and in the net, and aren't compared" {
+  tab = searched_for_byrne()
+  compared = tab.texts(css(".comparison"))
+  tab.type("Also search for", "O'Byrne, Burns, BYRNE, 12,")
+  expect lines(tab) == [1, 2, 3, 4, 5, 6, 7, 8, 9, 11] and summary(tab) == "10 of 11 entries found"
+  expect netted(tab) == ["Burns 1 entry B652 BRNS", "Line 10: Kelly (Burns), Ann"]
+  expect tab.texts(css(".by-soundex li")) == ["B650 6 entries", "O165 2 entries", "B652 2 entries"]
+  expect tab.texts(css(".by-sound_rules li"))
+    == ["BRN 6 entries", "ABRN 2 entries", "BRNS 2 entries"]
+  expect tab.texts(css(".look-under .side-first .code")) == ["B650", "BRN"]
+  expect tab.texts(css(".look-under .side-added .code")) == ["O165", "B652", "ABRN", "BRNS"]
+  expect tab.count(css(".look-under .side-second, .left-out p")) == 0
+  expect tab.texts(css(".comparison")) == compared
+}
+
+test "the table names each added spelling that an entry matches, with the codes" {
+  tab = searched_for_byrne()
+  tab.type("Also search for", "O'Byrne, Burns, BYRNE, 12,")
+  expect tab.texts(css("thead th"))[3..]
+    == ["Shares with the second", "Shares with others", "Found by", "Surname"]
+  expect tab.texts(css(`tr:has([aria-label$="line 11"]) .others`)) == ["Burns B652 BRNS"]
+  expect tab.texts(css(`tr:has([aria-label$="line 3"]) .others`)) == ["none"]
+  tab.type("Also search for", "BYRNE, 12,")
+  expect tab.texts(css("thead th"))[3..] == ["Shares with the second", "Found by", "Surname"]
+}
+
+test "the download has the column of others just while one is searched" {
+  tab = searched_for_byrne(index: "Byrne\nByrnes")
+  tab.type("Also search for", "Burns, Lee, Barnes")
+  expect downloaded(tab) == [
+    "Line,Entry,Shares with Byrne,Shares with the second,Shares with others,Found by,Surname",
+    "1,Byrne,B650 BRN,,,Both methods,Byrne",
+    `"2","Byrnes","","","Burns: B652 BRNS; Barnes: B652 BRNS","Both methods","Byrnes"`,
+  ]
+  tab.type("Also search for", "byrne")
+  expect downloaded(tab) == [
+    "Line,Entry,Shares with Byrne,Shares with the second,Found by,Surname",
+    "1,Byrne,B650 BRN,,Both methods,Byrne",
+  ]
+}
+
+test "narrowing goes by an added spelling's codes, and not by its name" {
+  tab = searched_for_byrne()
+  tab.type("Also search for", "Burns")
+  for (word, kept) in [("B652", "8 11"), ("Burns", "8")] {
+    tab.type("Narrow by name, year or code", word)
+    wait(1s)
+    expect lines(tab).map(line => "{line}").join(" ") == kept
+  }
+}
+
+test "an entry that only added spellings find is stepped through beside the earliest, and they stay" {
+  typed = "O'Byrne, Burns, BYRNE, 12, Barnes & #+"
+  tab = searched_for_byrne()
+  tab.type("Also search for", typed)
+  tab.click("Step through Byrnes, line 11")
+  expect spellings(tab) == ("Burns", "Byrnes", typed)
+  expect tab.texts(css("[aria-selected=true] .verdict")) == ["Match: both give BRNS"]
+  tab.back()
+  wait(1s)
+  tab.reload()
+  expect spellings(tab) == ("Byrne", "", typed)
+}
+
+test "an eleventh spelling is named and isn't searched, until a repeat makes room" {
+  typed = "Adams, Clark, Davis, Evans, Fox, Gray, Hall, Lee, Moore, Owen, Burns"
+  tab = searched_for_byrne()
+  tab.type("Also search for", typed)
+  expect tab.texts(css(".left-out p")) == ["Burns isn't searched, since only 10 can be added."]
+  expect lines(tab) == [1, 2, 3, 4, 5, 6]
+  tab.type("Also search for", typed.replace("Fox", "clark"))
+  expect tab.count(css(".left-out p")) == 0 and lines(tab) == [1, 2, 3, 4, 5, 6, 8, 11]
+}
+
+test "spellings that are too long, or that the sound rules refuse, are named, even on a phone" {
+  (long, longer, forked) = ("Burns" + "s".repeat(56), "Burns" + "s".repeat(57), "Cha".repeat(9))
+  tab = searched_for_byrne(index: "Burns\nCacacaca")
+  tab.resize(360, 740)
+  tab.type("Also search for", "{long}, {forked}, {longer}")
+  expect tab.texts(css(".left-out p")) == [
+    "{long}, {longer} aren't searched, since a spelling can have only 60 characters.",
+    "{forked} isn't searched, except by Soundex, since the sound rules give more than 500 codes.",
+  ]
+  expect tab.texts(css("tbody .others")) == ["{forked} C222"]
+  expect not tab.overflows_horizontally(css("html"))
+}

@@ -1,0 +1,45 @@
+import test_tabs { BrowserTab, css, open_tab }
+
+pub const family = """
+  Brown, Samuel
+  ", Eliza
+  Byrne, James
+  BROWN, Wm.
+  Bruen, Owen
+  Brown (Byrne), Mary
+  O'Byrne, Nora
+  Burns, Tim
+  Obyrne, Kate
+  Kelly (Burns), Ann
+  Byrnes, Pat
+  """
+
+pub fn searched_for_byrne(index: Str = family) -> BrowserTab {
+  tab = open_tab("/?first=Byrne&second=")
+  tab.type("The index", "")
+  tab.paste("The index", index)
+  tab
+}
+
+pub fn summary(tab: BrowserTab) -> Text { tab.texts(css(".found")).join("") }
+
+pub fn spellings(tab: BrowserTab) -> (Text, Text, Text) {
+  (tab.value("First spelling"), tab.value("Second spelling"), tab.value("Also search for"))
+}
+
+// The lines in the table, in the index's order.
+pub fn lines(tab: BrowserTab) -> List<Int> {
+  tab.texts(css("tbody .line")).map(line => line.to_int() else panic("not a number")).sorted()
+}
+
+pub fn downloaded(tab: BrowserTab) -> List<Text> {
+  tab.click("Download this list")
+  file = tab.downloads().last() else panic("nothing was downloaded")
+  file.text().trim_prefix("\u{feff}").lines().map(line => Text(line))
+}
+
+// Opens each group of the net, and gives its heading and then its entries.
+pub fn netted(tab: BrowserTab) -> List<Text> {
+  for heading in tab.texts(css(".net details:not([open]) summary")) { tab.click(heading) }
+  tab.texts(css(".net summary, .net li"))
+}
