@@ -2,12 +2,13 @@
 import ./branches { Trail, distinct }
 import ./comparison { Both, Comparison, Side }
 import ./index { Entry, Layout, entries_in, is_dittoed, surname_cell }
-import ./letters { letters_of }
+import ./letters { letters_of, read_as, text_of }
 import ./matching { Match, Method, match_between, trail_of }
 import ./sound_rules { Rule }
 
 // An entry is coded once, and can then be searched again at each keystroke in a spelling.
-pub data CodedEntry { entry: Entry, soundex: Trail?, sound_rules: Trail? }
+// `letters` is what its surname is read as.
+pub data CodedEntry { entry: Entry, letters: Text, soundex: Trail?, sound_rules: Trail? }
 
 // A spelling that's searched for: one of the two that are compared, or one that was added to them.
 pub type Source = compared(Side) | added(position: Size, name: Text)
@@ -26,7 +27,7 @@ pub data Target { source: Source, method: Method, trail: Trail }
 // The codes that an entry shares with one spelling, by one method.
 pub data Evidence { source: Source, method: Method, found: Match }
 
-pub data Hit { entry: Entry, evidence: List<Evidence> } where evidence.size > 0
+pub data Hit { entry: Entry, letters: Text, evidence: List<Evidence> } where evidence.size > 0
 
 // The match to step through. It's with the earliest spelling that has one, and by the sound rules
 // if they match that spelling, since they have more to show.
@@ -40,7 +41,7 @@ pub fn Hit.leading_evidence(self) -> Evidence {
 
 pub fn code_entry(entry: Entry, rules: [Rule]) -> CodedEntry {
   // An entry's codes are its surname's, and no other part of its line has a say in them.
-  claim result.entry == entry
+  claim result.entry == entry and result.letters == read_as(entry.surname)
   claim every method: Method {
     result.trail(method) == trail_of(letters_of(entry.surname), method, rules)
   }
@@ -50,7 +51,8 @@ pub fn code_entry(entry: Entry, rules: [Rule]) -> CodedEntry {
 
   letters = letters_of(entry.surname)
   soundex = trail_of(letters, :soundex, rules)
-  CodedEntry { entry, soundex, sound_rules: trail_of(letters, :sound_rules, rules) }
+  sound_rules = trail_of(letters, :sound_rules, rules)
+  CodedEntry { entry, letters: text_of(letters), soundex, sound_rules }
 }
 
 pub fn CodedEntry.trail(self, method: Method) -> read Trail? {
@@ -180,9 +182,12 @@ pub spec fn is_sought(coded: CodedEntry, targets: [Target]) -> Bool {
 }
 
 pub spec fn is_earned(hit: Hit, coded: CodedEntry, targets: [Target]) -> Bool {
-  hit.entry == coded.entry and not hit.evidence.is_empty() and every evidence in hit.evidence {
-    any target in targets { is_shared(evidence, coded, target) }
-  }
+  hit.entry == coded.entry
+    and hit.letters == coded.letters
+    and not hit.evidence.is_empty()
+    and every evidence in hit.evidence {
+      any target in targets { is_shared(evidence, coded, target) }
+    }
 }
 
 pub spec fn is_shared(evidence: Evidence, coded: CodedEntry, target: Target) -> Bool {
@@ -213,7 +218,11 @@ fn hit_for(coded: CodedEntry, targets: [Target]) -> Hit? {
   }
 
   evidence = targets.filter_map(target => evidence_for(coded, target))
-  if evidence.is_empty() { none } else { Hit { entry: coded.entry, evidence } }
+  if evidence.is_empty() {
+    none
+  } else {
+    Hit { entry: coded.entry, letters: coded.letters, evidence }
+  }
 }
 
 fn evidence_for(coded: CodedEntry, target: Target) -> Evidence? {

@@ -3,17 +3,20 @@ import ../coding/added { read_added }
 import ../coding/comparison { Both, Comparison }
 import ../coding/net { cast_net }
 import ../coding/search { CodedEntry, Hit, Target, added_targets, search, tallies, targets_in }
+import ../coding/surnames { surnames_found }
 import ./also_search { AlsoSearch }
 import ./hits_table { HitsTable }
 import ./long_codes { MoreCodes, shown_codes }
 import ./net_groups { NetGroups }
 import ./pasted_index { PastedIndex }
 import ./rule_editor
+import ./spellings_found { SpellingsFound }
 
 pub view IndexSearch(comparisons: [Comparison], names: Both<Text>, edit also: Text) {
   live added = read_added(@also, names)
   live targets = targets_in(comparisons) + added_targets(@added.searched, rule_editor.book.rules)
   live hits = search(pasted_index.coded, @targets)
+  live surnames = surnames_found(@hits)
   live groups = cast_net(pasted_index.words, @targets, @hits)
   live unsearchable = pasted_index.coded.filter(coded => coded.is_unsearchable())
 
@@ -32,6 +35,7 @@ pub view IndexSearch(comparisons: [Comparison], names: Both<Text>, edit also: Te
       </div>
     </div>
     if not @unsearchable.is_empty() { <Unsearchable entries={@unsearchable}/> }
+    if not @surnames.is_empty() { <SpellingsFound found={@surnames}/> }
     if not @hits.is_empty() {
       <HitsTable hits={@hits} names={names} has_others={not @added.searched.is_empty()}/>
     } else if @groups.is_empty() and not pasted_index.coded.is_empty() {
