@@ -11,12 +11,14 @@ import ./views/spellings { Spellings }
 import ./views/stepper { Stepper }
 import ./views/verdict { MethodVerdict }
 
-// The spellings and the method are in the address, so a comparison can be bookmarked or sent on.
+// The spellings, the method and the rulings are in the address, so they can be bookmarked or sent
+// on.
 view Page(
   edit first: Text = "Leighton",
   edit second: Text = "Layton",
   edit method: Method = :soundex,
   edit also: Text = "",
+  edit ruled_out: List<Text> = [],
 ) at "/" {
   live names = Both { first: @first, second: @second }
   live comparisons = Method.all.map(method => compare(@names, method, rule_editor.book.rules))
@@ -51,7 +53,12 @@ view Page(
         if @method == :sound_rules { <RuleEditor/> }
       </tabs.Panel>
     </section>
-    <IndexSearch comparisons={@comparisons} names={@names} also={edit @also}/>
+    <IndexSearch
+      comparisons={@comparisons}
+      names={@names}
+      also={edit @also}
+      ruled_out={edit @ruled_out}
+    />
     <Colophon/>
   </main>
   <toasts.ToastList/>

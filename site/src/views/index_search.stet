@@ -2,6 +2,7 @@
 import ../coding/added { read_added }
 import ../coding/comparison { Both, Comparison }
 import ../coding/net { cast_net }
+import ../coding/rulings { Rulings }
 import ../coding/search { CodedEntry, Hit, Target, added_targets, search, tallies, targets_in }
 import ../coding/surnames { surnames_found }
 import ./also_search { AlsoSearch }
@@ -12,18 +13,27 @@ import ./pasted_index { PastedIndex }
 import ./rule_editor
 import ./spellings_found { SpellingsFound }
 
-pub view IndexSearch(comparisons: [Comparison], names: Both<Text>, edit also: Text) {
+pub view IndexSearch(
+  comparisons: [Comparison],
+  names: Both<Text>,
+  edit also: Text,
+  edit ruled_out: List<Text>,
+) {
   live added = read_added(@also, names)
   live targets = targets_in(comparisons) + added_targets(@added.searched, rule_editor.book.rules)
   live hits = search(pasted_index.coded, @targets)
   live surnames = surnames_found(@hits)
+  live rulings = Rulings(@ruled_out, [names.first, names.second] + @added.searched)
+  live kept = @rulings.kept(@hits)
   live groups = cast_net(pasted_index.words, @targets, @hits)
   live unsearchable = pasted_index.coded.filter(coded => coded.is_unsearchable())
 
   <section class="sheet stack" aria-labelledby="search-title">
     <header>
       <h2 id="search-title">"Entries to search"</h2>
-      <span class="found muted" role="status">{summary(@hits.size, pasted_index.coded.size)}</span>
+      <span class="found muted" role="status">
+        {summary(@kept.size, @hits.size - @kept.size, pasted_index.coded.size)}
+      </span>
     </header>
     <AlsoSearch typed={edit @also} added={@added} targets={@targets}/>
     <div class="inputs">
@@ -35,10 +45,10 @@ pub view IndexSearch(comparisons: [Comparison], names: Both<Text>, edit also: Te
       </div>
     </div>
     if not @unsearchable.is_empty() { <Unsearchable entries={@unsearchable}/> }
-    if not @surnames.is_empty() { <SpellingsFound found={@surnames}/> }
-    if not @hits.is_empty() {
-      <HitsTable hits={@hits} names={names} has_others={not @added.searched.is_empty()}/>
-    } else if @groups.is_empty() and not pasted_index.coded.is_empty() {
+    <SpellingsFound found={@surnames} rulings={@rulings} ruled_out={edit @ruled_out}/>
+    if not @kept.is_empty() {
+      <HitsTable hits={@kept} names={names} has_others={not @added.searched.is_empty()}/>
+    } else if @hits.is_empty() and @groups.is_empty() and not pasted_index.coded.is_empty() {
       <p class="empty no-hits">
         "No entry shares a code with these spellings. Check where the surname is, or try another spelling."
       </p>
@@ -47,9 +57,10 @@ pub view IndexSearch(comparisons: [Comparison], names: Both<Text>, edit also: Te
   </section>
 }
 
-fn summary(hits: Int, entries: Int) -> Text {
+fn summary(kept: Int, ruled_out: Int, entries: Int) -> Text {
   if entries == 0 { return "Paste an index, and it's searched for every code." }
-  "{hits.with_commas()} of {entries.with_noun("entry", "entries")} found"
+  found = "{kept.with_commas()} of {entries.with_noun("entry", "entries")} found"
+  if ruled_out == 0 { found } else { "{found}, and {ruled_out.with_commas()} more ruled out" }
 }
 
 view CodesToLookUnder(comparison: Comparison, targets: [Target], hits: [Hit]) {

@@ -6,4 +6,9 @@
 
 .about { flex: 1; min-width: 0; overflow-wrap: anywhere }
 .about strong { font: 600 1.05rem var(--font-heading) }
-.under { display: flex; flex-wrap: wrap; gap: 0.25rem; font-size: 0.85rem }
+.surnames li button { flex: none }
+.surnames .ruled-out { border-style: dashed; background: var(--desk); color: var(--muted-foreground) }
+.ruled-out strong { text-decoration: line-through }
+.under { display: flex; flex-wrap: wrap; align-items: baseline; gap: 0.25rem; font-size: 0.85rem }
+
+@media print { .surnames button { display: none } }

@@ -1,36 +1,80 @@
-// Each surname that was found, with its count and the codes that it shares.
+// Each surname that was found, with its count and the codes that it shares, and a way to rule it
+// out.
+import ../coding/letters { read_as }
+import ../coding/rulings { Rulings, Status, unfound }
 import ../coding/surnames { Surname }
 
-pub view SpellingsFound(found: [Surname]) {
+pub view SpellingsFound(found: [Surname], rulings: Rulings, edit ruled_out: List<Text>) {
   // The list stands above the table, and mustn't push that out of reach.
   var shown: Size = 24
+  live listed = found.first_items(@shown) + unfound(@ruled_out, found)
 
-  <section class="surnames" aria-labelledby="surnames-title">
-    <h3 id="surnames-title" class="eyebrow">"Spellings found"</h3>
-    <ul>
-      for surname in found.first_items(@shown) { <Listed surname={surname}/> }
-    </ul>
-    if found.size > @shown {
-      <p>
-        "And {(found.size - @shown).with_noun("more spelling", "more spellings")}. "
-        <button class="small" on.click={@shown *= 2}>"Show more spellings"</button>
-      </p>
-    }
-  </section>
+  action show_more() {
+    restart if running
+
+    first_new = @shown
+    @shown *= 2
+    await next_draw()
+    Window.focus_match(".surnames li", first_new)
+  }
+
+  if not @listed.is_empty() {
+    <section class="surnames" aria-labelledby="surnames-title" tabindex="-1">
+      <h3 id="surnames-title" class="eyebrow">"Spellings found"</h3>
+      <ul>
+        for surname in @listed {
+          <Listed
+            surname={surname}
+            status={rulings.status(surname.letters)}
+            on.rule_out={@ruled_out.push(surname.written)}
+            on.bring_back={@ruled_out.retain(name => read_as(name) != surname.letters)}
+          />
+        }
+      </ul>
+      if found.size > @shown {
+        <p>
+          "And {(found.size - @shown).with_noun("more spelling", "more spellings")}. "
+          <button class="small" on.click={show_more()}>"Show more spellings"</button>
+        </p>
+      }
+    </section>
+  }
 }
 
-view Listed(surname: Surname) {
-  <li>
+view Listed(surname: Surname, status: Status, on.rule_out, on.bring_back) {
+  count = if surname.entries == 0 {
+    "no entries"
+  } else {
+    surname.entries.with_noun("entry", "entries")
+  }
+
+  verb = if status == :kept { "Rule out" } else { "Bring back" }
+
+  <li class.ruled-out={status == :ruled_out} tabindex="-1">
     <div class="about">
       <strong>{surname.written}</strong>
-      if surname.entries == 0 {
-        " no entries"
-      } else {
-        " {surname.entries.with_noun("entry", "entries")}"
-      }
+      " {count}"
       <span class="under">
         for code in surname.codes { " " <code class="code">{code}</code> }
+        if status != :kept { " " <em class="muted">{mark(status)}</em> }
       </span>
     </div>
+    // One button does both, so that it keeps the focus.
+    if status != :searched {
+      <button
+        class="small"
+        aria-label="{verb} {surname.written}"
+        on.click={if status == :kept { on.rule_out() } else { on.bring_back() }}
+      >
+        {verb}
+      </button>
+    }
   </li>
+}
+
+table mark(status: Status) -> Str {
+  :kept      => ""
+  :ruled_out => "Ruled out"
+  :searched  => "Being searched"
+  :waiting   => "Being searched, so its ruling waits"
 }
