@@ -1,10 +1,12 @@
 // The safety net. No rule can always pick the surname, so an entry that isn't found is still listed
-// to check by eye if any word in its surname's cell shares a code with a spelling.
+// to check by eye if any word in its surname's cell shares a code with a spelling. So is one that's
+// ruled out, unless that word is ruled out too.
 import unicode
 import ./branches { codes_among, distinct }
 import ./index { Entry }
-import ./letters { letters_of }
+import ./letters { letters_of, read_as, text_of }
 import ./matching { Method, gives, steps_by }
+import ./rulings { Rulings }
 import ./search { Hit, Target }
 import ./sound_rules { Rule }
 import ./steps { Step, spells }
@@ -19,6 +21,7 @@ pub fn listing_of(entry: Entry) -> Listing { Listing { line: entry.line, text: e
 pub data CodedWord {
   id: Text,
   text: Text,
+  letters: Text,
   soundex: List<Step>,
   sound_rules: List<Step>,
   entries: List<Listing>,
@@ -96,11 +99,12 @@ spec fn are_filed(words: Map<Text, CodedWord>, entries: [Entry], rules: [Rule]) 
   every id, coded in words { id == coded.id and is_true_to(coded, entries, rules) }
 }
 
-// The word has its own steps, and only entries that it's in.
+// The word has its own letters and steps, and only entries that it's in.
 pub spec fn is_true_to(coded: CodedWord, entries: [Entry], rules: [Rule]) -> Bool {
   (every method: Method {
     coded.steps(method) == steps_by(method, rules, letters_of(coded.id))
   })
+    and coded.letters == read_as(coded.id)
     and every listing in coded.entries {
       any entry in entries {
         listing == listing_of(entry)
@@ -114,6 +118,7 @@ fn code_word(id: Text, text: Text, rules: [Rule]) -> CodedWord {
   CodedWord {
     id,
     text,
+    letters: text_of(letters),
     soundex: steps_by(:soundex, rules, letters),
     sound_rules: steps_by(:sound_rules, rules, letters),
     entries: [],
@@ -127,12 +132,17 @@ pub fn CodedWord.steps(self, method: Method) -> [Step] {
   }
 }
 
-pub fn cast_net(words: [CodedWord], targets: [Target], hits: [Hit]) -> List<Group> {
-  // Each code that a word shares is shown, over each of that word's entries that wasn't found.
+pub fn cast_net(
+  words: [CodedWord],
+  targets: [Target],
+  hits: [Hit],
+  rulings: Rulings,
+) -> List<Group> {
+  // Each code that a word shares is shown, over each of that word's entries that isn't settled.
   claim every word in words {
     every entry in word.entries {
       every code: Text {
-        if shares(word, targets, code) and not is_found(entry.line, hits) {
+        if shares(word, targets, code) and not is_settled(entry.line, word.letters, hits, rulings) {
           any group in result {
             group.id == word.id and group.codes.has(code) and group.entries.has(entry)
           }
@@ -142,14 +152,17 @@ pub fn cast_net(words: [CodedWord], targets: [Target], hits: [Hit]) -> List<Grou
   }
 
   claim every group in result {
-    any word in words { is_group_of(group, word, targets, hits) }
+    any word in words { is_group_of(group, word, targets, hits, rulings) }
   }
 
   claim never panics
 
   found = Set.of(hits.map(hit => hit.entry.line))
-  prove every line: Size { found.has(line) == is_found(line, hits) }
-  words.filter_map(word => group_for(word, targets, found))
+  kept =
+    Set.of(hits.filter_map(hit => if rulings.hides(hit.letters) { none } else { hit.entry.line }))
+  words.filter_map(
+    word => group_for(word, targets, if rulings.hides(word.letters) { found } else { kept })
+  )
 }
 
 pub spec fn shares(word: CodedWord, targets: [Target], code: Text) -> Bool {
@@ -158,25 +171,36 @@ pub spec fn shares(word: CodedWord, targets: [Target], code: Text) -> Bool {
   }
 }
 
-pub spec fn is_found(line: Size, hits: [Hit]) -> Bool {
-  any hit in hits { hit.entry.line == line }
+// An entry needn't be listed under a word if it's in the table, or if both it and that word are
+// ruled out.
+pub spec fn is_settled(line: Size, word: Text, hits: [Hit], rulings: Rulings) -> Bool {
+  any hit in hits {
+    hit.entry.line == line and (not rulings.hides(hit.letters) or rulings.hides(word))
+  }
 }
 
-// A group has just the codes that its word shares, and just its entries that weren't found.
-pub spec fn is_group_of(group: Group, word: CodedWord, targets: [Target], hits: [Hit]) -> Bool {
+// A group has just the codes that its word shares, and just its entries that aren't settled.
+pub spec fn is_group_of(
+  group: Group,
+  word: CodedWord,
+  targets: [Target],
+  hits: [Hit],
+  rulings: Rulings,
+) -> Bool {
   group.id == word.id
     and group.word == word.text
     and not group.codes.is_empty()
     and not group.entries.is_empty()
     and (every code: Text { group.codes.has(code) == shares(word, targets, code) })
     and every entry: Listing {
-      group.entries.has(entry) == (word.entries.has(entry) and not is_found(entry.line, hits))
+      group.entries.has(entry)
+        == (word.entries.has(entry) and not is_settled(entry.line, word.letters, hits, rulings))
     }
 }
 
-fn group_for(word: CodedWord, targets: [Target], found: Set<Size>) -> Group? {
+fn group_for(word: CodedWord, targets: [Target], settled: Set<Size>) -> Group? {
   claim (result is none)
-    == (word.entries.all(entry => found.has(entry.line))
+    == (word.entries.all(entry => settled.has(entry.line))
       or every code: Text { not shares(word, targets, code) })
   claim if result is some(group) {
     group.id == word.id
@@ -185,14 +209,14 @@ fn group_for(word: CodedWord, targets: [Target], found: Set<Size>) -> Group? {
       and not group.entries.is_empty()
       and (every code: Text { group.codes.has(code) == shares(word, targets, code) })
       and every entry: Listing {
-        group.entries.has(entry) == (word.entries.has(entry) and not found.has(entry.line))
+        group.entries.has(entry) == (word.entries.has(entry) and not settled.has(entry.line))
       }
   }
 
   codes = targets.flat_map(target => codes_among(target.trail.codes, word.steps(target.method)))
   if codes.is_empty() { return none }
 
-  entries = word.entries.filter(entry => not found.has(entry.line))
+  entries = word.entries.filter(entry => not settled.has(entry.line))
   if entries.is_empty() {
     none
   } else {
@@ -201,12 +225,14 @@ fn group_for(word: CodedWord, targets: [Target], found: Set<Size>) -> Group? {
 }
 
 // No entry is left out in silence. If a word in its surname's cell has a code that a spelling has,
-// the entry is found, or it's listed under that word with that code.
+// the entry is in the table, or is ruled out along with that word, or is listed under that word
+// with that code.
 pub proof fn nothing_is_missed(
   entries: [Entry],
   rules: [Rule],
   targets: [Target],
   hits: [Hit],
+  rulings: Rulings,
   entry: Entry,
   word: Text,
   target: Target,
@@ -215,8 +241,8 @@ pub proof fn nothing_is_missed(
   require entries.has(entry) and entry.words.has(word) and targets.has(target)
   require target.trail.codes.has(code)
   require gives(target.method, rules, letters_of(unicode.name_key(word)), code)
-  claim if cast_net(code_words(entries, rules), targets, hits) returns groups {
-    is_found(entry.line, hits) or any group in groups {
+  claim if cast_net(code_words(entries, rules), targets, hits, rulings) returns groups {
+    is_settled(entry.line, read_as(unicode.name_key(word)), hits, rulings) or any group in groups {
       group.id == unicode.name_key(word)
         and group.codes.has(code)
         and group.entries.has(listing_of(entry))

@@ -14,7 +14,7 @@ fn shown(index: Str, first: Str, second: Str = "", layout: Layout = :last_word) 
   targets = targets_in(Method.all.map(method => compare(names, method, rules)))
   entries = entries_in(index, layout)
   hits = search(entries.map(entry => code_entry(entry, rules)), targets)
-  groups = cast_net(code_words(entries, rules), targets, hits).map(group => {
+  groups = cast_net(code_words(entries, rules), targets, hits, Rulings([], [])).map(group => {
     lines = group.entries.map(entry => "{entry.line}")
     "{group.word} {group.codes.join("+")}: {lines.join(" ")}"
   })

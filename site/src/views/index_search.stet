@@ -25,7 +25,7 @@ pub view IndexSearch(
   live surnames = surnames_found(@hits)
   live rulings = Rulings(@ruled_out, [names.first, names.second] + @added.searched)
   live kept = @rulings.kept(@hits)
-  live groups = cast_net(pasted_index.words, @targets, @hits)
+  live groups = cast_net(pasted_index.words, @targets, @hits, @rulings)
   live unsearchable = pasted_index.coded.filter(coded => coded.is_unsearchable())
 
   <section class="sheet stack" aria-labelledby="search-title">

@@ -1,4 +1,5 @@
-// The entries that weren't found but have a word that shares a code, in a group for each word.
+// The entries that aren't in the table but have a word that shares a code, in a group for each
+// word.
 import ../coding/net { Group }
 
 pub view NetGroups(groups: [Group]) {
@@ -7,7 +8,7 @@ pub view NetGroups(groups: [Group]) {
   <section class="net" aria-labelledby="net-title">
     <h3 id="net-title">"Check these by eye"</h3>
     <p class="muted">
-      "They weren't found by the surname that was read, but each has a word that shares a code."
+      "The surname that was read wasn't found or is ruled out, but each has a word that shares a code."
     </p>
     for group in groups.first_items(@shown) { <NetGroup group={group}/> }
     if groups.size > @shown {

@@ -52,8 +52,24 @@ test "a ruled-out surname leaves the table and the download, keeps its counts, a
   expect downloaded(tab).map(row => Text(row.cut(',').0)) == ["Line", "3", "5"]
   expect listed(tab) == ["{byrnes[0]} Ruled out"] + byrnes[1..] and marked(tab) == ["Brown"]
   expect tab.texts(css(".look-under li")) == ["B650 6 entries", "BRN 6 entries"]
+  expect netted(tab) == ["Byrne 1 entry B650 BRN", "Line 6: Brown (Byrne), Mary"]
   tab.click("Bring back Brown")
   expect tab.screen() == before
+}
+
+test "the net keeps what it had under a ruled-out word, and adds no ruled-out entry to that" {
+  tab = searched_for_byrne(index: "Brown (Bruen), Ann\nKelly (Brown), Jo\nBruen, Owen")
+  kelly: List<Text> = ["Brown 1 entry B650 BRN", "Line 2: Kelly (Brown), Jo"]
+  ann: List<Text> = ["Bruen 1 entry B650 BRN", "Line 1: Brown (Bruen), Ann"]
+  expect netted(tab) == kelly
+  tab.click("Rule out Brown")
+  expect netted(tab) == kelly + ann
+  tab.click("Rule out Bruen")
+  expect netted(tab) == kelly
+
+  // A word isn't ruled out while its ruling waits.
+  tab.type("Second spelling", "bruen")
+  expect netted(tab) == kelly + ann
 }
 
 test "a ruling waits while its surname is searched for, in any field" {
