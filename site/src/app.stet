@@ -32,7 +32,7 @@ view Page(
         "meet or part, and find the entries to search."
       </p>
     </header>
-    <Spellings first={edit @first} second={edit @second}/>
+    <Spellings first={edit @first} second={edit @second} method={@method}/>
     <section class="comparison" aria-label="Comparison">
       <tabs.Tabs
         id="method"

@@ -22,8 +22,11 @@
 /* It keeps its height when it's empty, so that the page doesn't jump as someone types. */
 .read-as { display: block; min-height: 1.3rem; color: var(--muted-foreground); overflow-wrap: anywhere }
 
-.examples { grid-column: 1 / -1; display: flex; align-items: center; gap: 0.4rem; overflow-x: auto; padding: 3px 0 }
+.afresh { grid-column: 1 / -1; display: flex; align-items: center; justify-content: space-between; gap: 0.75rem }
+.afresh > button { flex: none }
+
+.examples { display: flex; align-items: center; gap: 0.4rem; overflow-x: auto; padding: 3px 0 }
 .examples button { flex: none; border-radius: 1rem; font-weight: 400 }
 
 @media (max-width: 40rem) { .spellings { column-gap: 1rem } }
-@media print { .examples { display: none } }
+@media print { .afresh { display: none } }

@@ -1,7 +1,9 @@
-// The two fields in which the spellings are typed, and some pairs to try.
+// The two fields in which the spellings are typed, some pairs to try, and a way to start afresh.
+import icons { Icon }
 import router
 import ../coding/comparison { Side }
 import ../coding/letters { read_as }
+import ../coding/matching { Method }
 
 const examples: List<(Text, Text)> = [
   ("Leighton", "Layton"),
@@ -13,28 +15,33 @@ const examples: List<(Text, Text)> = [
   ("Washington", "Wiggins"),
 ]
 
-pub view Spellings(edit first: Text, edit second: Text) {
+pub view Spellings(edit first: Text, edit second: Text, method: Method) {
   <section class="spellings" aria-label="Spellings">
     <Spelling side={:first} label="First spelling" name={edit @first}/>
     <Spelling side={:second} label="Second spelling" name={edit @second}/>
-    <div class="examples" role="group" aria-label="Examples">
-      <span class="muted">"Try"</span>
-      for (one, other) in examples key one {
-        <button
-          class="small"
-          aria-pressed={@first == one and @second == other}
-          on.click={try_pair(one, other)}
-        >
-          "{one} & {other}"
-        </button>
-      }
+    <div class="afresh">
+      <div class="examples" role="group" aria-label="Examples">
+        <span class="muted">"Try"</span>
+        for (one, other) in examples key one {
+          <button
+            class="small"
+            aria-pressed={@first == one and @second == other}
+            on.click={start_afresh(one, other, method)}
+          >
+            "{one} & {other}"
+          </button>
+        }
+      </div>
+      <button class="small" on.click={start_afresh("", "", method)}>
+        <Icon name={icons.user_plus}/>"New visitor"
+      </button>
     </div>
   </section>
 }
 
-// It goes by the address, so that Back returns to the visitor's own two spellings.
-fn try_pair(first: Str, second: Str) {
-  router.step(router.with_current_query("/?first={first}&second={second}"))
+// The new address has no added spellings or rulings, and Back returns to the one that had them.
+fn start_afresh(first: Str, second: Str, method: Method) {
+  router.step("/?first={first}&second={second}&method={method.name}")
 }
 
 view Spelling(side: Side, label: Str, edit name: Text) {
