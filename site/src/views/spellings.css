@@ -26,7 +26,8 @@
 .afresh > button { flex: none }
 
 .examples { display: flex; align-items: center; gap: 0.4rem; overflow-x: auto; padding: 3px 0 }
-.examples button { flex: none; border-radius: 1rem; font-weight: 400 }
+.examples button { flex: none; padding-inline: 0.55rem; border-radius: 1rem; font-weight: 400 }
 
+@media (min-width: 56rem) { .examples { flex-wrap: wrap } }
 @media (max-width: 40rem) { .spellings { column-gap: 1rem } }
 @media print { .afresh { display: none } }
