@@ -45,28 +45,40 @@ pub fn Trail.codes_so_far(self, count: Size) -> List<Text> {
   codes_after(@steps[..count]) else panic("a trail's first steps have no more codes than it has")
 }
 
+// Codes to look for, with all that they begin with, so that a branch can be judged in one look.
+pub type Sought { pub readonly codes: List<Text>, beginnings: Set<Text> }
+  claim every code: Text { @beginnings.has(code) == begins_any(@codes, code) }
+
+pub fn Sought.new(codes: [Text]) -> Sought {
+  claim result.codes == codes
+
+  beginnings =
+    codes.flat_map(code => List.filled_by(code.size + 1, size => Text(code.first_bytes(size))))
+  Sought { codes, beginnings: Set.of(beginnings) }
+}
+
 // Those of `sought` that the steps can spell. It drops a branch as soon as that can't become one of
 // them, so it's quick, and never has to refuse a name for having too many codes.
-pub fn codes_among(sought: [Text], steps: [Step]) -> List<Text> {
+pub fn codes_among(sought: Sought, steps: [Step]) -> List<Text> {
   claim every code: Text {
-    result.has(code) == (sought.has(code) and spells(steps, code))
+    result.has(code) == (sought.codes.has(code) and spells(steps, code))
   }
 
   var codes: List<Text> = [""]
   for done, step in steps {
     // Only branches that lead nowhere have been dropped.
-    invariant are_beginnings(codes, sought, steps[..done])
+    invariant are_beginnings(codes, sought.codes, steps[..done])
 
     longer = if codes.is_empty() { [] } else { branch(codes, step.readings) }
-    kept = longer.filter(code => begins_any(sought, code))
-    proof one_more_step_toward(sought, steps[..done + 1], codes, longer, kept)
+    kept = longer.filter(code => sought.beginnings.has(code))
+    proof one_more_step_toward(sought.codes, steps[..done + 1], codes, longer, kept)
     codes = kept
   }
 
-  sought.filter(code => codes.has(code))
+  if codes.is_empty() { [] } else { sought.codes.filter(code => codes.has(code)) }
 }
 
-fn begins_any(sought: [Text], code: Text) -> Bool { sought.any(it => it.starts_with(code)) }
+spec fn begins_any(sought: [Text], code: Text) -> Bool { sought.any(it => it.starts_with(code)) }
 
 // The steps spell each of these codes, and none that could become one that's sought is missing.
 spec fn are_beginnings(codes: [Text], sought: [Text], steps: [Step]) -> Bool {

@@ -2,12 +2,12 @@
 // to check by eye if any word in its surname's cell shares a code with a spelling. So is one that's
 // ruled out, unless that word is ruled out too.
 import unicode
-import ./branches { codes_among, distinct }
+import ./branches { Sought, codes_among, distinct }
 import ./index { Entry }
 import ./letters { letters_of, read_as, text_of }
 import ./matching { Method, gives, steps_by }
 import ./rulings { Rulings }
-import ./search { Hit, Target }
+import ./search { Hit, Target, sought_codes }
 import ./sound_rules { Rule }
 import ./steps { Step, spells }
 
@@ -160,9 +160,23 @@ pub fn cast_net(
   found = Set.of(hits.map(hit => hit.entry.line))
   kept =
     Set.of(hits.filter_map(hit => if rulings.hides(hit.letters) { none } else { hit.entry.line }))
+
+  // The spellings' codes are pooled, so that a word is followed just once by each method.
+  pool = Pool {
+    soundex: Sought(sought_codes(targets, :soundex)),
+    sound_rules: Sought(sought_codes(targets, :sound_rules)),
+  }
+
   words.filter_map(
-    word => group_for(word, targets, if rulings.hides(word.letters) { found } else { kept })
+    word => group_for(word, pool, if rulings.hides(word.letters) { found } else { kept })
   )
+}
+
+data Pool { soundex: Sought, sound_rules: Sought }
+
+spec fn Pool.is_shared(self, word: CodedWord, code: Text) -> Bool {
+  (@soundex.codes.has(code) and spells(word.soundex, code))
+    or (@sound_rules.codes.has(code) and spells(word.sound_rules, code))
 }
 
 pub spec fn shares(word: CodedWord, targets: [Target], code: Text) -> Bool {
@@ -198,22 +212,22 @@ pub spec fn is_group_of(
     }
 }
 
-fn group_for(word: CodedWord, targets: [Target], settled: Set<Size>) -> Group? {
+fn group_for(word: CodedWord, pool: Pool, settled: Set<Size>) -> Group? {
   claim (result is none)
     == (word.entries.all(entry => settled.has(entry.line))
-      or every code: Text { not shares(word, targets, code) })
+      or every code: Text { not pool.is_shared(word, code) })
   claim if result is some(group) {
     group.id == word.id
       and group.word == word.text
       and not group.codes.is_empty()
       and not group.entries.is_empty()
-      and (every code: Text { group.codes.has(code) == shares(word, targets, code) })
+      and (every code: Text { group.codes.has(code) == pool.is_shared(word, code) })
       and every entry: Listing {
         group.entries.has(entry) == (word.entries.has(entry) and not settled.has(entry.line))
       }
   }
 
-  codes = targets.flat_map(target => codes_among(target.trail.codes, word.steps(target.method)))
+  codes = codes_among(pool.soundex, word.soundex) + codes_among(pool.sound_rules, word.sound_rules)
   if codes.is_empty() { return none }
 
   entries = word.entries.filter(entry => not settled.has(entry.line))

@@ -129,6 +129,15 @@ pub fn added_targets(added: [Text], rules: [Rule]) -> List<Target> {
   targets
 }
 
+pub fn sought_codes(targets: [Target], method: Method) -> List<Text> {
+  claim result.all_distinct(code => code)
+  claim every code: Text {
+    result.has(code) == any it in targets { it.method == method and it.trail.codes.has(code) }
+  }
+
+  distinct(targets.filter(it => it.method == method).flat_map(it => it.trail.codes))
+}
+
 pub fn search(index: [CodedEntry], targets: [Target]) -> List<Hit> {
   // An entry is listed only with codes that it really shares.
   claim every hit in result {
@@ -162,12 +171,23 @@ pub fn search(index: [CodedEntry], targets: [Target]) -> List<Hit> {
 
   claim never panics
 
+  soundex = Set.of(sought_codes(targets, :soundex))
+  sound_rules = Set.of(sought_codes(targets, :sound_rules))
   var hits = List<Hit>()
   for coded in index {
+    // Most entries share nothing, and needn't be tried against each spelling.
+    if not has_one_of(coded.soundex, soundex) and not has_one_of(coded.sound_rules, sound_rules) {
+      continue
+    }
+
     if hit_for(coded, targets) is some(hit) { hits.push(hit) }
   }
 
   hits
+}
+
+fn has_one_of(trail: Trail?, codes: Set<Text>) -> Bool {
+  trail is some(it) and it.codes.any(code => codes.has(code))
 }
 
 pub spec fn has_code(coded: CodedEntry, method: Method, code: Text) -> Bool {
@@ -250,7 +270,7 @@ pub fn tallies(method: Method, targets: [Target], hits: [Hit]) -> List<Tally> {
   claim never panics
 
   own = targets.filter(target => target.method == method)
-  distinct(own.flat_map(target => target.trail.codes)).map(code => Tally {
+  sought_codes(targets, method).map(code => Tally {
     code,
     belongs_to: Both {
       first: own.any(it => it.source == :compared(:first) and it.trail.codes.has(code)),

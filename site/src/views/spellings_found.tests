@@ -170,3 +170,17 @@ test "on a phone, a long surname fits, and can be ruled out by a tap" {
   tab.tap("Rule out {long}")
   expect marked(tab) == [long] and not tab.overflows_horizontally(css("html"))
 }
+
+test "20,000 lines are searched for twelve spellings, and only the top of each list is drawn" {
+  set_time_limit(120s)
+  others =
+    List.filled_by(19_000, i => "K{"{i}".bytes.map(digit => "{Char(digit - '0' + 'l')}").join("")}")
+  tab = searched_for_byrne(
+    index: (many_surnames(100).flat_map(it => List.filled(10, it)) + others).join("\n")
+  )
+  tab.type("Second spelling", "Burns")
+  tab.paste("Also search for", "O'Byrne, Adams, Davis, Evans, Fox, Gray, Hall, Lee, Moore, Owen")
+  tab.click("Rule out Barn")
+  expect summary(tab) == "990 of 20,000 entries found, and 10 more ruled out"
+  expect listed(tab).size == 24 and lines(tab).size == 25
+}
