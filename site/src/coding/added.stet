@@ -14,12 +14,51 @@ pub fn read_added(typed: Str, names: Both<Text>) -> Added {
 }
 
 fn sort_out(spellings: [Text], names: Both<Text>) -> Added {
+  // The numbers are written again here, so that a slip in a limit can't change what's claimed too.
+  claim result.searched.size <= 10 and result.searched.all_distinct(name => read_as(name))
+  claim every name in result.searched {
+    spellings.has(name) and name.char_count() <= 60 and is_new(name, names)
+  }
+
+  // None is left out in silence, or for a limit that it's within.
+  claim every name in spellings {
+    if is_new(name, names) {
+      has_reading(result.searched, read_as(name))
+        or has_reading(result.too_many, read_as(name))
+        or has_reading(result.too_long, read_as(name))
+    }
+  }
+
+  claim every name in result.too_long { name.char_count() > 60 }
+  claim result.too_many.is_empty() or result.searched.size == 10
+  claim never panics
+
   var added = Added { searched: [], too_long: [], too_many: [] }
   var ignored = Set.of([Text(""), read_as(names.first), read_as(names.second)])
 
   // These are kept apart, so that a shorter way of writing one is still searched.
   var overlong = Set<Text>()
-  for spelling in spellings {
+  for done, spelling in spellings {
+    invariant added.searched.size <= 10 and (added.too_many.is_empty() or added.searched.size == 10)
+    invariant added.searched.all_distinct(name => read_as(name))
+    invariant every name in added.searched {
+      spellings.has(name) and name.char_count() <= 60 and is_new(name, names)
+    }
+
+    invariant every it: Text {
+      ignored.has(it)
+        == (it == ""
+          or it == read_as(names.first)
+          or it == read_as(names.second)
+          or has_reading(added.searched, it)
+          or has_reading(added.too_many, it))
+    }
+
+    invariant every it in overlong { has_reading(added.too_long, it) }
+    invariant every name in spellings[..done] {
+      ignored.has(read_as(name)) or overlong.has(read_as(name))
+    }
+
     letters = read_as(spelling)
     if ignored.has(letters) { continue }
 
@@ -34,4 +73,14 @@ fn sort_out(spellings: [Text], names: Both<Text>) -> Added {
   }
 
   added
+}
+
+spec fn is_new(name: Text, names: Both<Text>) -> Bool {
+  read_as(name) != ""
+    and read_as(name) != read_as(names.first)
+    and read_as(name) != read_as(names.second)
+}
+
+spec fn has_reading(spellings: [Text], letters: Text) -> Bool {
+  any name in spellings { read_as(name) == letters }
 }

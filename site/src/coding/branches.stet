@@ -52,9 +52,18 @@ pub type Sought { pub readonly codes: List<Text>, beginnings: Set<Text> }
 pub fn Sought.new(codes: [Text]) -> Sought {
   claim result.codes == codes
 
-  beginnings =
-    codes.flat_map(code => List.filled_by(code.size + 1, size => Text(code.first_bytes(size))))
-  Sought { codes, beginnings: Set.of(beginnings) }
+  Sought { codes, beginnings: Set.of(codes.flat_map(beginnings_of)) }
+}
+
+fn beginnings_of(code: Text) -> List<Text> {
+  claim every start: Text { result.has(start) == code.starts_with(start) }
+
+  starts = List.filled_by(code.size + 1, size => Text(code.first_bytes(size)))
+  prove every start: Text {
+    if code.starts_with(start) { code.is_boundary(start.size) and starts[start.size] == start }
+  }
+
+  starts
 }
 
 // Those of `sought` that the steps can spell. It drops a branch as soon as that can't become one of

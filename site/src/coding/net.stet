@@ -4,7 +4,7 @@
 import unicode
 import ./branches { Sought, codes_among, distinct }
 import ./index { Entry }
-import ./letters { letters_of, read_as, text_of }
+import ./letters { letters_of, text_of }
 import ./matching { Method, gives, steps_by }
 import ./rulings { Rulings }
 import ./search { Hit, Target, sought_codes }
@@ -104,7 +104,7 @@ pub spec fn is_true_to(coded: CodedWord, entries: [Entry], rules: [Rule]) -> Boo
   (every method: Method {
     coded.steps(method) == steps_by(method, rules, letters_of(coded.id))
   })
-    and coded.letters == read_as(coded.id)
+    and coded.letters.bytes == letters_of(coded.id)
     and every listing in coded.entries {
       any entry in entries {
         listing == listing_of(entry)
@@ -165,6 +165,17 @@ pub fn cast_net(
   pool = Pool {
     soundex: Sought(sought_codes(targets, :soundex)),
     sound_rules: Sought(sought_codes(targets, :sound_rules)),
+  }
+
+  prove every line: Size {
+    every word: Text {
+      is_settled(line, word, hits, rulings)
+        == if rulings.hides(word) { found.has(line) } else { kept.has(line) }
+    }
+  }
+
+  prove every word in words {
+    every code: Text { pool.is_shared(word, code) == shares(word, targets, code) }
   }
 
   words.filter_map(
@@ -249,14 +260,16 @@ pub proof fn nothing_is_missed(
   rulings: Rulings,
   entry: Entry,
   word: Text,
+  letters: Text,
   target: Target,
   code: Text,
 ) {
   require entries.has(entry) and entry.words.has(word) and targets.has(target)
+  require letters.bytes == letters_of(unicode.name_key(word))
   require target.trail.codes.has(code)
   require gives(target.method, rules, letters_of(unicode.name_key(word)), code)
   claim if cast_net(code_words(entries, rules), targets, hits, rulings) returns groups {
-    is_settled(entry.line, read_as(unicode.name_key(word)), hits, rulings) or any group in groups {
+    is_settled(entry.line, letters, hits, rulings) or any group in groups {
       group.id == unicode.name_key(word)
         and group.codes.has(code)
         and group.entries.has(listing_of(entry))
@@ -264,6 +277,8 @@ pub proof fn nothing_is_missed(
   }
 
   prove every coded in code_words(entries, rules) {
-    if coded.id == unicode.name_key(word) { shares(coded, targets, code) }
+    if coded.id == unicode.name_key(word) {
+      shares(coded, targets, code) and coded.letters == letters
+    }
   }
 }

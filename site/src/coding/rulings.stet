@@ -1,6 +1,6 @@
 // Rules out the surnames of other families, apart from any that's being searched for.
 import ./letters { read_as }
-import ./search { Hit }
+import ./search { CodedEntry, Hit, Target, is_sought, search }
 import ./surnames { Surname }
 
 // `waiting` is a surname that was ruled out, but is being searched for now.
@@ -10,10 +10,22 @@ pub type Status = kept | ruled_out | searched | waiting
 pub type Rulings { made: Set<Text>, searched: Set<Text> }
 
 pub fn Rulings.new(ruled_out: [Text], searched: [Text]) -> Rulings {
+  claim every letters: Text {
+    result.hides(letters) == is_ruled_out(letters, ruled_out, searched)
+  }
+
+  claim never panics
+
   Rulings {
     made: Set.of(ruled_out.map(name => read_as(name))),
     searched: Set.of(searched.map(name => read_as(name))),
   }
+}
+
+// Only a ruling on these very letters counts, and not while they're being searched for.
+pub spec fn is_ruled_out(letters: Text, ruled_out: [Text], searched: [Text]) -> Bool {
+  (any name in ruled_out { read_as(name) == letters })
+    and every name in searched { read_as(name) != letters }
 }
 
 pub fn Rulings.status(self, letters: Text) -> Status {
@@ -32,9 +44,29 @@ pub fn Rulings.kept(self, hits: [Hit]) -> List<Hit> { hits.filter(hit => not @hi
 
 // The rulings on surnames that weren't found, which are listed so that they can be brought back.
 pub fn unfound(ruled_out: [Text], found: [Surname]) -> List<Surname> {
+  // No ruling is out of sight, and no surname is listed twice.
+  claim every name in ruled_out {
+    read_as(name) == "" or is_listed(read_as(name), found) or is_listed(read_as(name), result)
+  }
+
+  claim result.all_distinct(surname => surname.letters)
+  claim every surname in result {
+    surname.entries == 0 and not is_listed(surname.letters, found)
+  }
+
+  claim never panics
+
   var listed = Set.of(found.map(surname => surname.letters))
   var surnames = List<Surname>()
-  for written in ruled_out {
+  for done, written in ruled_out {
+    invariant every it: Text {
+      listed.has(it) == (is_listed(it, found) or is_listed(it, surnames))
+    }
+
+    invariant every name in ruled_out[..done] { read_as(name) == "" or listed.has(read_as(name)) }
+    invariant surnames.all_distinct(surname => surname.letters)
+    invariant every it in surnames { it.entries == 0 and not is_listed(it.letters, found) }
+
     letters = read_as(written)
     if letters.is_empty() or listed.has(letters) { continue }
 
@@ -43,4 +75,95 @@ pub fn unfound(ruled_out: [Text], found: [Surname]) -> List<Surname> {
   }
 
   surnames
+}
+
+spec fn is_listed(letters: Text, surnames: [Surname]) -> Bool {
+  any it in surnames { it.letters == letters }
+}
+
+// An entry that shares a code is in the table just when its own surname isn't ruled out. The others
+// that share one are as many as the search found beyond the table, which is the summary's count.
+pub proof fn each_entry_is_kept_or_counted(
+  index: [CodedEntry],
+  targets: [Target],
+  rulings: Rulings,
+) {
+  spec hits = search(index, targets)
+  spec sought = index.filter(it => is_sought(it, targets))
+  claim rulings.kept(hits).map(hit => hit.entry)
+    == sought.filter(it => not rulings.hides(it.letters)).map(it => it.entry)
+  claim hits.size - rulings.kept(hits).size == sought.count(it => rulings.hides(it.letters))
+
+  prove hits.size == sought.size
+  prove every i in 0..hits.size {
+    hits.map(hit => (hit.entry, hit.letters))[i] == sought.map(it => (it.entry, it.letters))[i]
+  }
+
+  keeps_alike(hits, sought, rulings)
+}
+
+proof fn keeps_alike(hits: [Hit], sought: [CodedEntry], rulings: Rulings) {
+  require hits.size == sought.size
+  require every i, hit in hits {
+    hit.entry == sought[i].entry and hit.letters == sought[i].letters
+  }
+
+  claim hits.filter(it => not rulings.hides(it.letters)).map(it => it.entry)
+    == sought.filter(it => not rulings.hides(it.letters)).map(it => it.entry)
+
+  if hits.size > 0 {
+    keeps_alike(hits[..hits.size - 1], sought[..hits.size - 1], rulings)
+  }
+}
+
+// With no rulings, the table has all that was found.
+pub proof fn no_ruling_hides_nothing(hits: [Hit], searched: [Text]) {
+  claim Rulings([], searched).kept(hits) == hits
+}
+
+// Searching for more spellings, and so for more codes, never takes an entry out of the table.
+pub proof fn more_spellings_lose_nothing(
+  index: [CodedEntry],
+  ruled_out: [Text],
+  searched: [Text],
+  targets: [Target],
+  more_searched: [Text],
+  more_targets: [Target],
+) {
+  require every name in searched { more_searched.any(it => read_as(it) == read_as(name)) }
+  require every target in targets {
+    more_targets.any(it => it.method == target.method and it.trail == target.trail)
+  }
+
+  spec rulings = Rulings(ruled_out, searched)
+  spec more_rulings = Rulings(ruled_out, more_searched)
+  spec hits = search(index, targets)
+  spec more_hits = search(index, more_targets)
+  claim every hit in rulings.kept(hits) {
+    any it in more_rulings.kept(more_hits) { it.entry == hit.entry }
+  }
+
+  prove every letters: Text {
+    if more_rulings.hides(letters) { rulings.hides(letters) }
+  }
+
+  prove every coded in index {
+    if is_sought(coded, targets) { is_sought(coded, more_targets) }
+  }
+
+  prove every hit in hits {
+    any coded in index {
+      is_sought(coded, targets) and coded.entry == hit.entry and coded.letters == hit.letters
+    }
+  }
+
+  prove every coded in index {
+    if is_sought(coded, more_targets) {
+      any it in more_hits { it.entry == coded.entry and it.letters == coded.letters }
+    }
+  }
+
+  prove every hit in hits {
+    any it in more_hits { it.entry == hit.entry and it.letters == hit.letters }
+  }
 }

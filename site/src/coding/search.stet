@@ -14,7 +14,7 @@ pub data CodedEntry { entry: Entry, letters: Text, soundex: Trail?, sound_rules:
 pub type Source = compared(Side) | added(position: Size, name: Text)
 
 // The order in which they stand on the page.
-fn Source.rank(self) -> Int {
+pub fn Source.rank(self) -> Int {
   match self {
     :compared(side) => Int(side)
     :added(position, _) => 2 + position
@@ -33,6 +33,7 @@ pub data Hit { entry: Entry, letters: Text, evidence: List<Evidence> } where evi
 // if they match that spelling, since they have more to show.
 pub fn Hit.leading_evidence(self) -> Evidence {
   claim @evidence.has(result)
+  claim every it in @evidence { result.source.rank() <= it.source.rank() }
   claim never panics
 
   @evidence.min_by(it => (it.source.rank(), it.method != :sound_rules))
@@ -118,6 +119,28 @@ pub spec fn coded_spellings(comparison: Comparison) -> Int {
 
 // A spelling that the sound rules refuse is still searched for by Soundex.
 pub fn added_targets(added: [Text], rules: [Rule]) -> List<Target> {
+  // Nothing is searched for but a spelling's own codes, under its own name and method.
+  claim every target in result {
+    target.source is :added(position, name)
+      and added.get(position) == name
+      and trail_of(letters_of(name), target.method, rules) == target.trail
+  }
+
+  // No spelling is missed, by either method.
+  claim every position, name in added {
+    every method: Method {
+      if trail_of(letters_of(name), method, rules) is some(trail) {
+        any target in result {
+          target.source == :added(position, name)
+            and target.method == method
+            and target.trail == trail
+        }
+      }
+    }
+  }
+
+  claim never panics
+
   var targets = List<Target>()
   for position, name in added {
     for method in Method.all {
@@ -150,7 +173,9 @@ pub fn search(index: [CodedEntry], targets: [Target]) -> List<Hit> {
       every code in target.trail.codes {
         if has_code(coded, target.method, code) {
           any hit in result {
-            hit.entry == coded.entry and shows(hit.evidence, target, code)
+            hit.entry == coded.entry
+              and hit.letters == coded.letters
+              and shows(hit.evidence, target, code)
           }
         }
       }
@@ -158,8 +183,8 @@ pub fn search(index: [CodedEntry], targets: [Target]) -> List<Hit> {
   }
 
   // Each entry that shares a code is listed once, in the index's order, so the total is right.
-  claim result.map(hit => hit.entry)
-    == index.filter(coded => is_sought(coded, targets)).map(coded => coded.entry)
+  claim result.map(hit => (hit.entry, hit.letters))
+    == index.filter(coded => is_sought(coded, targets)).map(coded => (coded.entry, coded.letters))
 
   // Under each code that's sought, as many entries are listed as the index has.
   claim every target in targets {
@@ -174,13 +199,15 @@ pub fn search(index: [CodedEntry], targets: [Target]) -> List<Hit> {
   soundex = Set.of(sought_codes(targets, :soundex))
   sound_rules = Set.of(sought_codes(targets, :sound_rules))
   var hits = List<Hit>()
-  for coded in index {
-    // Most entries share nothing, and needn't be tried against each spelling.
-    if not has_one_of(coded.soundex, soundex) and not has_one_of(coded.sound_rules, sound_rules) {
-      continue
+  for done, coded in index {
+    invariant every hit in hits {
+      any it in index { is_earned(hit, it, targets) }
     }
 
-    if hit_for(coded, targets) is some(hit) { hits.push(hit) }
+    invariant hits.map(hit => (hit.entry, hit.letters))
+      == index[..done].filter(it => is_sought(it, targets)).map(it => (it.entry, it.letters))
+
+    if hit_for(coded, targets, soundex, sound_rules) is some(hit) { hits.push(hit) }
   }
 
   hits
@@ -228,13 +255,39 @@ pub spec fn is_listed_under(hit: Hit, method: Method, code: Text) -> Bool {
   any evidence in hit.evidence { evidence.method == method and evidence.found.codes.has(code) }
 }
 
-fn hit_for(coded: CodedEntry, targets: [Target]) -> Hit? {
+// The two sets have the targets' codes by each method.
+fn hit_for(
+  coded: CodedEntry,
+  targets: [Target],
+  soundex: Set<Text>,
+  sound_rules: Set<Text>,
+) -> Hit? {
+  proved require every target in targets {
+    every code in target.trail.codes {
+      if target.method == :soundex { soundex.has(code) } else { sound_rules.has(code) }
+    }
+  }
+
   claim (result is not none) == is_sought(coded, targets)
+  claim if result is some(hit) { is_earned(hit, coded, targets) }
+  claim every target in targets {
+    every code in target.trail.codes {
+      if has_code(coded, target.method, code) {
+        result is some(hit) and shows(hit.evidence, target, code)
+      }
+    }
+  }
+
   claim every target in targets {
     every code in target.trail.codes {
       has_code(coded, target.method, code)
         == (result is some(hit) and is_listed_under(hit, target.method, code))
     }
+  }
+
+  // Most entries share nothing, and needn't be tried against each spelling.
+  if not (has_one_of(coded.soundex, soundex) or has_one_of(coded.sound_rules, sound_rules)) {
+    return none
   }
 
   evidence = targets.filter_map(target => evidence_for(coded, target))

@@ -1,6 +1,5 @@
 // The surnames among the entries that were found.
 import ./branches { distinct }
-import ./matching { Method }
 import ./search { Hit }
 
 // `written` is how the index first writes it, and `codes` are those that it shares.
@@ -8,17 +7,53 @@ pub data Surname { key letters: Text, written: Text, entries: Size, codes: List<
 
 // The largest count comes first, and ties keep the index's order.
 pub fn surnames_found(hits: [Hit]) -> List<Surname> {
-  hits.group_by(hit => hit.letters).values().map(surname_of).sorted_by(it => -it.entries)
+  // Each surname is there once, with the number of its entries, so the counts add up to them all.
+  claim result.all_distinct(surname => surname.letters)
+  claim every hit in hits {
+    any surname in result { surname.letters == hit.letters }
+  }
+
+  claim every surname in result {
+    own = hits.filter(hit => hit.letters == surname.letters)
+    surname.entries == own.size > 0 and surname.written == own[0].entry.surname
+  }
+
+  claim result.sum(surname => surname.entries) == hits.size
+  claim every i in 1..result.size { result[i - 1].entries >= result[i].entries }
+  claim never panics
+
+  groups = hits.group_by(hit => hit.letters)
+  proof sum_by_groups(hits, hit => hit.letters, groups, _ => 1)
+  surnames = groups.values().map(surname_of)
+  prove every _, group in groups { group.sum(_ => 1) == group.size }
+  prove groups.entry_list().sum(it => it.value.size) == hits.size by {
+    sum_same(groups.entry_list(), it => it.value.size, it => it.value.sum(_ => 1))
+  }
+
+  prove every i, it in groups.entry_list() {
+    surnames[i].letters == it.key and surnames[i].entries == it.value.size
+  }
+
+  prove surnames.map(it => Int(it.entries)) == groups.entry_list().map(it => Int(it.value.size))
+  prove every hit in hits {
+    any surname in surnames { surname.letters == hit.letters }
+  }
+
+  prove surnames.sum(surname => surname.entries) == hits.size
+  surnames.sorted_by(surname => -surname.entries)
 }
 
 // Entries with the same letters share the same codes, so the first speaks for them all.
 fn surname_of(hits: [Hit]) -> Surname {
   require hits.size > 0
+  claim result.letters == hits[0].letters and result.written == hits[0].entry.surname
+  claim result.entries == hits.size
+  claim every code: Text {
+    result.codes.has(code) == any it in hits[0].evidence { it.found.codes.has(code) }
+  }
 
   first = hits[0]
-  codes = Method.all.flat_map(
-    method => first.evidence.filter(it => it.method == method).flat_map(it => it.found.codes)
-  )
+  codes = first.evidence.sorted_by(it => Int(it.method)).flat_map(it => it.found.codes)
   Surname {
     letters: first.letters,
     written: first.entry.surname,
