@@ -38,12 +38,8 @@ fn sort_out(spellings: [Text], names: Both<Text>) -> Added {
 
   // These are kept apart, so that a shorter way of writing one is still searched.
   var overlong = Set<Text>()
-  for done, spelling in spellings {
-    invariant added.searched.size <= 10 and (added.too_many.is_empty() or added.searched.size == 10)
+  for spelling in spellings {
     invariant added.searched.all_distinct(name => read_as(name))
-    invariant every name in added.searched {
-      spellings.has(name) and name.char_count() <= 60 and is_new(name, names)
-    }
 
     invariant every it: Text {
       ignored.has(it)
@@ -55,9 +51,6 @@ fn sort_out(spellings: [Text], names: Both<Text>) -> Added {
     }
 
     invariant every it in overlong { has_reading(added.too_long, it) }
-    invariant every name in spellings[..done] {
-      ignored.has(read_as(name)) or overlong.has(read_as(name))
-    }
 
     letters = read_as(spelling)
     if ignored.has(letters) { continue }

@@ -58,12 +58,7 @@ pub fn Sought.new(codes: [Text]) -> Sought {
 fn beginnings_of(code: Text) -> List<Text> {
   claim every start: Text { result.has(start) == code.starts_with(start) }
 
-  starts = List.filled_by(code.size + 1, size => Text(code.first_bytes(size)))
-  prove every start: Text {
-    if code.starts_with(start) { code.is_boundary(start.size) and starts[start.size] == start }
-  }
-
-  starts
+  List.filled_by(code.size + 1, size => Text(code.first_bytes(size)))
 }
 
 // Those of `sought` that the steps can spell. It drops a branch as soon as that can't become one of

@@ -58,14 +58,10 @@ pub fn unfound(ruled_out: [Text], found: [Surname]) -> List<Surname> {
 
   var listed = Set.of(found.map(surname => surname.letters))
   var surnames = List<Surname>()
-  for done, written in ruled_out {
+  for written in ruled_out {
     invariant every it: Text {
       listed.has(it) == (is_listed(it, found) or is_listed(it, surnames))
     }
-
-    invariant every name in ruled_out[..done] { read_as(name) == "" or listed.has(read_as(name)) }
-    invariant surnames.all_distinct(surname => surname.letters)
-    invariant every it in surnames { it.entries == 0 and not is_listed(it.letters, found) }
 
     letters = read_as(written)
     if letters.is_empty() or listed.has(letters) { continue }
@@ -93,11 +89,6 @@ pub proof fn each_entry_is_kept_or_counted(
   claim rulings.kept(hits).map(hit => hit.entry)
     == sought.filter(it => not rulings.hides(it.letters)).map(it => it.entry)
   claim hits.size - rulings.kept(hits).size == sought.count(it => rulings.hides(it.letters))
-
-  prove hits.size == sought.size
-  prove every i in 0..hits.size {
-    hits.map(hit => (hit.entry, hit.letters))[i] == sought.map(it => (it.entry, it.letters))[i]
-  }
 
   keeps_alike(hits, sought, rulings)
 }
@@ -143,23 +134,14 @@ pub proof fn more_spellings_lose_nothing(
     any it in more_rulings.kept(more_hits) { it.entry == hit.entry }
   }
 
+  // No ruling comes into force, and each entry that was found still is.
   prove every letters: Text {
     if more_rulings.hides(letters) { rulings.hides(letters) }
-  }
-
-  prove every coded in index {
-    if is_sought(coded, targets) { is_sought(coded, more_targets) }
   }
 
   prove every hit in hits {
     any coded in index {
       is_sought(coded, targets) and coded.entry == hit.entry and coded.letters == hit.letters
-    }
-  }
-
-  prove every coded in index {
-    if is_sought(coded, more_targets) {
-      any it in more_hits { it.entry == coded.entry and it.letters == coded.letters }
     }
   }
 

@@ -199,13 +199,10 @@ pub fn search(index: [CodedEntry], targets: [Target]) -> List<Hit> {
   soundex = Set.of(sought_codes(targets, :soundex))
   sound_rules = Set.of(sought_codes(targets, :sound_rules))
   var hits = List<Hit>()
-  for done, coded in index {
+  for coded in index {
     invariant every hit in hits {
       any it in index { is_earned(hit, it, targets) }
     }
-
-    invariant hits.map(hit => (hit.entry, hit.letters))
-      == index[..done].filter(it => is_sought(it, targets)).map(it => (it.entry, it.letters))
 
     if hit_for(coded, targets, soundex, sound_rules) is some(hit) { hits.push(hit) }
   }

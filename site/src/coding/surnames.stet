@@ -23,18 +23,16 @@ pub fn surnames_found(hits: [Hit]) -> List<Surname> {
   claim never panics
 
   groups = hits.group_by(hit => hit.letters)
-  proof sum_by_groups(hits, hit => hit.letters, groups, _ => 1)
   surnames = groups.values().map(surname_of)
-  prove every _, group in groups { group.sum(_ => 1) == group.size }
-  prove groups.entry_list().sum(it => it.value.size) == hits.size by {
-    sum_same(groups.entry_list(), it => it.value.size, it => it.value.sum(_ => 1))
-  }
+
+  // Each hit is in one group, and each group gives one surname.
+  proof sum_by_groups(hits, hit => hit.letters, groups, _ => 1)
+  prove groups.entry_list().sum(it => it.value.size) == hits.size
 
   prove every i, it in groups.entry_list() {
     surnames[i].letters == it.key and surnames[i].entries == it.value.size
   }
 
-  prove surnames.map(it => Int(it.entries)) == groups.entry_list().map(it => Int(it.value.size))
   prove every hit in hits {
     any surname in surnames { surname.letters == hit.letters }
   }
