@@ -1,0 +1,120 @@
+// Compares the whole search with a plain model, which is written from the ticket's words.
+import ./added { read_added }
+import ./comparison { Both, compare }
+import ./helpers { trail }
+import ./index { entries_in }
+import ./matching { Method }
+import ./net { cast_net, code_words }
+import ./rule_book { read_rule_book, starter_text }
+import ./search { added_targets, code_entry, targets_in }
+import ./surnames { surnames_found }
+
+const rules = read_rule_book(starter_text).rules
+
+table Name | text: Str | letters: Str {
+  brown    | "Brown"   | "BROWN"
+  capitals | "BROWN"   | "BROWN"
+  browne   | "Browne"  | "BROWNE"
+  byrne    | "Byrne"   | "BYRNE"
+  o_byrne  | "O'Byrne" | "OBYRNE"
+  obyrne   | "Obyrne"  | "OBYRNE"
+  burns    | "Burns"   | "BURNS"
+  kelly    | "Kelly"   | "KELLY"
+  cully    | "Cully"   | "CULLY"
+}
+
+const codes: List<List<Text>> =
+  Name.all.map(name => Method.all.flat_map(method => trail(name.text, method).codes))
+
+// A line with no surname is a ditto, and `aside` goes in brackets in the surname's cell.
+data Line { surname: Name?, aside: Name? }
+data Visit { lines: List<Line>, first: Name, also: List<Name>, ruled_out: List<Name> }
+
+// The lines in the table, the spellings found, and each word and line in the net.
+data Shown { kept: List<Size>, listed: List<Text>, netted: List<(Text, Size)> }
+
+fn shown(visit: Visit) -> Shown {
+  index = visit.lines.map(line => {
+    aside = if line.aside is some(name) { " ({name.text})" } else { "" }
+    "{line.surname?.text else "do."}{aside}, Ann"
+  })
+
+  entries = entries_in(index.join("\n"), :surname_first)
+  names = Both { first: Text(visit.first.text), second: Text("") }
+  added = read_added(visit.also.map(name => Text(name.text)).join(", "), names).searched
+  targets =
+    targets_in(Method.all.map(it => compare(names, it, rules))) + added_targets(added, rules)
+  hits = search(entries.map(entry => code_entry(entry, rules)), targets)
+  rulings = Rulings(visit.ruled_out.map(name => Text(name.text)), [names.first] + added)
+  groups = cast_net(code_words(entries, rules), targets, hits, rulings)
+  Shown {
+    kept: rulings.kept(hits).map(hit => hit.entry.line),
+    listed: surnames_found(hits)
+      .map(it => "{it.written} {it.entries} {it.codes.sorted().join(" ")}"),
+    netted: groups.flat_map(it => it.entries.map(entry => (read_as(it.word), entry.line))).sorted(),
+  }
+}
+
+fn Visit.searched(self) -> List<Name> { [@first] + @also }
+
+fn Visit.shared(self, name: Name) -> List<Text> {
+  codes[Int(name)].filter(code => @searched().any(it => codes[Int(it)].has(code))).sorted()
+}
+
+fn Visit.rules_out(self, name: Name) -> Bool {
+  @ruled_out.any(it => it.letters == name.letters)
+    and @searched().all(it => it.letters != name.letters)
+}
+
+fn modeled(visit: Visit) -> Shown {
+  var kept = List<Size>(), found = List<Name>(), netted = Set<(Text, Size)>(), surname: Name? = none
+  for i, line in visit.lines {
+    if line.surname is not none { surname = line.surname }
+    var is_found = false
+    if surname is some(name) and not visit.shared(name).is_empty() {
+      is_found = true
+      found.push(name)
+      if not visit.rules_out(name) {
+        kept.push(i + 1)
+        continue
+      }
+    }
+
+    for word in [line.surname, line.aside].filter_map(it => it) {
+      if visit.shared(word).is_empty() or (is_found and visit.rules_out(word)) { continue }
+      netted.add((Text(word.letters), i + 1))
+    }
+  }
+
+  var listed = List<Text>()
+  for count in reverse 1..=found.size {
+    for i, name in found {
+      is_first = found[..i].all(it => it.letters != name.letters)
+      if is_first and found.count(it => it.letters == name.letters) == count {
+        listed.push("{name.text} {count} {visit.shared(name).join(" ")}")
+      }
+    }
+  }
+
+  Shown { kept, listed, netted: netted.keys().sorted() }
+}
+
+test "the table, the spellings found and the net are as a plain model has them" (visit: Visit) {
+  expect shown(visit) == modeled(visit)
+}
+
+test "a ruling takes nothing out of the net" (visit: Visit) {
+  netted = shown(visit).netted
+  expect shown(Visit { ..visit, ruled_out: [] }).netted.all(it => netted.has(it))
+}
+
+test "one more spelling, wherever it's typed, takes nothing out of the table" (
+  visit: Visit,
+  name: Name,
+  at: u8,
+) {
+  var more = copy visit
+  more.also.insert(at % (visit.also.size + 1), name)
+  kept = shown(more).kept
+  expect shown(visit).kept.all(line => kept.has(line))
+}
