@@ -89,3 +89,13 @@ test "spellings that are too long, or that the sound rules refuse, are named, ev
   expect tab.texts(css("tbody .others")) == ["{forked} C222"]
   expect not tab.overflows_horizontally(css("html"))
 }
+
+test "stepping through an entry keeps the latest added spellings, however quickly they were typed" {
+  set_time_limit(120s)
+  tab = searched_for_byrne()
+  for typed in 0..30 { tab.type("Also search for", "Burns, {typed}") }
+  tab.press_in("Step through Bruen, line 5", "enter")
+  expect spellings(tab) == ("Byrne", "Bruen", "Burns, 29")
+  tab.back()
+  expect spellings(tab) == ("Byrne", "", "Burns, 29")
+}

@@ -2,7 +2,7 @@
 import ../coding/added { read_added }
 import ../coding/comparison { Both, Comparison }
 import ../coding/net { cast_net }
-import ../coding/rulings { Rulings }
+import ../coding/rulings { Rulings, unfound }
 import ../coding/search { CodedEntry, Hit, Target, added_targets, search, tallies, targets_in }
 import ../coding/surnames { surnames_found }
 import ./also_search { AlsoSearch }
@@ -23,6 +23,7 @@ pub view IndexSearch(
   live targets = targets_in(comparisons) + added_targets(@added.searched, rule_editor.book.rules)
   live hits = search(pasted_index.coded, @targets)
   live surnames = surnames_found(@hits)
+  live idle = unfound(@ruled_out, @surnames)
   live rulings = Rulings(@ruled_out, [names.first, names.second] + @added.searched)
   live kept = @rulings.kept(@hits)
   live groups = cast_net(pasted_index.words, @targets, @hits, @rulings)
@@ -45,7 +46,9 @@ pub view IndexSearch(
       </div>
     </div>
     if not @unsearchable.is_empty() { <Unsearchable entries={@unsearchable}/> }
-    <SpellingsFound found={@surnames} rulings={@rulings} ruled_out={edit @ruled_out}/>
+    if not @surnames.is_empty() or not @idle.is_empty() {
+      <SpellingsFound found={@surnames} unfound={@idle} rulings={@rulings} ruled_out={edit @ruled_out}/>
+    }
     if not @kept.is_empty() {
       <HitsTable hits={@kept} names={names} has_others={not @added.searched.is_empty()}/>
     } else if @hits.is_empty() and @groups.is_empty() and not pasted_index.coded.is_empty() {

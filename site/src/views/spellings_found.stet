@@ -1,13 +1,17 @@
 // Each surname that was found, with its count and the codes that it shares, and a way to rule it
 // out.
 import ../coding/letters { read_as }
-import ../coding/rulings { Rulings, Status, unfound }
+import ../coding/rulings { Rulings, Status }
 import ../coding/surnames { Surname }
 
-pub view SpellingsFound(found: [Surname], rulings: Rulings, edit ruled_out: List<Text>) {
+pub view SpellingsFound(
+  found: [Surname],
+  unfound: [Surname],
+  rulings: Rulings,
+  edit ruled_out: List<Text>,
+) {
   // The list stands above the table, and mustn't push that out of reach.
   var shown: Size = 24
-  live listed = found.first_items(@shown) + unfound(@ruled_out, found)
 
   action show_more() {
     restart if running
@@ -18,27 +22,25 @@ pub view SpellingsFound(found: [Surname], rulings: Rulings, edit ruled_out: List
     Window.focus_match(".surnames li", first_new)
   }
 
-  if not @listed.is_empty() {
-    <section class="surnames" aria-labelledby="surnames-title" tabindex="-1">
-      <h3 id="surnames-title" class="eyebrow">"Spellings found"</h3>
-      <ul>
-        for surname in @listed {
-          <Listed
-            surname={surname}
-            status={rulings.status(surname.letters)}
-            on.rule_out={@ruled_out.push(surname.written)}
-            on.bring_back={@ruled_out.retain(name => read_as(name) != surname.letters)}
-          />
-        }
-      </ul>
-      if found.size > @shown {
-        <p>
-          "And {(found.size - @shown).with_noun("more spelling", "more spellings")}. "
-          <button class="small" on.click={show_more()}>"Show more spellings"</button>
-        </p>
+  <section class="surnames" aria-labelledby="surnames-title" tabindex="-1">
+    <h3 id="surnames-title" class="eyebrow">"Spellings found"</h3>
+    <ul>
+      for surname in found.first_items(@shown) + unfound {
+        <Listed
+          surname={surname}
+          status={rulings.status(surname.letters)}
+          on.rule_out={@ruled_out.push(surname.written)}
+          on.bring_back={@ruled_out.retain(name => read_as(name) != surname.letters)}
+        />
       }
-    </section>
-  }
+    </ul>
+    if found.size > @shown {
+      <p>
+        "And {(found.size - @shown).with_noun("more spelling", "more spellings")}. "
+        <button class="small" on.click={show_more()}>"Show more spellings"</button>
+      </p>
+    }
+  </section>
 }
 
 view Listed(surname: Surname, status: Status, on.rule_out, on.bring_back) {

@@ -184,3 +184,11 @@ test "20,000 lines are searched for twelve spellings, and only the top of each l
   expect summary(tab) == "990 of 20,000 entries found, and 10 more ruled out"
   expect listed(tab).size == 24 and lines(tab).size == 25
 }
+
+test "the list is short again for a new visitor" {
+  tab = searched_for_byrne(index: many_surnames(30).join("\n"))
+  tab.click("Show more spellings")
+  tab.click("New visitor")
+  tab.type("First spelling", "Byrne")
+  expect listed(tab).size == 24
+}
