@@ -44,7 +44,8 @@ both methods and in the net, and its codes join those to look under. The compari
 
 - One that has no letters, or repeats an earlier spelling, is ignored. The first ten that are left
   are searched, of up to 60 characters each, not counting spaces at their ends. One that's too long
-  takes none of the ten places, and a shorter way of writing it is still searched.
+  takes none of the ten places, and a shorter way of writing it is still searched. One that's typed
+  in front of ten others pushes the last out.
 - The page names any that those limits leave out. It also names any that the sound rules refuse,
   which Soundex still searches.
 - While any is searched, the table and the download have the column "Shares with others". It names
@@ -64,7 +65,7 @@ the surname that it takes. They're shown 24 at first, and then more on request.
   its entries, and the page doesn't say that no entry shares a code.
 - **The net loses nothing** by a ruling. It also lists a ruled-out entry under any word in its
   surname's cell that shares a code and isn't ruled out, so `Brown (Byrne), Mary` isn't lost with the
-  Browns.
+  Browns. A word whose ruling is waiting isn't ruled out.
 - **A spelling that's being searched can't be ruled out.** An earlier ruling on it waits until it's
   no longer searched. The list says so, and that ruling can be dropped meanwhile.
 - **Rulings outlast changes** to the spellings, the index, the layout and the rules. One whose
@@ -74,7 +75,8 @@ the surname that it takes. They're shown 24 at first, and then more on request.
 
 The address holds the added spellings and the rulings, so a reload, a bookmark and stepping through
 an entry all keep them. A "Try" pair clears them. "New visitor" clears them and both spellings, and
-keeps the index, the rules and the method. One Back undoes either.
+keeps the index, the rules and the method. One Back undoes either. A ruling isn't a step of its own,
+so Back from stepping through an entry returns to the rulings as they were before that.
 
 ## How an entry's surname is found
 
@@ -209,14 +211,29 @@ and start from a name's letters. That it passes in the right values and draws th
   entry's surname, or none if it's the first. Any other entry's surname comes from its own line
   alone. Telling which entries are dittoed is only tested.
 - **An index entry is listed only with codes that it shares with a spelling, and no such code is
-  missed.** Each entry that shares one is listed once, and nothing is searched for but the
-  spellings' own codes.
+  missed.** Each entry that shares one is found once, and nothing is searched for but the codes of
+  the two spellings and the added ones.
+- **No added spelling is left out in silence.** Each is searched, or is set aside to be named, unless
+  it has no letters or is read like one of those or of the first two. At most ten are searched, all
+  different and within 60 characters, and none is set aside for a limit that it's within. Splitting
+  the field at its commas, that the earliest are the ones searched, and naming those that the sound
+  rules refuse are only tested.
+- **An entry that shares a code is in the table or is counted as ruled out, and never both.** It's
+  out just when there's a ruling on its surname's letters and those aren't being searched. With no
+  rulings, the table has all that were found.
+- **Each found surname is listed once, as it's first written, with the number of its entries.** The
+  counts add up to all the entries that share a code, and the largest comes first. Each ruling with
+  letters is on one of those, or is listed once with no entries. The order of ties and the codes
+  beside a surname are only tested.
+- **Searching more spellings never takes an entry out of the table,** so long as each earlier one is
+  still searched.
 - **An entry is never left out in silence when a word in its surname's cell shares a code with a
-  spelling.** It's found, or it's listed under that word with that code. A group has just the codes
-  that its word shares, and just the entries with that word that weren't found. Finding the cell and
-  its words is only tested, and so is that an entry is in a group only once.
-- **The count under a code is the number of entries that have it by that method.** Each code of
-  either spelling is there once, and says whose it is.
+  spelling.** It's in the table, or it's listed under that word with that code, or both its surname
+  and that word are ruled out. A group has just the codes that its word shares, and just the entries
+  with that word that are neither in the table nor ruled out along with it. Finding the cell and its
+  words is only tested, and so is that an entry is in a group only once.
+- **The count under a code is the number of entries that have it by that method,** ruled out or not.
+  Each code of any searched spelling is there once, and says which of the first two have it.
 - **No spelling, rule book or index can cause a panic** in reading, coding, comparing, searching,
   casting the net, stepping, laying out the map, finding one of its stations, or saying how two names
   stand. That leaves out running out of memory, and of stack in the map, which stops at codes of 40
@@ -225,7 +242,8 @@ and start from a name's letters. That it passes in the right values and draws th
 ### Checked otherwise
 
 The build refuses code that sends a request or loads from an address, so the rules and the index
-stay in the browser. Links aren't covered, and the address holds the two spellings.
+stay in the browser. Links aren't covered, and the address holds the spellings and the surnames
+that are ruled out.
 
 Indexes in the views, and those by which a step's explanation finds its rule and its letters, are
 checked at run time.
@@ -238,8 +256,11 @@ These are tested, on entries that are put together from drawn parts:
   entry for that surname.
 - An entry with no ditto is read by the surname rules alone, whatever is above it.
 
+The table, the spellings found and the net are also compared with a plain model, on drawn indexes,
+spellings and rulings.
+
 The rest is only tested too: turning what's typed into letters, the wording of the explanations, the
-table of entries and its download, saving, and all that's drawn.
+table of entries and its download, the address, saving, and all that's drawn.
 
 ## What the brief left open
 
@@ -259,9 +280,11 @@ table of entries and its download, saving, and all that's drawn.
   an added one. It opens on the sound rules if they match those two, and otherwise on Soundex.
 - A list of codes to look under, or of a name's codes so far, shows 20 and offers the rest.
 - In the download, a code such as 078 gets a ' before it, so that a spreadsheet keeps its zero.
-- An index of 20,000 lines took up to a second to search when it was pasted, and about a twentieth of
-  a second for each change to a spelling. With some 70,000 different words in the surnames' cells, it
-  took two seconds, and about an eighth of a second. That was measured by hand.
+- An index of 20,000 different surnames took up to a second to search when it was pasted. A keystroke
+  then took about 60 ms with two spellings and 85 ms with twelve, and a ruling 60 ms. With some 70,000
+  different words in the surnames' cells, pasting took two seconds, and a keystroke with twelve
+  spellings 140 ms. When twelve find all 20,000 lines, it's 210 ms. That's the scripts' time, measured
+  by hand with `stet profile`.
 
 ## Working on it
 
@@ -281,6 +304,10 @@ zoomable. These parts might have fitted, and were left:
   `<details>`.
 - **data_table's groups** fold the rows of one table, but the net would have to make a row of every
   Mary at each keystroke, where a closed group needs only its count.
+- **data_table and its pagination** would give each spelling found a whole row, and push the entries
+  far down the page, so those are cards, with "Show more" as in the net.
+- **combobox's MultiSelect** holds chips, but "Also search for" has to be a text with commas, which is
+  searched as it's typed and can be corrected in the middle.
 - **diff_view** compares letters, but the ledger lines names up by how they sound.
 - **dialog** would ask before the rules or the index are replaced, but a toast with Undo is quicker.
 - **panes** suit an app that fills the window, and this page is read from top to bottom.

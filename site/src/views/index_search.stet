@@ -47,7 +47,12 @@ pub view IndexSearch(
     </div>
     if not @unsearchable.is_empty() { <Unsearchable entries={@unsearchable}/> }
     if not @surnames.is_empty() or not @idle.is_empty() {
-      <SpellingsFound found={@surnames} unfound={@idle} rulings={@rulings} ruled_out={edit @ruled_out}/>
+      <SpellingsFound
+        found={@surnames}
+        unfound={@idle}
+        rulings={@rulings}
+        ruled_out={edit @ruled_out}
+      />
     }
     if not @kept.is_empty() {
       <HitsTable hits={@kept} names={names} has_others={not @added.searched.is_empty()}/>
