@@ -34,6 +34,7 @@ test "a track runs from one station to the next" {
 test "codes that won't fit on the map are still listed" {
   tab = open_tab("/?first={"Cha".repeat(6)}&method=sound_rules")
   expect tab.has_text(css(".railway"), "won't fit on a map")
+  tab.click("Show 44 more codes")
   expect tab.count(css(".note.side-first .code")) == 64
 }
 
