@@ -49,10 +49,30 @@ both methods and in the net, and its codes join those to look under. The compari
 - The page names any that those limits leave out. It also names any that the sound rules refuse,
   which Soundex still searches.
 - While any is searched, the table and the download have the column "Shares with others". It names
-  each that the entry matches, with the shared codes. Narrowing goes by those codes and not by those
-  names, so that narrowing to Burns doesn't keep every Byrnes.
+  each that the entry matches, with the shared codes. Those that share the same codes are named
+  together in the table, and one by one in the download. Narrowing goes by those codes and not by
+  those names, so that narrowing to Burns doesn't keep every Byrnes.
 - An entry that only these find is stepped through as the second spelling, beside the earliest that
   it matches. Those two take the place of the first two spellings, until Back is pressed.
+
+### Without a prefix
+
+Clerks often dropped prefixes, so each searched spelling's short form is searched too, and the page
+names those below "Also search for". The field's text and the comparison don't change.
+
+- **The prefixes** are O' and D', with a straight or curly apostrophe, and Da, De, Del, Della, Den,
+  Der, Di, Du, La, Le, Ten, Ter, Van and Von, in any capitals. One of those words counts only before
+  a space, or when it ends in a small letter and a capital follows. So De Long and DeLong have a
+  prefix, but Delong, DELONG and McDonald don't. If two fit, as in `DeL Rio`, the longer is taken.
+- **The short form** is what's left when each prefix at the start is taken off in turn, so long as
+  letters remain. `van der Berg` gives Berg, `De La` gives La, and Van and `O'` have none.
+- **It's searched as if it were typed at the end** of "Also search for", in the spellings' order. So
+  one that repeats a spelling is ignored, and the others take what's left of the ten places. One
+  that finds no place is named as not searched. It's never split at a comma.
+- **A repeat still gives its short form,** since its letters are being searched. Otherwise, typing
+  Delong in front of DeLong would lose the Longs. One that the limits leave out gives none.
+- **A short form can be ruled out,** unless it's typed too. Its codes are still searched.
+- **Entries keep their prefixes,** so O'Brien finds Brien, but Brien still doesn't find O'Brien.
 
 ### The spellings found
 
@@ -66,8 +86,8 @@ the surname that it takes. They're shown 24 at first, and then more on request.
 - **The net loses nothing** by a ruling. It also lists a ruled-out entry under any word in its
   surname's cell that shares a code and isn't ruled out, so `Brown (Byrne), Mary` isn't lost with the
   Browns. A word whose ruling is waiting isn't ruled out.
-- **A spelling that's being searched can't be ruled out.** An earlier ruling on it waits until it's
-  no longer searched. The list says so, and that ruling can be dropped meanwhile.
+- **A typed spelling that's being searched can't be ruled out.** An earlier ruling on it waits until
+  that's no longer so. The list says so, and that ruling can be dropped meanwhile.
 - **Rulings outlast changes** to the spellings, the index, the layout and the rules. One whose
   surname isn't found is still shown, last, with no entries, and can be brought back.
 
@@ -77,6 +97,9 @@ The address holds the added spellings and the rulings, so a reload, a bookmark a
 an entry all keep them. A "Try" pair clears them. "New visitor" clears them and both spellings, and
 keeps the index, the rules and the method. One Back undoes either. A ruling isn't a step of its own,
 so Back from stepping through an entry returns to the rulings as they were before that.
+
+While no spelling with letters is being searched, the page asks for one, and doesn't say that no
+entry shares a code.
 
 ## How an entry's surname is found
 
@@ -265,7 +288,7 @@ table of entries and its download, the address, saving, and all that's drawn.
 ## What the brief left open
 
 - Soundex is the American kind, in which H and W don't separate two letters with the same digit.
-  A prefix such as Van is coded as part of the name, so try such a name without it too.
+  A prefix such as Van is coded as part of the name, and the index is searched without it too.
 - Accents are dropped, ß is SS and þ is TH. Anything else outside A to Z is skipped, and the page
   says how it read the name. A spelling's field takes 60 characters.
 - Between rules of one length, one for the start wins, and then one for the end. A letter with no
@@ -275,7 +298,8 @@ table of entries and its download, the address, saving, and all that's drawn.
   soon as it ends, if not before.
 - A spelling with more than 500 codes is refused by the sound rules, and the page says so. An index
   entry with that many, or with no surname, is set aside to be checked by eye.
-- The map draws up to 48 codes, of up to 40 symbols. Beyond that they're only listed.
+- The map draws up to 48 codes, of up to 40 symbols. Beyond that they're only listed. On a phone it
+  starts zoomed in far enough to read, and moves along with the steps. "Show all" gives the whole map.
 - An entry is stepped through beside the first spelling if it matches that, then the second, and then
   an added one. It opens on the sound rules if they match those two, and otherwise on Soundex.
 - A list of codes to look under, or of a name's codes so far, shows 20 and offers the rest.
