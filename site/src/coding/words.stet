@@ -75,6 +75,6 @@ fn is_letter_or_accent(char: Char) -> Bool {
   unicode.is_letter(char) or unicode.mark_category(char) is not none
 }
 
-fn is_apostrophe(char: Char) -> Bool { char is '\'' | '‘' | '’' }
+pub fn is_apostrophe(char: Char) -> Bool { char is '\'' | '‘' | '’' }
 
 fn is_bracket(char: Char) -> Bool { char is '[' | ']' }
