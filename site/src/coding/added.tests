@@ -3,8 +3,13 @@ fn added(typed: Str) -> Added { read_added(typed, Both { first: "Byrne", second:
 const ten = "Adams, Clark, Davis, Evans, Fox, Gray, Hall, Lee, Moore, Owen"
 
 test "a spelling with no letters, or the letters of an earlier one, is ignored" {
-  expect added("O'Byrne, Burns, BYRNE, 12,, Иванов,béirne , obyrne,\u{a0}van Buren ")
-    == Added { searched: ["O'Byrne", "Burns", "van Buren"], too_long: [], too_many: [] }
+  expect added("O'Byrne, Burns, BYRNE, 12,, Иванов,béirne , obyrne,\u{a0}van Buren ") == Added {
+    searched: ["O'Byrne", "Burns", "van Buren", "Buren"],
+    short_forms: ["Buren"],
+    too_long: [],
+    too_many: [],
+  }
+
   expect added("") == Added { searched: [], too_long: [], too_many: [] }
 }
 
@@ -24,4 +29,39 @@ test "one that's too long takes no place, and doesn't keep out a shorter way of 
   long = "Fox{"-".repeat(60)}"
   result = added("{long}, {ten}, Owen{"-".repeat(60)}")
   expect result.searched.join(", ") == ten and result.too_long == [long] and result.too_many == []
+}
+
+fn beside(first: Str, typed: Str, second: Str = "") -> Added {
+  read_added(typed, Both { first: Text(first), second: Text(second) })
+}
+
+test "short forms come last, in their spellings' order, and none repeats a spelling" {
+  result = beside("van der Berg", "De Long, Du Bois, Kelly, LeBerg, BOIS", second: "O'Brien")
+  expect result.searched.join(", ") == "De Long, Du Bois, Kelly, LeBerg, BOIS, Berg, Brien, Long"
+  expect result.short_forms == ["Berg", "Brien", "Long"]
+  expect beside("O'Brien", "", second: "Brien").searched == []
+}
+
+test "short forms take what's left of the ten places, and the rest are named once" {
+  nine = ten.replace(", Owen", "")
+  result = beside("O'Brien", nine, second: "DeLong")
+  expect result.searched.join(", ") == "{nine}, Brien" and result.short_forms == ["Brien"]
+  expect result.too_many == ["Long"]
+  expect beside("O'Brien", "{ten}, long", second: "DeLong").too_many == ["long", "Brien"]
+}
+
+test "a spelling that the limits leave out gives no short form" {
+  expect beside("Byrne", "{ten}, DeLong").too_many == ["DeLong"]
+  expect beside("Byrne", "De Long{"-".repeat(54)}").searched == []
+}
+
+test "a repeat still gives its short form" {
+  expect beside("Delong", "DeLong").searched == ["Long"]
+  expect beside("Byrne", "Obrien, O'Brien").searched == ["Obrien", "Brien"]
+}
+
+test "a short form isn't split at a comma, and has 60 characters at most" {
+  expect beside("O'Brien, Nora", "").short_forms == ["Brien, Nora"]
+  long = "a".repeat(61)
+  expect beside("O'{long}", "") == Added { searched: [], too_long: [long], too_many: [] }
 }

@@ -11,16 +11,26 @@ import ./surnames { surnames_found }
 
 const rules = read_rule_book(starter_text).rules
 
-table Name | text: Str | letters: Str {
-  brown    | "Brown"   | "BROWN"
-  capitals | "BROWN"   | "BROWN"
-  browne   | "Browne"  | "BROWNE"
-  byrne    | "Byrne"   | "BYRNE"
-  o_byrne  | "O'Byrne" | "OBYRNE"
-  obyrne   | "Obyrne"  | "OBYRNE"
-  burns    | "Burns"   | "BURNS"
-  kelly    | "Kelly"   | "KELLY"
-  cully    | "Cully"   | "CULLY"
+table Name | text: Str     | letters: Str {
+  brown    | "Brown"       | "BROWN"
+  capitals | "BROWN"       | "BROWN"
+  browne   | "Browne"      | "BROWNE"
+  byrne    | "Byrne"       | "BYRNE"
+  o_byrne  | "O'Byrne"     | "OBYRNE"
+  obyrne   | "Obyrne"      | "OBYRNE"
+  burns    | "Burns"       | "BURNS"
+  kelly    | "Kelly"       | "KELLY"
+  cully    | "Cully"       | "CULLY"
+  de_kelly | "DeKelly"     | "DEKELLY"
+  dekelly  | "Dekelly"     | "DEKELLY"
+  van_der  | "VanDerBrown" | "VANDERBROWN"
+}
+
+table short_form(name: Name) -> Name? {
+  :o_byrne  => Name.byrne
+  :de_kelly => Name.kelly
+  :van_der  => Name.brown
+  else      => none
 }
 
 const codes: List<List<Text>> =
@@ -41,11 +51,11 @@ fn shown(visit: Visit) -> Shown {
 
   entries = entries_in(index.join("\n"), :surname_first)
   names = Both { first: Text(visit.first.text), second: Text("") }
-  added = read_added(visit.also.map(name => Text(name.text)).join(", "), names).searched
-  targets =
-    targets_in(Method.all.map(it => compare(names, it, rules))) + added_targets(added, rules)
+  added = read_added(visit.also.map(name => Text(name.text)).join(", "), names)
+  targets = targets_in(Method.all.map(it => compare(names, it, rules)))
+    + added_targets(added.searched, rules)
   hits = search(entries.map(entry => code_entry(entry, rules)), targets)
-  rulings = Rulings(visit.ruled_out.map(name => Text(name.text)), [names.first] + added)
+  rulings = Rulings(visit.ruled_out.map(name => Text(name.text)), added.typed(names))
   groups = cast_net(code_words(entries, rules), targets, hits, rulings)
   Shown {
     kept: rulings.kept(hits).map(hit => hit.entry.line),
@@ -55,7 +65,9 @@ fn shown(visit: Visit) -> Shown {
   }
 }
 
-fn Visit.searched(self) -> List<Name> { [@first] + @also }
+fn Visit.typed(self) -> List<Name> { [@first] + @also }
+
+fn Visit.searched(self) -> List<Name> { @typed() + @typed().filter_map(short_form) }
 
 fn Visit.shared(self, name: Name) -> List<Text> {
   codes[Int(name)].filter(code => @searched().any(it => codes[Int(it)].has(code))).sorted()
@@ -63,7 +75,7 @@ fn Visit.shared(self, name: Name) -> List<Text> {
 
 fn Visit.rules_out(self, name: Name) -> Bool {
   @ruled_out.any(it => it.letters == name.letters)
-    and @searched().all(it => it.letters != name.letters)
+    and @typed().all(it => it.letters != name.letters)
 }
 
 fn modeled(visit: Visit) -> Shown {

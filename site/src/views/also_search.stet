@@ -1,4 +1,5 @@
-// The field for a family's other spellings, which names any that isn't fully searched.
+// The field for a family's other spellings, which names the short forms that are searched too, and
+// any spelling that isn't fully searched.
 import ../coding/added { Added, max_added, max_characters }
 import ../coding/branches { max_codes }
 import ../coding/search { Target }
@@ -24,6 +25,11 @@ pub view AlsoSearch(edit typed: Text, added: Added, targets: [Target]) {
     <small id="also-hint" class="muted">
       "Up to {max_added} more spellings, with commas between them."
     </small>
+    <div class="short-forms" role="status">
+      if not added.short_forms.is_empty() {
+        <p>"Also searched without a prefix: {added.short_forms.join(", ")}."</p>
+      }
+    </div>
     <div class="left-out danger" role="status">
       <NotSearched names={added.too_many} why="since only {max_added} can be added"/>
       <NotSearched

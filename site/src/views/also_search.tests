@@ -1,5 +1,8 @@
 import test_tabs { css, wait }
-import ./helpers { downloaded, lines, netted, searched_for_byrne, spellings, summary }
+import ./helpers {
+  downloaded, lines, netted, searched_among_prefixes, searched_for_byrne, short_forms, spellings,
+  summary,
+}
 
 with test_tabs
 
@@ -98,4 +101,70 @@ test "stepping through an entry keeps the latest added spellings, however quickl
   expect spellings(tab) == ("Byrne", "Bruen", "Burns, 29")
   tab.back()
   expect spellings(tab) == ("Byrne", "", "Burns, 29")
+}
+
+test "a short form is searched by both methods and in the net, and can be stepped through" {
+  tab = searched_among_prefixes("O'Brien")
+  expect lines(tab) == [1, 2, 3] and short_forms(tab) == ["Also searched without a prefix: Brien."]
+  expect netted(tab) == ["Brien 1 entry B650 BRN", "Line 8: Kelly (Brien), Mary"]
+  expect tab.texts(css(".look-under li"))
+    == ["O165 1 entry", "B650 2 entries", "ABRN 1 entry", "BRN 2 entries"]
+  expect tab.texts(css(`tr:has([aria-label$="line 3"]) .others`)) == ["Brien B650 BRN"]
+  expect downloaded(tab).last() == `3,"Bryan, Kate",,,Brien: B650 BRN,Both methods,Bryan`
+  tab.click("Step through Bryan, line 3")
+  expect spellings(tab) == ("Brien", "Bryan", "")
+}
+
+test "a short form isn't compared, and isn't named if it's typed too" {
+  tab = searched_among_prefixes("O'Brien")
+  tab.type("Second spelling", "Brien")
+  expect tab.texts(css(".verdict")) == List.filled(2, Text("No match: they share no code"))
+  expect lines(tab) == [1, 2, 3] and short_forms(tab) == []
+  expect tab.texts(css("thead th"))[3..] == ["Shares with Brien", "Found by", "Surname"]
+}
+
+test "a short form can be ruled out, until it's typed" {
+  tab = searched_among_prefixes("DeLong")
+  expect lines(tab) == [4, 5] and not tab.is_visible("Rule out DeLong")
+  tab.click("Rule out Long")
+  expect lines(tab) == [4] and summary(tab) == "1 of 9 entries found, and 1 more ruled out"
+  expect netted(tab) == [] and short_forms(tab) == ["Also searched without a prefix: Long."]
+  tab.type(each("Second spelling", "Also search for"), "Long")
+  expect lines(tab) == [4, 5] and summary(tab) == "2 of 9 entries found"
+}
+
+test "added spellings have short forms too, which stay out of the field" {
+  tab = searched_among_prefixes("van der Berg")
+  tab.type("Also search for", "Kelly, De Long")
+  for _ in 0..2 {
+    expect lines(tab) == [4, 5, 6, 7, 8]
+      and spellings(tab) == ("van der Berg", "", "Kelly, De Long")
+    expect short_forms(tab) == ["Also searched without a prefix: Berg, Long."]
+    wait(1s)
+    tab.reload()
+  }
+}
+
+test "a spelling with no prefix has no short form, and entries keep their prefixes" {
+  tab = searched_among_prefixes("")
+  for (first, found) in [
+    ("Delong", "4"), ("Brien", "2 3"), ("McDonald", ""), ("Van", ""), ("O'", ""),
+  ] {
+    tab.type("First spelling", first)
+    expect (first, lines(tab).map(line => "{line}").join(" ")) == (first, found)
+    expect short_forms(tab) == []
+  }
+}
+
+test "a short form that has no place, or that the sound rules refuse, is named, even on a phone" {
+  forked = "Cha".repeat(19)
+  tab = searched_among_prefixes("De{forked}")
+  tab.resize(360, 740)
+  tab.type("Also search for", "Adams, Clark, Davis, Evans, Fox, Gray, Hall, Moore, O'Brien")
+  expect lines(tab) == [1] and short_forms(tab) == ["Also searched without a prefix: {forked}."]
+  expect tab.texts(css(".left-out p")) == [
+    "Brien isn't searched, since only 10 can be added.",
+    "{forked} isn't searched, except by Soundex, since the sound rules give more than 500 codes.",
+  ]
+  expect not tab.overflows_horizontally(css("html"))
 }

@@ -21,6 +21,26 @@ pub fn searched_for_byrne(index: Str = family) -> BrowserTab {
   tab
 }
 
+const prefixed = """
+  O'Brien, Nora
+  Brien, Tim
+  Bryan, Kate
+  DeLong, Paul
+  Long, Ann
+  Berg, Jan
+  van der Berg, Piet
+  Kelly (Brien), Mary
+  Donald, Hugh
+  """
+
+pub fn searched_among_prefixes(first: Str) -> BrowserTab {
+  tab = searched_for_byrne(index: prefixed)
+  tab.type("First spelling", first)
+  tab
+}
+
+pub fn short_forms(tab: BrowserTab) -> List<Text> { tab.texts(css(".short-forms p")) }
+
 pub fn summary(tab: BrowserTab) -> Text { tab.texts(css(".found")).join("") }
 
 pub fn spellings(tab: BrowserTab) -> (Text, Text, Text) {

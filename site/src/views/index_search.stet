@@ -24,7 +24,7 @@ pub view IndexSearch(
   live hits = search(pasted_index.coded, @targets)
   live surnames = surnames_found(@hits)
   live idle = unfound(@ruled_out, @surnames)
-  live rulings = Rulings(@ruled_out, [names.first, names.second] + @added.searched)
+  live rulings = Rulings(@ruled_out, @added.typed(names))
   live kept = @rulings.kept(@hits)
   live groups = cast_net(pasted_index.words, @targets, @hits, @rulings)
   live unsearchable = pasted_index.coded.filter(coded => coded.is_unsearchable())
