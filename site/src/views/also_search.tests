@@ -32,6 +32,24 @@ test "the table names each added spelling that an entry matches, with the codes"
   expect tab.texts(css("thead th"))[3..] == ["Shares with the second", "Found by", "Surname"]
 }
 
+test "spellings that share the same codes are named together, but not in the download" {
+  tab = searched_among_prefixes("Byrne")
+  tab.type("Also search for", "Burne, Beirne, Bourne")
+  expect tab.texts(css(`tr:has([aria-label$="line 2"]) .others .shares`))
+    == ["Burne, Beirne, Bourne B650 BRN"]
+  expect downloaded(tab)[1].contains(`"Burne: B650 BRN; Beirne: B650 BRN; Bourne: B650 BRN"`)
+}
+
+test "spellings are named together just when all their shared codes are the same, in any order" {
+  tab = searched_for_byrne(index: "Bach")
+  tab.click(css(".verdict-sound_rules"))
+  tab.type("Rule book", "A, E = silent\nCH = K or SH\nX = SH or K\nP = B")
+  tab.type("Also search for", "Bech, Bak, Pach, Bax, Bek")
+  expect tab.texts(css(".others .shares"))
+    == ["Bech, Bax B200 BK BSH", "Bak, Bek B200 BK", "Pach BK BSH"]
+  expect downloaded(tab)[1].contains("Bax: B200 BSH BK;")
+}
+
 test "the download has the column of others just while one is searched" {
   tab = searched_for_byrne(index: "Byrne\nByrnes")
   tab.type("Also search for", "Burns, Lee, Barnes")

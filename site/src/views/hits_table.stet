@@ -77,7 +77,7 @@ view SharedCodes(side: Side, codes: Str) {
 
 view SharedWithOthers(shares: [Share]) {
   <span class="others side-added">
-    for share in shares {
+    for share in named_together(shares) {
       <span class="shares">
         "{share.name} "
         for i, code in share.codes.words().list() key i { <code class="code">{code}</code> " " }
@@ -85,6 +85,14 @@ view SharedWithOthers(shares: [Share]) {
     }
     if shares.is_empty() { <span class="muted">"none"</span> }
   </span>
+}
+
+// Two spellings can have the same codes in different orders.
+fn named_together(shares: [Share]) -> List<Share> {
+  shares
+    .group_by(share => share.codes.words().list().map(code => Text(code)).sorted())
+    .values()
+    .map(alike => Share { name: alike.map(share => share.name).join(", "), codes: alike[0].codes })
 }
 
 // It puts the entry's surname beside a spelling that it matches, and keeps the rest of the address.
