@@ -1,6 +1,7 @@
 // The codes to look under, and what they find in the pasted index.
 import ../coding/added { read_added }
 import ../coding/comparison { Both, Comparison }
+import ../coding/letters { read_as }
 import ../coding/net { cast_net }
 import ../coding/rulings { Rulings, unfound }
 import ../coding/search { CodedEntry, Hit, Target, added_targets, search, tallies, targets_in }
@@ -58,7 +59,11 @@ pub view IndexSearch(
       <HitsTable hits={@kept} names={names} has_others={not @added.searched.is_empty()}/>
     } else if @hits.is_empty() and @groups.is_empty() and not pasted_index.coded.is_empty() {
       <p class="empty no-hits">
-        "No entry shares a code with these spellings. Check where the surname is, or try another spelling."
+        if @added.typed(names).all(name => read_as(name) == "") {
+          "Type a spelling above, and the index is searched for it."
+        } else {
+          "No entry shares a code with these spellings. Check where the surname is, or try another spelling."
+        }
       </p>
     }
     if not @groups.is_empty() { <NetGroups groups={@groups}/> }

@@ -1,5 +1,7 @@
 import test_tabs { BrowserTab, css, wait }
-import ./helpers { family, lines, searched_for_byrne, spellings }
+import ./helpers {
+  family, lines, searched_among_prefixes, searched_for_byrne, short_forms, spellings,
+}
 
 with test_tabs
 
@@ -61,4 +63,17 @@ test "a new visitor keeps the rules and the method" {
   tab.type("Rule book", "B = P")
   tab.click("New visitor")
   expect tab.value("Rule book") == "B = P"
+}
+
+test "a new visitor is asked for a spelling, until one with letters is typed in any field" {
+  field = each("First spelling", "Second spelling", "Also search for")
+  asking: List<Text> = ["Type a spelling above, and the index is searched for it."]
+  tab = searched_among_prefixes("O'Brien")
+  tab.click("New visitor")
+  expect short_forms(tab) == [] and tab.texts(css(".no-hits")) == asking
+  expect not tab.screen().contains("No entry shares a code")
+  tab.type(field, " 12 ")
+  expect tab.texts(css(".no-hits")) == asking
+  tab.type(field, "Zed")
+  expect tab.has_text(css(".no-hits"), "No entry shares a code")
 }
