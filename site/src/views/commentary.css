@@ -2,7 +2,7 @@
 .commentary p, .commentary h3 { margin: 0 }
 
 /* Two lines are kept for it, so that the notes below stay still from step to step. */
-.standing { min-height: 2.6em; font: 1.2rem / 1.3 var(--font-heading) }
+.standing { min-height: 2.6em; font: 1.2rem / 1.3 var(--font-heading); overflow-wrap: anywhere }
 
 .note { display: grid; align-content: start; gap: 0.2rem; min-height: 6.6rem; padding-top: 0.5rem; border-top: 1px solid var(--ruling) }
 .note h3 { color: var(--side); font: 600 1.15rem var(--font-heading); overflow-wrap: anywhere }

@@ -1,5 +1,5 @@
 .railway { display: grid; align-content: start; gap: 0.4rem; min-width: 0; margin: 0 }
-svg { display: block; width: 100%; max-height: 34rem; margin: 0.5rem auto 2.5rem }
+svg { display: block; width: 100%; max-height: 34rem }
 path { fill: none; stroke-width: 3.5 }
 
 .bed { stroke: var(--ruling); stroke-width: 2 }
@@ -24,4 +24,6 @@ path { fill: none; stroke-width: 3.5 }
 .terminus.both { --side: var(--shared); --side-wash: var(--shared) }
 .terminus.both .name { fill: var(--paper) }
 
+/* The map starts zoomed in here, and mustn't fill the screen, since a swipe on it doesn't scroll. */
+@media screen and (max-width: 56rem) { svg { min-height: min(var(--readable-height), 55svh); max-height: 55svh } }
 @media (prefers-reduced-motion: reduce) { .rail { transition: none } }

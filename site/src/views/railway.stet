@@ -1,13 +1,18 @@
 // Draws the map of both names' codes, with the track that each has traveled by this turn.
-import extra/zoomable { Zoomable }
+import page
+import extra/zoomable { Zoom, Zoomable }
 import ../coding/code_map { CodeMap, Line, Station, map_of }
 import ../coding/comparison { Both, Side }
 import ../coding/walk { Turn, Walk }
+import ./map_zoom { Framing, Point, above, below, readable_scale }
 
 const column_width = 88.0
 const row_height = 46.0
 const margin = 30.0
 const symbol_width = 12.0
+
+// railway.css has this query too.
+const small_screen = "screen and (max-width: 56rem)"
 
 pub view Railway(walk: Walk, position: Int) {
   live layout = map_of(walk)
@@ -16,9 +21,7 @@ pub view Railway(walk: Walk, position: Int) {
   <figure class="railway">
     <figcaption class="eyebrow">"The codes, symbol by symbol"</figcaption>
     if @layout is some(map) {
-      <Zoomable label="Map of the codes" most={4.0}>
-        <Drawing map={map} turn={turns[position]} position={position}/>
-      </Zoomable>
+      <ZoomedMap map={map} turn={turns[position]} position={position}/>
     } else if Side.all.all(side => turns[turns.size - 1].progress.of(side).codes == [""]) {
       <p class="empty">"Every letter is silent under these rules, so there's no code to draw."</p>
     } else {
@@ -29,15 +32,66 @@ pub view Railway(walk: Walk, position: Int) {
   </figure>
 }
 
+// On a small screen the map starts large enough to read, so it has to follow the walk.
+view ZoomedMap(map: CodeMap, turn: Turn, position: Int) {
+  var zoom = Zoom()
+  var first_zoom = 1.0
+  var screen_width = Window.size().0
+
+  // The height is left out, since a phone changes that as the page scrolls.
+  task watch_width {
+    loop {
+      await Window.wait_for(["resize"])
+      @screen_width = Window.size().0
+    }
+  }
+
+  task follow {
+    restart on map, position, @screen_width
+
+    await next_draw()
+    framing = framing_of(map)
+    wanted = framing?.readable_zoom() else 1.0
+
+    // A zoom that someone has chosen lasts until the map or the screen changes its size.
+    if wanted != @first_zoom {
+      @first_zoom = wanted
+      @zoom = Zoom(scale: wanted)
+    }
+
+    if framing is some(it) { @zoom = it.centered_on(front_of(map, turn), @zoom.scale) }
+  }
+
+  <Zoomable label="Map of the codes" zoom={edit @zoom} most={4.0 * @first_zoom}>
+    <Drawing map={map} turn={turn} position={position}/>
+  </Zoomable>
+}
+
+// Returns none on a large screen.
+fn framing_of(map: CodeMap) -> Framing? {
+  if not Window.matches_media(small_screen) { return none }
+  frame = try page.rect(".railway .zoomable-frame")
+  Framing { frame: Point { x: frame.width, y: frame.height }, drawing: corner_of(map) }
+}
+
+// The furthest station that has been reached, or the finished codes once both names are read.
+fn front_of(map: CodeMap, turn: Turn) -> Point {
+  head = map.stations.filter(it => is_head(it, turn)).max_by(it => it.code.size)
+    else panic("a name is always at a station")
+  is_over = Side.all.all(side => turn.progress.of(side).is_finished)
+  x = if is_over { x_of_labels(map) + column_width } else { x_of(head.code.size) }
+  Point { x, y: y_of(head.row) }
+}
+
 view Drawing(map: CodeMap, turn: Turn, position: Int) {
-  columns = map.lines.map(line => line.code.size).max() else 0
-  labels_x = x_of(columns) + column_width * 0.7
-  width = labels_x + label_width(columns) + 80.0
-  height = y_of(F64(map.lines.size - 1)) + margin
+  labels_x = x_of_labels(map)
+  Point { x: width, y: height } = corner_of(map)
 
   <svg
     viewBox="0 0 {width} {height}"
     style.max-width="{width * 1.15}px"
+    style.margin="{above}px auto {below}px"
+    style.--readable-height="{height * readable_scale}px"
     role="img"
     aria-label="The codes as branching tracks"
   >
@@ -82,10 +136,13 @@ view Tracks(station: Station, from_row: F64, position: Int) {
 
 view Stop(station: Station, turn: Turn, position: Int) {
   visitors = Side.all.filter(side => station.arrivals.of(side) is some(it) and it.turn <= position)
-  is_head = Side.all.any(side => turn.progress.of(side).codes.has(station.code))
   (x, y) = (x_of(station.code.size), y_of(station.row))
 
-  <g class="stop {ink_of(visitors)}" class.reached={not visitors.is_empty()} class.head={is_head}>
+  <g
+    class="stop {ink_of(visitors)}"
+    class.reached={not visitors.is_empty()}
+    class.head={is_head(station, turn)}
+  >
     <circle cx={x} cy={y} r={if station.code == "" { 7 } else { 14 }}/>
     if not visitors.is_empty() and station.code != "" {
       <text x={x} y={y + 5.5}>{station.code.last_bytes(1)}</text>
@@ -109,6 +166,10 @@ view Terminus(line: Line, from_row: F64, x: F64, y: F64, turn: Turn) {
   }
 }
 
+fn is_head(station: Station, turn: Turn) -> Bool {
+  Side.all.any(side => turn.progress.of(side).codes.has(station.code))
+}
+
 fn ink_of(sides: [Side]) -> Literal {
   match sides {
     [] => "neither"
@@ -123,6 +184,18 @@ fn track(from_x: F64, from_y: F64, x: F64, y: F64) -> Text {
   (bend, level) = (from_x + column_width * 0.32, from_x + column_width * 0.6)
   "M{from_x} {from_y} C{bend + 8.0} {from_y} {bend - 8.0} {y} {level} {y} H{x}"
 }
+
+// The drawing's bottom right corner.
+fn corner_of(map: CodeMap) -> Point {
+  Point {
+    x: x_of_labels(map) + label_width(columns_in(map)) + 80.0,
+    y: y_of(F64(map.lines.size - 1)) + margin,
+  }
+}
+
+fn columns_in(map: CodeMap) -> Int { map.lines.map(line => line.code.size).max() else 0 }
+
+fn x_of_labels(map: CodeMap) -> F64 { x_of(columns_in(map)) + column_width * 0.7 }
 
 fn x_of(column: Int) -> F64 { margin / 2.0 + F64(column) * column_width }
 

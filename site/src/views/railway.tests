@@ -1,4 +1,4 @@
-import test_tabs { css, open_tab }
+import test_tabs { BrowserTab, css, open_blank_tab, open_tab, wait }
 
 with test_tabs
 
@@ -42,4 +42,66 @@ test "a line ends in its code as soon as its own name has been read" {
   tab = open_tab("/?first=Mill&second=Mills&method=sound_rules")
   tab.click("Step 3")
   expect tab.texts(css(".terminus .name")) == ["ML"]
+}
+
+fn on_a_phone(address: Str) -> BrowserTab {
+  tab = open_blank_tab()
+  tab.resize(360, 740)
+  tab.visit(address)
+  wait(1s)
+  tab
+}
+
+// The smallest labels are 14 units high, and are scaled like the stations, which are 28 across.
+fn label_pixels(tab: BrowserTab) -> F64 {
+  (tab.bounding_boxes(css(`.stop circle[r="14"]`))[0].height / 2.0).floor()
+}
+
+fn count_in_frame(tab: BrowserTab, selector: Str) -> Int {
+  frame = tab.bounding_box(css(".railway .zoomable-frame"))
+  tab.bounding_boxes(css(selector)).count(
+    box => frame.x <= box.x <= frame.x + frame.width - box.width
+      and frame.y <= box.y <= frame.y + frame.height - box.height
+  )
+}
+
+test "on a phone the labels start readable, however long or tall the map is" {
+  set_time_limit(120s)
+  first = each("Leighton", "Bd".repeat(20), "Cha".repeat(5))
+  tab = on_a_phone("/?first={first}&second=Layton&method=sound_rules")
+  expect 12.0 <= label_pixels(tab) <= 14.0 and count_in_frame(tab, ".stop.head circle") > 0
+  expect not tab.overflows_horizontally(css("html"))
+}
+
+test "on a phone the map follows the walk, and can be shown whole" {
+  set_time_limit(120s)
+  tab = on_a_phone("/")
+  expect count_in_frame(tab, ".terminus text") == 4 and count_in_frame(tab, ".stop circle") < 8
+  for button in ["Go to the start", "Step forward", "Go to where they part"] {
+    tab.click(button)
+    wait(1s)
+    expect count_in_frame(tab, ".stop.head circle") == tab.count(css(".stop.head"))
+    expect label_pixels(tab) >= 12.0
+  }
+
+  // Neither a step nor the phone's address bar undoes a zoom that someone has chosen.
+  tab.click("Show all")
+  tab.click("Go to the end")
+  tab.resize(360, 690)
+  wait(1s)
+  expect count_in_frame(tab, ".stop circle, .terminus text") == 12
+}
+
+test "the map is whole on a large screen, and is zoomed again as the screen or the map changes" {
+  set_time_limit(120s)
+  tab = on_a_phone("/?first=Featherstonehaugh&second=Fanshaw&method=sound_rules")
+  tab.type("Rule book", "F = F or V")
+  wait(1s)
+  expect 12.0 <= label_pixels(tab) <= 14.0
+  tab.resize(1280, 800)
+  wait(1s)
+  expect count_in_frame(tab, ".stop circle") == tab.count(css(".stop"))
+  tab.resize(740, 360)
+  wait(1s)
+  expect 12.0 <= label_pixels(tab) <= 14.0
 }
