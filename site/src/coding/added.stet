@@ -14,11 +14,13 @@ pub data Added {
   short_forms: List<Text> = [],
   too_long: List<Text>,
   too_many: List<Text>,
-}
+} where short_forms.size <= searched.size
+
+const nothing_added = Added { searched: [], too_long: [], too_many: [] }
 
 // The searched spellings that someone typed, which are the ones that can't be ruled out.
 pub fn Added.typed(self, names: Both<Text>) -> List<Text> {
-  [names.first, names.second] + @searched.filter(name => not @short_forms.has(name))
+  [names.first, names.second] + @searched[..@searched.size - @short_forms.size]
 }
 
 pub fn read_added(typed: Str, names: Both<Text>) -> Added {
@@ -26,47 +28,95 @@ pub fn read_added(typed: Str, names: Both<Text>) -> Added {
 }
 
 fn with_short_forms(spellings: [Text], names: Both<Text>) -> Added {
-  typed = sort_out(spellings, names, Added { searched: [], too_long: [], too_many: [] })
+  spec without = sort_out(spellings, names, nothing_added)
+  claim is_within_limits(result, names)
+
+  // A short form never takes a typed spelling's place, and with no prefix nothing changes at all.
+  claim result.searched == without.searched + result.short_forms
+  claim result.typed(names) == [names.first, names.second] + without.searched
+  claim every name in without.searched { spellings.has(name) }
+  claim if [names.first, names.second].all(it => short_form(it) is none)
+      and spellings.all(it => short_form(it) is none) {
+    result == without
+  }
+
+  // No spelling is left out in silence, and nor is the short form of one that's being searched.
+  claim every name in spellings { is_accounted_for(name, names, result) }
+  claim every name: Text {
+    if is_searched(name, spellings, names, without) and short_form(name) is some(short) {
+      is_accounted_for(short, names, result)
+    }
+  }
+
+  // Nothing else is searched, and no short form is passed off as typed, so each can be ruled out.
+  claim every short in result.short_forms {
+    (any name: Text {
+      is_searched(name, spellings, names, without) and short_form(name) == short
+    }) and not has_reading(result.typed(names), read_as(short))
+  }
+
+  claim never panics
+
+  typed = sort_out(spellings, names, nothing_added)
 
   // A repeat counts too, or typing Delong in front of DeLong would lose the Longs.
-  letters = Set.of(typed.typed(names).map(name => read_as(name)))
+  letters = readings_of(typed.typed(names))
   searched = [names.first, names.second]
     + spellings.filter(it => it.char_count() <= max_characters and letters.has(read_as(it)))
 
-  added = sort_out(searched.filter_map(name => short_form(name)), names, typed)
+  short_forms = searched.filter_map(name => short_form(name))
+  prove every name: Text {
+    searched.has(name) == is_searched(name, spellings, names, typed)
+  }
+
+  prove every short in short_forms {
+    any name in searched { short_form(name) == short }
+  }
+
+  prove every name in searched {
+    if short_form(name) is some(short) { short_forms.has(short) }
+  }
+
+  prove if not short_forms.is_empty() {
+    any name in searched { short_form(name) == short_forms[0] }
+  }
+
+  added = sort_out(short_forms, names, typed)
+  prove every short in added.searched[typed.searched.size..] {
+    not has_reading(typed.searched, read_as(short))
+  }
+
+  prove every short in added.searched[typed.searched.size..] {
+    short_forms.has(short) and is_new(short, names)
+  }
+
   Added { ..added, short_forms: added.searched[typed.searched.size..] }
 }
 
 // Puts the spellings after those that were sorted out earlier.
 fn sort_out(spellings: [Text], names: Both<Text>, earlier: Added) -> Added {
-  // The numbers are written again here, so that a slip in a limit can't change what's claimed too.
-  claim result.searched.size <= 10 and result.searched.all_distinct(name => read_as(name))
-  claim every name in result.searched {
-    spellings.has(name) and name.char_count() <= 60 and is_new(name, names)
+  proved require is_within_limits(earlier, names)
+  claim is_within_limits(result, names)
+  claim earlier.searched.is_prefix_of(result.searched)
+  claim every name in result.searched { earlier.searched.has(name) or spellings.has(name) }
+  claim every name in spellings { is_accounted_for(name, names, result) }
+  claim every name: Text {
+    if is_accounted_for(name, names, earlier) { is_accounted_for(name, names, result) }
   }
 
-  // None is left out in silence, or for a limit that it's within.
-  claim every name in spellings {
-    if is_new(name, names) {
-      has_reading(result.searched, read_as(name))
-        or has_reading(result.too_many, read_as(name))
-        or has_reading(result.too_long, read_as(name))
-    }
-  }
-
-  claim every name in result.too_long { name.char_count() > 60 }
-  claim result.too_many.is_empty() or result.searched.size == 10
+  claim result.short_forms == earlier.short_forms
+  claim if spellings.is_empty() { result == earlier }
   claim never panics
 
   var added = copy earlier
-  var ignored = Set.of(
-    ([Text(""), names.first, names.second] + added.searched + added.too_many).map(it => read_as(it))
-  )
+  var ignored = readings_of(added.searched + added.too_many)
+  for letters in [Text(""), read_as(names.first), read_as(names.second)] { ignored.add(letters) }
 
   // These are kept apart, so that a shorter way of writing one is still searched.
-  var overlong = Set.of(added.too_long.map(it => read_as(it)))
-  for spelling in spellings {
-    invariant added.searched.all_distinct(name => read_as(name))
+  var overlong = readings_of(added.too_long)
+  for done, spelling in spellings {
+    invariant is_within_limits(added, names)
+    invariant every name in spellings[..done] { is_accounted_for(name, names, added) }
 
     invariant every it: Text {
       ignored.has(it)
@@ -93,6 +143,40 @@ fn sort_out(spellings: [Text], names: Both<Text>, earlier: Added) -> Added {
   }
 
   added
+}
+
+fn readings_of(spellings: [Text]) -> Set<Text> {
+  claim every letters: Text { result.has(letters) == has_reading(spellings, letters) }
+
+  Set.of(spellings.map(name => read_as(name)))
+}
+
+// The numbers are written again here, so that a slip in a limit can't change what's claimed too.
+// None is left out for a limit that it's within.
+spec fn is_within_limits(added: Added, names: Both<Text>) -> Bool {
+  added.searched.size <= 10
+    and added.searched.all_distinct(name => read_as(name))
+    and (every name in added.searched { name.char_count() <= 60 and is_new(name, names) })
+    and (every name in added.too_long { name.char_count() > 60 })
+    and (added.too_many.is_empty() or added.searched.size == 10)
+}
+
+spec fn is_accounted_for(name: Text, names: Both<Text>, added: Added) -> Bool {
+  not is_new(name, names)
+    or has_reading(added.searched, read_as(name))
+    or has_reading(added.too_many, read_as(name))
+    or has_reading(added.too_long, read_as(name))
+}
+
+// Whether this was typed, and is searched itself or repeats one that is.
+spec fn is_searched(name: Text, spellings: [Text], names: Both<Text>, added: Added) -> Bool {
+  name == names.first
+    or name == names.second
+    or (spellings.has(name)
+      and name.char_count() <= 60
+      and (read_as(name) == read_as(names.first)
+        or read_as(name) == read_as(names.second)
+        or has_reading(added.searched, read_as(name))))
 }
 
 spec fn is_new(name: Text, names: Both<Text>) -> Bool {

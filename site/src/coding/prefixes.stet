@@ -10,6 +10,9 @@ const prefix_words: List<Text> = [
 
 // Returns none if the spelling has no prefix, or no letters after it.
 pub fn short_form(spelling: Str) -> Text? {
+  claim if result is some(short) { read_as(short) != "" }
+  claim never panics
+
   var short = try after_prefix(unicode.trim(spelling))
   while after_prefix(short) is some(rest) { short = rest }
   short

@@ -1,6 +1,11 @@
-// Rules out the surnames of other families, apart from any that's being searched for.
-import ./letters { read_as }
-import ./search { CodedEntry, Hit, Target, is_sought, search }
+// Rules out the surnames of other families, apart from any that was typed and is being searched
+// for.
+import ./added { read_added }
+import ./comparison { Both }
+import ./letters { letters_of, read_as }
+import ./matching { Method, trail_of }
+import ./search { CodedEntry, Hit, Target, added_targets, has_code, is_sought, search }
+import ./sound_rules { Rule }
 import ./surnames { Surname }
 
 // `waiting` is a surname that was ruled out, but is being searched for now.
@@ -104,6 +109,57 @@ proof fn keeps_alike(hits: [Hit], sought: [CodedEntry], rulings: Rulings) {
 
   if hits.size > 0 {
     keeps_alike(hits[..hits.size - 1], sought[..hits.size - 1], rulings)
+  }
+}
+
+// An entry that shares a code with a searched short form is found, with that code under that short
+// form. It's then in the table, unless its own surname is ruled out, when it's counted as above.
+pub proof fn short_forms_miss_nothing(
+  index: [CodedEntry],
+  typed: Str,
+  names: Both<Text>,
+  rules: [Rule],
+  targets: [Target],
+  ruled_out: [Text],
+  coded: CodedEntry,
+  short: Text,
+  method: Method,
+  code: Text,
+) {
+  spec added = read_added(typed, names)
+  spec hits = search(index, targets)
+  spec typed_spellings = added.typed(names)
+  spec kept = Rulings(ruled_out, typed_spellings).kept(hits)
+
+  require every target in added_targets(added.searched, rules) { targets.has(target) }
+  require added.short_forms.has(short) and index.has(coded) and has_code(coded, method, code)
+  require trail_of(letters_of(short), method, rules) is some(trail) and trail.codes.has(code)
+
+  claim any hit in hits {
+    hit.entry == coded.entry
+      and hit.letters == coded.letters
+      and is_shown_under(hit, short, method, code)
+  }
+
+  claim every hit in hits {
+    kept.has(hit) == not is_ruled_out(hit.letters, ruled_out, typed_spellings)
+  }
+
+  prove added.searched.has(short)
+  prove any target in targets {
+    target.source is :added(_, name)
+      and name == short
+      and target.method == method
+      and target.trail.codes.has(code)
+  }
+}
+
+pub spec fn is_shown_under(hit: Hit, spelling: Text, method: Method, code: Text) -> Bool {
+  any it in hit.evidence {
+    it.source is :added(_, name)
+      and name == spelling
+      and it.method == method
+      and it.found.codes.has(code)
   }
 }
 
