@@ -65,6 +65,8 @@ fn with_short_forms(spellings: [Text], names: Both<Text>) -> Added {
     + spellings.filter(it => it.char_count() <= max_characters and letters.has(read_as(it)))
 
   short_forms = searched.filter_map(name => short_form(name))
+
+  // These are just the short forms of the spellings that the claims call searched.
   prove every name: Text {
     searched.has(name) == is_searched(name, spellings, names, typed)
   }
@@ -82,6 +84,8 @@ fn with_short_forms(spellings: [Text], names: Both<Text>) -> Added {
   }
 
   added = sort_out(short_forms, names, typed)
+
+  // What follows the typed spellings repeats none of them, so it came from the short forms.
   prove every short in added.searched[typed.searched.size..] {
     not has_reading(typed.searched, read_as(short))
   }
@@ -151,8 +155,8 @@ fn readings_of(spellings: [Text]) -> Set<Text> {
   Set.of(spellings.map(name => read_as(name)))
 }
 
-// The numbers are written again here, so that a slip in a limit can't change what's claimed too.
-// None is left out for a limit that it's within.
+// The limits are kept, and no spelling is left out for one that it's within. The numbers are
+// written again here, so that a slip in a limit can't change what's claimed too.
 spec fn is_within_limits(added: Added, names: Both<Text>) -> Bool {
   added.searched.size <= 10
     and added.searched.all_distinct(name => read_as(name))
