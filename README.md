@@ -21,7 +21,8 @@ It's written in Stet, whose pages are experimental. It has been tried only in Ch
    share a code are listed with those codes, and can be downloaded or stepped through. Below them
    are any that the safety net has caught, to check by eye.
 5. **Add the family's other spellings** in "Also search for", and **rule out other families** in the
-   list of spellings found. "New visitor" clears them for the next person.
+   list of spellings found. "New visitor" clears them for the next person. A spelling such as O'Brien
+   is also searched without its prefix.
 
 The rules and the index are kept in the browser. The starter rules and the sample index were made
 up for this page, and a society will want its own. The page warns while the index has any of the
@@ -235,21 +236,28 @@ and start from a name's letters. That it passes in the right values and draws th
   alone. Telling which entries are dittoed is only tested.
 - **An index entry is listed only with codes that it shares with a spelling, and no such code is
   missed.** Each entry that shares one is found once, and nothing is searched for but the codes of
-  the two spellings and the added ones.
+  the two spellings, the added ones and their short forms.
 - **No added spelling is left out in silence.** Each is searched, or is set aside to be named, unless
   it has no letters or is read like one of those or of the first two. At most ten are searched, all
   different and within 60 characters, and none is set aside for a limit that it's within. Splitting
   the field at its commas, that the earliest are the ones searched, and naming those that the sound
   rules refuse are only tested.
+- **No short form is left out in silence either,** by the same rule and within the same limits. None
+  takes a typed spelling's place or counts as typed, and each comes from a spelling that's being
+  searched. Telling a prefix and taking it off are only tested, and so is the short forms' order.
+- **An entry that shares a code with a searched short form is found, with that code under that short
+  form.** It's in the table unless its own surname is ruled out, and then it's counted as that.
+- **When no spelling has a short form, just what's typed is searched,** and none of that can be ruled
+  out. That the table, the net and the download are then as they were is only tested.
 - **An entry that shares a code is in the table or is counted as ruled out, and never both.** It's
-  out just when there's a ruling on its surname's letters and those aren't being searched. With no
-  rulings, the table has all that were found.
+  out just when there's a ruling on its surname's letters and no typed spelling with those is being
+  searched. With no rulings, the table has all that were found.
 - **Each found surname is listed once, as it's first written, with the number of its entries.** The
   counts add up to all the entries that share a code, and the largest comes first. Each ruling with
   letters is on one of those, or is listed once with no entries. The order of ties and the codes
   beside a surname are only tested.
 - **Searching more spellings never takes an entry out of the table,** so long as each earlier one is
-  still searched.
+  still searched. That includes the short forms, which a typed spelling can push out of the ten.
 - **An entry is never left out in silence when a word in its surname's cell shares a code with a
   spelling.** It's in the table, or it's listed under that word with that code, or both its surname
   and that word are ruled out. A group has just the codes that its word shares, and just the entries
@@ -280,7 +288,7 @@ These are tested, on entries that are put together from drawn parts:
 - An entry with no ditto is read by the surname rules alone, whatever is above it.
 
 The table, the spellings found and the net are also compared with a plain model, on drawn indexes,
-spellings and rulings.
+spellings and rulings. Some of those spellings have prefixes.
 
 The rest is only tested too: turning what's typed into letters, the wording of the explanations, the
 table of entries and its download, the address, saving, and all that's drawn.
@@ -298,8 +306,9 @@ table of entries and its download, the address, saving, and all that's drawn.
   soon as it ends, if not before.
 - A spelling with more than 500 codes is refused by the sound rules, and the page says so. An index
   entry with that many, or with no surname, is set aside to be checked by eye.
-- The map draws up to 48 codes, of up to 40 symbols. Beyond that they're only listed. On a phone it
-  starts zoomed in far enough to read, and moves along with the steps. "Show all" gives the whole map.
+- The map draws up to 48 codes, of up to 40 symbols. Beyond that they're only listed. On a phone or
+  in a narrow window it starts zoomed in far enough to read, at the finished codes, and moves along
+  with the steps. "Show all" gives the whole map.
 - An entry is stepped through beside the first spelling if it matches that, then the second, and then
   an added one. It opens on the sound rules if they match those two, and otherwise on Soundex.
 - A list of codes to look under, or of a name's codes so far, shows 20 and offers the rest.
@@ -307,8 +316,8 @@ table of entries and its download, the address, saving, and all that's drawn.
 - An index of 20,000 different surnames took up to a second to search when it was pasted. A keystroke
   then took about 60 ms with two spellings and 85 ms with twelve, and a ruling 60 ms. With some 70,000
   different words in the surnames' cells, pasting took two seconds, and a keystroke with twelve
-  spellings 140 ms. When twelve find all 20,000 lines, it's 210 ms. That's the scripts' time, measured
-  by hand with `stet profile`.
+  spellings 140 ms. When twelve find all 20,000 lines, it's 210 ms. A short form costs about as much as
+  a typed spelling. That's the scripts' time, measured by hand with `stet profile`.
 
 ## Working on it
 
