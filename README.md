@@ -199,8 +199,18 @@ Dittos are still misread in these ways:
 
 ### Proved
 
-These hold for every input, by the claims in site/src. They're about the values that the page draws,
-and start from a name's letters. That it passes in the right values and draws them is only tested.
+These hold for every input, by the claims in site/src. They share these limits:
+
+- They're about the answers that the page works out. Passing in the right values and drawing the
+  answers are only tested. "The table" means the whole list of entries, before it's narrowed.
+- They start from a name's letters, A to Z. Turning what's written into those is only tested.
+- Finding an entry's surname, its cell and the words in that is only tested, and so is telling a
+  ditto or a prefix. So an entry that's misread can still be missed with no warning, as
+  `Johns(t)on` is by Johnston. "How an entry's surname is found" has more such cases.
+- A spelling or a surname that the sound rules refuse, for having too many codes, is searched by
+  Soundex alone.
+
+#### Coding and comparing
 
 - **Every Soundex code is exactly one letter and three digits.** Every name with a letter gets one.
   It has the name's initial and the digits that American Soundex gives it, and the steps show each
@@ -210,65 +220,73 @@ and start from a name's letters. That it passes in the right values and draws th
   letter once, and no rule that fits at a step is longer than the one that's used. Between rules of
   one length, one for the start wins, and then one for the end. The rule book never holds two rules
   that still tie.
-- **All of a rule's readings are followed.** A name's codes are exactly those that one reading from
-  each step can spell, apart from an empty one, and each is listed once. The list is never cut
-  short. A name is refused instead just when it has more than 500 codes after one of its steps.
-- **The rule book is read as it's written.** A line is accepted just when it's blank or well formed.
-  It then gives a rule for each group, with that group's place and just the line's readings. Each
-  such rule is kept or reported as a repeat, any other line is reported, and no rule comes from
-  anywhere else. Taking off notes and capitals, and which mistake is named, are only tested.
+- **All of a rule's readings are followed.** A name has every code that can be made by taking one
+  reading at each step, apart from an empty one, and no other. Each is listed once, and the list is
+  never cut short. A name is refused only if it has more than 500 codes after one of its steps, and
+  then it always is.
+- **The rule book is read as it's written.** A well-formed line gives a rule for each of its letter
+  groups, with that group's place in a name and that line's readings. Each such rule is kept, or is
+  reported as a repeat. Any other line that isn't blank is reported, and no rule comes from anywhere
+  else. Ignoring notes and capitals, and which mistake is named, are only tested.
 - **Two names are offered as a match only when they share a code,** and always when they do, unless
-  one is refused. Each side has the codes of its own spelling. A match holds just the codes that
-  they share, and has at least one.
+  one is refused. The match has all the codes that they share, and no others.
 - **Stepping takes each step of each name once, in order.** Names are said to meet or run together
-  only while they have a code in common so far, which may be an empty one. Which steps are put side
-  by side is only tested.
-- **The parting is marked once, and just when two names don't match.** It's at the first step after
-  which no code could be shared, going by what has been written and which name has ended. It doesn't
-  look ahead at the letters that are left. Names that have parted never turn out to match.
-- **The map's lines are just the two names' codes,** and one is shared only if both names have it.
-  Where the stations go, when they're reached, and when a map is too large are only tested.
-- **Each line of an index that isn't blank is one entry,** with its number and all of its text but
-  the spaces at its ends. Its codes are those that the two methods give its surname, and it's set
-  aside to check by eye just when a method gives it none. Finding that surname is only tested.
-- **A dittoed entry is found by just the spellings that find the entry above it,** since it has that
-  entry's surname, or none if it's the first. Any other entry's surname comes from its own line
-  alone. Telling which entries are dittoed is only tested.
-- **An index entry is listed only with codes that it shares with a spelling, and no such code is
-  missed.** Each entry that shares one is found once, and nothing is searched for but the codes of
-  the two spellings, the added ones and their short forms.
-- **No added spelling is left out in silence.** Each is searched, or is set aside to be named, unless
-  it has no letters or is read like one of those or of the first two. At most ten are searched, all
-  different and within 60 characters, and none is set aside for a limit that it's within. Splitting
+  only while they have a code in common so far, or both may have written nothing yet. Which steps
+  are put side by side is only tested.
+- **Two names that don't match are marked as parting once, and two that match never are.** The mark
+  is at the first step after which no code could be shared. That goes by what has been written and
+  which name has ended, and not by the letters that are left.
+- **The map's lines are the two names' codes and no others,** and a line is shared only if both
+  names have it. Where the stations go, when they're reached, and when a map is too large are only
+  tested.
+
+#### What's searched for
+
+- **No added spelling is left out in silence.** Each is searched, or is named as over a limit,
+  unless it repeats another spelling or has no letters from A to Z. At most ten are searched, all
+  different and within 60 characters, and none is left out for a limit that it's within. Splitting
   the field at its commas, that the earliest are the ones searched, and naming those that the sound
   rules refuse are only tested.
-- **No short form is left out in silence either,** by the same rule and within the same limits. None
-  takes a typed spelling's place or counts as typed, and each comes from a spelling that's being
-  searched. Telling a prefix and taking it off are only tested, and so is the short forms' order.
-- **An entry that shares a code with a searched short form is found, with that code under that short
-  form.** It's in the table unless its own surname is ruled out, and then it's counted as that.
-- **When no spelling has a short form, just what's typed is searched,** and none of that can be ruled
-  out. That the table, the net and the download are then as they were is only tested.
-- **An entry that shares a code is in the table or is counted as ruled out, and never both.** It's
-  out just when there's a ruling on its surname's letters and no typed spelling with those is being
-  searched. With no rulings, the table has all that were found.
+- **No short form is left out in silence either.** Each searched spelling's short form is treated
+  as an added spelling, and shares those ten places. It never takes a typed spelling's place, and
+  it can be ruled out. The short forms' order is only tested.
+- **When no spelling has a short form, only what's typed is searched.** That the table, the net and
+  the download are then as they were before there were short forms is only tested.
+
+#### What's found
+
+- **Each line of an index that isn't blank is one entry,** with its number and all of its text but
+  the spaces at its ends. Its codes are those that the two methods give its surname. It's set aside
+  to check by eye if either method gives it none, and for no other reason.
+- **A dittoed entry has the surname of the entry above it,** so the same spellings find both. If
+  it's the first, it has none. Any other entry's surname comes from its own line alone.
+- **An entry whose surname shares a code with a searched spelling is found, once.** It's listed with
+  every code that it shares, under each spelling that has that code, and with no others. That goes
+  for the two spellings, the added ones and the short forms, and nothing else is searched for.
+- **An entry that's found is in the table or is counted as ruled out, and never both.** It's out if
+  its own surname has been ruled out, and for no other reason. That ruling waits while the surname
+  is typed and is being searched.
 - **Each found surname is listed once, as it's first written, with the number of its entries.** The
-  counts add up to all the entries that share a code, and the largest comes first. Each ruling with
-  letters is on one of those, or is listed once with no entries. The order of ties and the codes
-  beside a surname are only tested.
+  counts add up to all that were found, and the largest comes first. A ruled-out surname that isn't
+  found is listed too, with no entries. The order of ties and the codes beside a surname are only
+  tested.
 - **Searching more spellings never takes an entry out of the table,** so long as each earlier one is
-  still searched. That includes the short forms, which a typed spelling can push out of the ten.
+  still searched, and each that was typed is still typed. So an entry can leave when a new spelling
+  pushes another, or a short form, out of the ten. And changing Long to DeLong still searches Long,
+  but lets an earlier ruling on Long apply.
 - **An entry is never left out in silence when a word in its surname's cell shares a code with a
-  spelling.** It's in the table, or it's listed under that word with that code, or both its surname
-  and that word are ruled out. A group has just the codes that its word shares, and just the entries
-  with that word that are neither in the table nor ruled out along with it. Finding the cell and its
-  words is only tested, and so is that an entry is in a group only once.
+  spelling.** It's in the table, or it's in the net under that word with that code, or both its
+  surname and that word are ruled out. The net lists no other entries or codes. That an entry is
+  under a word only once is only tested.
 - **The count under a code is the number of entries that have it by that method,** ruled out or not.
   Each code of any searched spelling is there once, and says which of the first two have it.
-- **No spelling, rule book or index can cause a panic** in reading, coding, comparing, searching,
-  casting the net, stepping, laying out the map, finding one of its stations, or saying how two names
-  stand. That leaves out running out of memory, and of stack in the map, which stops at codes of 40
-  symbols.
+
+#### Failures
+
+- **No spelling, rule book or index can cause a panic,** which is an error that stops part of the
+  page. That covers reading, coding, comparing, searching, casting the net, stepping, laying out
+  the map, finding one of its stations, and saying how two names stand. It doesn't cover taking a
+  long time or running out of memory, or of stack in the map, which stops at codes of 40 symbols.
 
 ### Checked otherwise
 
