@@ -67,3 +67,80 @@ README.md names these:
     `Baker, Smith`. In "Smith John", McDonald misses `Mc Donald Hugh`, and Delong `De Long Paul`.
 12. **"Restore starter rules" and then a reload loses the society's rules for good,** unless they
     were downloaded. It takes one press, and nothing asks first.
+
+## 2027-01-09, a second review, at f68c438
+
+One bug was found: entries can be missed with no warning when a line has a ditto mark.
+
+### What was tried
+
+This review looked where the one above didn't, on the built page in Chromium.
+
+- Every step of 200 drawn pairs and rule books, against a model written for this review. At all 651
+  steps the letters, the rule's line, the codes so far and the parting agreed. The explanations of
+  20 more pairs were read by eye.
+- Some 100 odd entries: dittos in other columns, quoted cells, scanning slips and odd line breaks.
+- The rule editor with real keys, "Edit line", odd rule lines, downloading the rules and opening them
+  again, an index opened as the rules, and a change of rules during Replay.
+- Double clicks, fast typing and then Back, rulings with `#`, `%` or `+` in them, and coming Back to
+  the page after another tab has saved. Paging, sorting, the print styles and dark mode.
+- Indexes of 100,000 and 250,000 lines. They paste in 8 and 15 seconds and outlast a reload, and a
+  keystroke in a spelling takes under a second.
+
+### Bugs
+
+1. **A straight ditto mark that shares its cell with other text can give an entry the wrong surname,
+   so that it's missed with no warning.** Each input is searched for Smith alone.
+   - Input A, in "12, Smith, John", where the month and the trade are dittoed:
+
+         May 3, Jones, Al, farmer, Boston
+         " 14, Smith, Bo, ", Salem
+
+   - Input B, in "12, John, Smith": `2, " Jane, Smith, ", Salem`.
+   - Input C, in "Smith, John", where the surname and a year are dittoed:
+
+         Smith, Al, 3 May 1850
+         " Mary, 14 May "
+         " Tom, 2 June 1851
+
+   - Right: Bo is found in A, Jane in B, and all three in C. README.md says that cells are split at
+     commas outside quotes, and that "a quote that stands alone is a ditto mark". Its limit for
+     `" Eliza "` is about one cell, and these marks are in different cells. With `”` for the marks
+     on line 2, A and C come out right.
+   - Seen: in A and B the page says that no entry shares a code, and nothing is netted or set aside.
+     Salem finds those entries instead. In C only Al is found, and Mary and Tom both get the surname
+     Mary. With just one mark, as in `" 14, Smith, Bo, miller, Salem`, the entry isn't found either,
+     but it's set aside.
+
+### For the owner to decide
+
+Each of these was seen, and could hurt a user. None is counted as a bug, since it follows a stated
+rule or an owner could have wanted it. The layout is "Smith, John" unless another is named.
+
+README.md doesn't warn of these:
+
+1. **A stray paste can lose the society's rules.** Select the rules, paste over them, and look at the
+   Soundex tab. After that Ctrl+Z doesn't bring them back, and no Undo is offered.
+2. **A family under a dash or an indent is lost in silence.** Under `Smith, Al`, Smith doesn't find,
+   net or set aside `—— Tom`, or an indented `Mary, 14`. Printed indexes are often set this way.
+3. **One more comma or semicolon loses an entry in silence.** In "12, John, Smith", Smith misses
+   `12, Al, Jr., Smith`, and the spreadsheet rows `12,Al; Bo,Smith` and `12;Al, Bo;Smith`. README.md
+   says that Jr is passed over, but not that a cell of just `Jr.` counts as the surname.
+4. **A scanner's digit loses an entry in silence,** as with `Sm1th`, `Mil1er` and `J0hnson`.
+5. **A spreadsheet's cell with a line break in it becomes two entries.** In "12, Smith, John", the
+   lines `12,Smith,Al,"will,` and `proved 1850, Salem"` give a Smith and a Salem, and a ditto below
+   them is a Salem too.
+6. **A vertical tab, a form feed or U+2028 doesn't end an entry.** With one between `Jones, Al` and
+   `Smith, Bo`, the page says that no entry shares a code with Smith.
+7. **`H = none` and `H = silnet` are accepted as readings.** With the first, Johnson gives JNONENSN
+   and doesn't match Jonson by the sound rules.
+8. **A narrowed list prints without what it was narrowed to.** Narrow the sample's to Samuel, and the
+   printout says "8 of 50 entries found" above "1–2 of 2".
+
+README.md names these:
+
+9. **Stepping through an entry changes the search until Back is pressed.** Smith and Layton find 11
+   in the sample. Step through Smyth, and the table and the download have 5, with no Laytons.
+10. **More entries are missed in silence.** Smith misses the maiden name in `Jones, Mary (Smith)`,
+    and `" Eliza "` under a Smith. In "John Smith" it misses `John Smith's Farm`, and
+    `Mary " of Boston` or `" m. 1850` under a Smith.
