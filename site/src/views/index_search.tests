@@ -348,3 +348,34 @@ test "an index that has lost its line ends doesn't freeze the page" {
   tab = searched("Smyth", :last_word, ["Smith {words.join(" ")}"])
   expect tab.texts(css(".net summary")) == ["Smith 1 entry S530 SMT"]
 }
+
+test "an entry with letters in brackets is listed for the name with them, and without them" {
+  index: List<Text> = [
+    "Johns(t)on, Al", "Johns[t]on, Bo", "Thom(p)son, Cy", "M(a)cDonald, Di", "Smith[sic], Ed",
+  ]
+  tab = searched("Johnson", :surname_first, index)
+  expect found(tab) == "0 of 5 entries found" and tab.count(css(".no-hits")) == 0
+  expect groups(tab)
+    == ["Johnson 2 entries J525 JNSN YNSN", "Line 1: Johns(t)on, Al", "Line 2: Johns[t]on, Bo"]
+
+  for (spelling, in_table, words, line) in [
+    ("Johnston", "2", "Johnston", 1),
+    ("Thompson", "", "Thompson Thomson", 3),
+    ("McDonald", "", "MacDonald McDonald", 4),
+    ("Smith", "", "Smith", 5),
+  ] {
+    tab.type("First spelling", spelling)
+    expect tab.texts(css("tbody .line")).join(" ") == in_table
+    expect tab.texts(css(".net summary strong")).join(" ") == words
+    expect groups(tab).filter(text => text.starts_with("Line"))
+      == words.words().list().map(_ => "Line {line}: {index[line - 1]}")
+  }
+}
+
+const bracketed: List<Text> = ["Al Johns(t)on", "Mary(Jones)Smith", "Ann [Smith]", "Bo Smit[h]"]
+
+test "letters in brackets are tried after given names too" {
+  tab = searched("Johnston", :last_word, bracketed)
+  expect found(tab) == "0 of 4 entries found"
+  expect groups(tab)[1..] == ["Line 1: Al Johns(t)on"]
+}
