@@ -77,11 +77,7 @@ table Writing | text: Str {
 
 data Cell { before: List<Neighbor>, smith: Writing, after: List<Neighbor> }
 
-test "a Smith anywhere in the surname's cell is found, or listed with the codes" (
-  cell: Cell,
-  layout: Layout,
-  has_tabs: Bool,
-) {
+fn line_with(cell: Str, layout: Layout, has_tabs: Bool) -> Text {
   var columns: List<Text> = ["12", "Ann", "1850"]
   columns.insert(
     match layout {
@@ -89,14 +85,67 @@ test "a Smith anywhere in the surname's cell is found, or listed with the codes"
       :third_column => 2
       else => 0
     },
-    cell.before.map(it => Text(it.text)).join("")
-      + cell.smith.text
-      + cell.after.map(it => Text(it.text)).join(""),
+    cell,
   )
 
-  result = shown(columns.join(if has_tabs { "\t" } else { ", " }), "Smyth", layout: layout)
+  columns.join(if has_tabs { "\t" } else { ", " })
+}
+
+fn text_of_all(neighbors: [Neighbor]) -> Text { neighbors.map(it => Text(it.text)).join("") }
+
+test "a Smith anywhere in the surname's cell is found, or listed with the codes" (
+  cell: Cell,
+  layout: Layout,
+  has_tabs: Bool,
+) {
+  written = text_of_all(cell.before) + cell.smith.text + text_of_all(cell.after)
+  result = shown(line_with(written, layout, has_tabs), "Smyth", layout: layout)
   expect result.found.size + result.groups.size == 1
   expect result.groups.all(group => group.ends_with(" S530+SMT: 1"))
+}
+
+table Syllable | text: Str {
+  mac          | "Mc"
+  letter       | "t"
+  vowel        | "e"
+  accented     | "lu\u{308}"
+  son          | "son"
+}
+
+data Doubt { letters: Syllable, is_square: Bool }
+
+// Letters that are certain, and any in brackets that touch them.
+data Part { before: Doubt?, certain: Syllable, after: Doubt? }
+
+fn name_with(parts: [Part], write: fn(Doubt) -> Text) -> Text {
+  var name = ""
+  for part in parts {
+    if part.before is some(doubt) { name.add(write(doubt)) }
+    name.add(part.certain.text)
+    if part.after is some(doubt) { name.add(write(doubt)) }
+  }
+
+  name
+}
+
+test "a name is found or listed, whether the letters in its brackets are put in or left out" (
+  before: List<Neighbor>,
+  first: Part,
+  rest: List<Part>,
+  after: List<Neighbor>,
+  layout: Layout,
+  has_tabs: Bool,
+) {
+  parts = [first] + rest.first_items(3)
+  name =
+    name_with(parts, it => if it.is_square { "[{it.letters.text}]" } else { "({it.letters.text})" })
+
+  line = line_with("{text_of_all(before)} {name} {text_of_all(after)}", layout, has_tabs)
+  for spelling in [name_with(parts, it => Text(it.letters.text)), name_with(parts, _ => "")] {
+    if letters_of(spelling).size < 2 { continue }
+    result = shown(line, spelling, layout: layout)
+    expect result.found == [1] or result.groups.any(group => group.starts_with("{spelling} "))
+  }
 }
 
 test "a word is caught by just the codes that it would share as a surname" (
