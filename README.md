@@ -155,6 +155,10 @@ with any searched spelling, by either method.
   a semicolon in closed round brackets doesn't end a cell.
 - **A word** is a run of letters, which may have apostrophes and square brackets in it. Jr, dittos
   and single letters don't count. A word is caught even if it has more than 500 codes.
+- **Letters in brackets are tried both ways,** where closed brackets, round or square, hold only
+  letters and touch a letter outside them. The word counts with all such letters put in, and with all
+  left out, as well as in its pieces. So `Johns(t)on` is listed for Johnston and for Johnson, though
+  its surname is read as Johns, and `Smith[sic]` is listed for Smith.
 - **Each word has a group,** whatever its capitals, in the order and the spelling in which the index
   first has it. A group shows its count and the shared codes, and starts closed. Groups and their
   entries are shown 100 at first, and then more on request.
@@ -166,7 +170,10 @@ The net still misses these, with no warning:
 - A surname in another cell, as in `Tom Jones, witness Smith`, or `Baker, Smith` in "Smith, John".
 - A misread surname of several words, which is caught only word by word. In "Smith John",
   `van der Berg Jan` is listed for Berg, but not for Vanderberg.
-- A misread surname with letters run on to it, as in `Smith[sic]` or `John Smith's Farm`.
+- A misread surname with letters run on to it, as in `John Smith's Farm`.
+- A spelling that takes some of a word's bracketed letters and not others, as Thompson does of
+  `Thom(p)s(t)on`, unless it shares a code with one of the two ways.
+- Brackets that hold anything but letters, as in `Johns(t?)on`, or that are never closed.
 - A dittoed entry under a misread one. Under `John Smith of Boston`, `Mary "` is a Boston, and only
   John's cell has Smith in it.
 
@@ -206,7 +213,7 @@ These hold for every input, by the claims in site/src. They share these limits:
 - They start from a name's letters, A to Z. Turning what's written into those is only tested.
 - Finding an entry's surname, its cell and the words in that is only tested, and so is telling a
   ditto or a prefix. So an entry that's misread can still be missed with no warning, as
-  `Johns(t)on` is by Johnston. "How an entry's surname is found" has more such cases.
+  `Johns(t?)on` is by Johnston. "How an entry's surname is found" has more such cases.
 - A spelling or a surname that the sound rules refuse, for having too many codes, is searched by
   Soundex alone.
 
@@ -303,6 +310,8 @@ These are tested, on entries that are put together from drawn parts:
   any layout.
 - Putting a maiden name in round brackets between the given names and the surname never loses the
   entry for that surname.
+- A name with letters in brackets is found or is in the net, both with them all put in and with them
+  all left out.
 - An entry with no ditto is read by the surname rules alone, whatever is above it.
 
 The table, the spellings found and the net are also compared with a plain model, on drawn indexes,

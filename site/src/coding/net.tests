@@ -100,7 +100,11 @@ test "a Smith anywhere in the surname's cell is found, or listed with the codes"
 ) {
   written = text_of_all(cell.before) + cell.smith.text + text_of_all(cell.after)
   result = shown(line_with(written, layout, has_tabs), "Smyth", layout: layout)
-  expect result.found.size + result.groups.size == 1
+
+  // Sm[i]th is listed as Smth too, and as Smith unless a (Jones) that touches it is put in as well.
+  touches_jones = cell.before.last() == :round or cell.after.first() == :round
+  ways = if cell.smith != :guessed { 1 } else if touches_jones { 2 } else { 3 }
+  expect result.groups.size == if result.found == [1] { 0 } else { ways }
   expect result.groups.all(group => group.ends_with(" S530+SMT: 1"))
 }
 
