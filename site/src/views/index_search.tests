@@ -1,5 +1,6 @@
 import test_tabs { BrowserTab, css, open_tab, wait }
 import ../coding/index { Layout }
+import ./helpers { downloaded }
 
 with test_tabs
 
@@ -378,4 +379,12 @@ test "letters in brackets are tried after given names too" {
   tab = searched("Johnston", :last_word, bracketed)
   expect found(tab) == "0 of 4 entries found"
   expect groups(tab)[1..] == ["Line 1: Al Johns(t)on"]
+}
+
+test "a surname is shown and downloaded with both of its brackets, or with neither" {
+  tab = searched("Smith", :last_word, bracketed)
+  expect tab.texts(css("tbody .line")) == ["2", "3", "4"]
+  expect tab.texts(css("tbody a")) == ["Smith", "Smith", "Smit[h]"]
+  expect downloaded(tab)[1..].map(row => Text(row.cut_last(',').1 else ""))
+    == ["Smith", "Smith", "Smit[h]"]
 }
