@@ -438,6 +438,64 @@ test "a surname is found, whatever marks are round its suffix" (
   }
 }
 
+table Scrap | text: Str {
+  capital   | "S"
+  small     | "mith"
+  particle  | "van"
+  space     | " "
+  doubt     | "?"
+  slash     | "/"
+  year      | "1850"
+  suffix    | " Jr."
+  stray     | "]"
+  unclosed  | "["
+}
+
+type Brackets = bare | round | square
+
+fn Brackets.around(self, text: Str) -> Text {
+  match self {
+    :bare => text
+    :round => "({text})"
+    :square => "[{text}]"
+  }
+}
+
+fn has_whole_pairs(text: Str, opening: u8, closing: u8) -> Bool {
+  var depth = 0
+  for byte in text.bytes {
+    if byte == opening { depth += 1 }
+    if byte == closing { depth -= 1 }
+    if depth < 0 { return false }
+  }
+
+  depth == 0
+}
+
+test "each bracket in a surname has its partner, wherever the line has brackets" (
+  runs: List<(Brackets, List<Scrap>)>,
+  outer: Brackets,
+  gap: Gap,
+) {
+  name = runs.map(((it, scraps)) => it.around(scraps.map(scrap => Text(scrap.text)).join("")))
+  for layout in Layout.all {
+    surname = surname_in(line_in(layout, "Mary", outer.around(name.join("")), gap), layout)
+    expect has_whole_pairs(surname, '(', ')') and has_whole_pairs(surname, '[', ']')
+  }
+}
+
+test "square brackets round some of a surname's letters stay, and round all of them they go" {
+  (from, to) = (each(0..5), each(1..=5))
+  if from >= to { return }
+
+  letters = "Smith"
+  name = "{letters[..from]}[{letters[from..to]}]{letters[to..]}"
+  for layout in Layout.all {
+    expect surname_in(line_in(layout, "Mary", name, :comma), layout)
+      == if to - from == 5 { Text(letters) } else { name }
+  }
+}
+
 table Ditto | text: Str {
   straight  | `"`
   opening   | "“"
