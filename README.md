@@ -123,6 +123,10 @@ always shown and downloaded as it's written, and the download's last column has 
   more words have a capital, any words after the last of those are a note, such as `m. 1850` or
   `et al`, and are left off. So are suffixes, "b.", "d." and "sic", with any marks round them, so
   long as two words remain. The surname is the last word, with any particles such as "van der".
+- **A surname never has half of a pair of brackets,** round or square. A pair round the whole of it
+  is left off, so `Mary [Smith]` is Smith. One round a part of it stays, as in `Smit[h]` and
+  `(Van) Dyke`, unless more than the bracket was cut off, so `Smit[h?]` is Smith. A bracket that has
+  no partner in the line is left out too. None of that changes its letters.
 
 Words that are passed over or left off don't find an entry, so Jones only lists that Mary in the
 net. An entry with nothing left, such as `(John Smith)`, is set aside to check by eye. In "John
@@ -312,6 +316,7 @@ These are tested, on entries that are put together from drawn parts:
   entry for that surname.
 - A name with letters in brackets is found or is in the net, both with them all put in and with them
   all left out.
+- Each bracket in a surname has its partner.
 - An entry with no ditto is read by the surname rules alone, whatever is above it.
 
 The table, the spellings found and the net are also compared with a plain model, on drawn indexes,

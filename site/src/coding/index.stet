@@ -65,6 +65,10 @@ pub fn entries_in(index: Str, layout: Layout) -> List<Entry> {
 }
 
 fn surname_in(line: Str, layout: Layout) -> Text {
+  with_whole_pairs(cut_out_surname(line, layout), line)
+}
+
+fn cut_out_surname(line: Str, layout: Layout) -> Text {
   match layout {
     :surname_first => in_column(line, 0)
     :first_word => unicode.words(name_in(cells_of(line)[0])).first() else ""
@@ -79,6 +83,46 @@ fn surname_in(line: Str, layout: Layout) -> Text {
       if is_missing(surname) { in_column(line, 2) } else { surname }
     }
   }
+}
+
+// Cutting a name out of its line can part a bracket from its partner. One that's inside the name
+// gets its partner back if that's right beside the name, as in Smit[h]. Any other is left out.
+fn with_whole_pairs(name: Text, line: Str) -> Text {
+  if half_pairs_in(name).is_empty() { return name }
+
+  inner = without_marks(name)
+  halves = half_pairs_in(inner)
+  var whole = Text(inner)
+  for _, bracket in halves {
+    whole = match bracket {
+      ')' => "({whole}"
+      ']' => "[{whole}"
+      else => "{whole}]"
+    }
+  }
+
+  if line.contains(whole) { return whole }
+
+  var kept = ""
+  for at, char in inner.char_list() {
+    if not halves.has(at) { kept.push_char(char) }
+  }
+
+  kept
+}
+
+// The brackets that have no partner, by their places. A name ends before any opening round one.
+fn half_pairs_in(name: Str) -> Map<Size, Char> {
+  var halves = List<(Size, Char)>()
+  for at, char in name.char_list() {
+    if char == ']' and halves.last() is some((_, '[')) {
+      halves.pop()
+    } else if char is '[' | ']' | ')' {
+      halves.push((at, char))
+    }
+  }
+
+  Map.of(halves, half => half)
 }
 
 fn in_column(line: Str, position: Int) -> Text {

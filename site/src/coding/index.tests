@@ -117,7 +117,15 @@ test "an entry whose surname could only be read as a suffix has none" {
 
 test "the first word is taken as it stands, whatever follows it" {
   expect surname_in("Smith Jr. John", :first_word) == "Smith"
-  expect surname_in("(Jones) Smith Mary", :first_word) == "Jones)"
+  expect surname_in("(Jones) Smith Mary", :first_word) == "Jones"
+}
+
+test "a bracket gets its partner back if that's right beside the surname, or else is left out" {
+  expect surname_in("(Van) Dyke, Al", :surname_first) == "(Van) Dyke"
+  expect surname_in("Smith[sic] Jr., Al", :surname_first) == "Smith[sic]"
+  expect surname_in("Mary [[S]mit[h]]", :last_word) == "[S]mit[h]"
+  expect surname_in("Smit[h?], Al", :surname_first) == "Smith"
+  expect surname_in("Mü[ller, Al", :surname_first) == "Müller"
 }
 
 test "columns are split at tabs, or else at commas outside quotes" {
