@@ -388,3 +388,38 @@ test "a surname is shown and downloaded with both of its brackets, or with neith
   expect downloaded(tab)[1..].map(row => Text(row.cut_last(',').1 else ""))
     == ["Smith", "Smith", "Smit[h]"]
 }
+
+test "a ditto mark beside other text doesn't shift the columns after it" {
+  tab = searched("Smith", :second_column, [
+    "May 3, Jones, Al, farmer, Boston",
+    `" 14, Smith, Bo, ", Salem`,
+    `" 15, Smith, Cy, miller, Salem`,
+    `" May 16, 1850",Smith,Di`,
+    `"May 17, 1850 ",Smith,Ed`,
+    `", Avon",Smith,Flo`,
+  ])
+  expect tab.texts(css("tbody .line")) == ["2", "3", "4", "5", "6"] and set_aside(tab) == []
+  tab.type("First spelling", "Salem")
+  expect found(tab) == "0 of 6 entries found"
+}
+
+test "a ditto mark beside a given name doesn't shift the third column" {
+  tab = searched("Smith", :third_column, [`2, " Jane, Smith, ", Salem`])
+  expect found(tab) == "1 of 1 entry found"
+}
+
+test "ditto marks in two cells aren't taken for quotes round both" {
+  tab = searched("Smith", :surname_first, [
+    "Smith, Al, 3 May 1850",
+    `" Mary, 14 May "`,
+    `" Tom, 2 June 1851`,
+    `"Jones, Bo",1852`,
+    `" Smith, Cy ",1853`,
+  ])
+  expect tab.texts(css("tbody .line")) == ["1", "2", "3"]
+  expect groups(tab) == ["Smith 1 entry S530 SMT", `Line 5: " Smith, Cy ",1853`]
+  tab.type("First spelling", "Mary")
+  expect found(tab) == "0 of 5 entries found"
+  tab.type("First spelling", "Jones")
+  expect tab.texts(css("tbody .line")) == ["4", "5"]
+}
