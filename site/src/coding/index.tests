@@ -400,6 +400,34 @@ test "a surname is found in its column, whatever the other cells hold" (
   }
 }
 
+table CellWord | text: Str {
+  mark         | `"`
+  stopped_mark | `".`
+  day          | "14"
+  month        | "May"
+  nickname     | `"Jack"`
+  quoted       | `"Bath, Avon"`
+}
+
+// A clerk's cell has any words and ditto marks. The other kind is whole, as it is above.
+type DrawnCell = words(List<CellWord>, has_no_break_spaces: Bool) | whole(OtherCell)
+
+fn DrawnCell.text(self) -> Text {
+  match self {
+    :words(words, has_no_break_spaces) =>
+      words.map(word => Text(word.text)).join(if has_no_break_spaces { "\u{a0}" } else { " " })
+    :whole(cell) => cell.text
+  }
+}
+
+test "a line is split into the cells that it was made from, wherever they have ditto marks" (
+  drawn: List<DrawnCell>,
+  gap: Gap,
+) {
+  cells = drawn.map(cell => cell.text()) + [Text("Smith")]
+  expect cells_of(cells.join(gap.text)).map(cell => Text(cell.trim())) == cells
+}
+
 test "an entry is read the same in a spreadsheet's cell as on a line of its own" (
   given: GivenNames,
   surname: Surname?,
