@@ -108,8 +108,13 @@ No rule can tell every surname from the words around it, so the page keeps to th
 always shown and downloaded as it's written, and the download's last column has its surname.
 
 - **Cells** are split at tabs, or in a line with no tab, at commas and semicolons outside quotes. A
-  quote that stands alone is a ditto mark. A name begins at its cell's first letter, and ends at a
-  comma, a semicolon, a slash, a digit or an opening round bracket.
+  name begins at its cell's first letter, and ends at a comma, a semicolon, a slash, a digit or an
+  opening round bracket.
+- **A straight quote that stands alone** outside quotes is a ditto mark, and doesn't stop a comma or
+  a semicolon from ending its cell, so `" 14, Smith, Bo, ", Salem` has five. It may have a full stop.
+  The exception is when the next quote closes it, by coming straight after anything but a space, a
+  comma or a semicolon, as in `" May 4, 1850"`. Two that stand alone in one cell are a pair, as in
+  `" "`, and no later quote closes the second. A quote that touches its text always opens quotes.
 - **The suffixes** are Jr, Sr, Jun, Junr, Sen, Senr, Esq, II, III and IV, in capitals or not, with
   or without a full stop. Jr is passed over anywhere after a name's first word.
 - **"Smith, John" and the two columns** take the name in their cell. It also ends before a square
@@ -200,6 +205,11 @@ Dittos are still misread in these ways:
   touches a word, as in `"Eliza`. Such an entry is read by its own letters, with no warning if it has
   any, and the dittos under it follow it.
 - A cell that begins and ends with a ditto mark, such as `" Eliza "`, is taken to be in quotes.
+- A quoted cell with a comma in it and a space inside each quote, such as `" Smith, Cy "`, is taken
+  for a ditto and split at the comma. Cy gets the surname above, and Smith only lists him in the net.
+  Any later columns are shifted, and the net can't catch a surname in those.
+- A ditto mark is taken for an opening quote if the next quote follows anything but a space, a comma
+  or a semicolon, as in `" Mary, 14 May"` or `" 14, Smith, Bo, 5'10"`.
 - In "John Smith", a ditto is lost wherever a surname would be, as in `Mary " of Boston` or
   `" m. 1850`, and the net can't catch it. One that stands for a place, as in `Ann Lee do.`, is taken
   for the surname, and then Lee is only in the net.
@@ -317,6 +327,7 @@ These are tested, on entries that are put together from drawn parts:
 - A name with letters in brackets is found or is in the net, both with them all put in and with them
   all left out.
 - Each bracket in a surname has its partner.
+- A line is split into the cells that it was made from, wherever those have ditto marks.
 - An entry with no ditto is read by the surname rules alone, whatever is above it.
 
 The table, the spellings found and the net are also compared with a plain model, on drawn indexes,

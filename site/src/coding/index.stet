@@ -1,6 +1,6 @@
 // Reads a pasted index, which has an entry on each line, and finds each entry's surname.
 import unicode
-import ./words { begins_with_ditto, ended_after_ditto_mark, with_ditto_marks_spelled, words_in }
+import ./words { begins_with_ditto, with_ditto_marks_spelled, words_in }
 
 pub table Layout | label: Str {
   surname_first  | "Smith, John (before the first comma or tab)"
@@ -157,9 +157,7 @@ pub fn surname_cell(line: Str, layout: Layout) -> Text {
     :third_column => 2
   }
 
-  cell =
-    cells_of(with_brackets_unbroken(line)).get(column) else (cells_of(line).get(column) else "")
-  if line.has('\t') { cell } else { ended_after_ditto_mark(cell) }
+  cells_of(with_brackets_unbroken(line)).get(column) else (cells_of(line).get(column) else "")
 }
 
 // Puts a space for each mark in closed round brackets that could have a say in where a cell ends.
@@ -179,16 +177,21 @@ fn with_brackets_unbroken(line: Str) -> Text {
   Text.from_chars(chars)
 }
 
+type Quoting = outside | after_ditto | inside
+
 // A spreadsheet pastes its cells with tabs between them, and then a comma is just part of a cell.
 fn cells_of(line: Str) -> List<Text> {
   if line.has('\t') { return line.split('\t').list().map(cell => Text(cell)) }
 
-  var cells = List<Text>(), start: Size = 0, is_quoted = false
+  var cells = List<Text>(), start: Size = 0, quoting = Quoting.outside
   for at, byte in line.bytes {
-    if byte == '"' { is_quoted = not is_quoted }
-    if byte is ',' | ';' and (not is_quoted or is_ditto(line[start..at], line[at..])) {
+    if byte == '"' {
+      quoting = past_quote(quoting, line[start..at], line[at + 1..])
+    }
+
+    if byte is ',' | ';' and quoting != :inside {
       cells.push(line[start..at])
-      (start, is_quoted) = (at + 1, false)
+      (start, quoting) = (at + 1, :outside)
     }
   }
 
@@ -196,11 +199,28 @@ fn cells_of(line: Str) -> List<Text> {
   cells
 }
 
-// A quote that stands alone is a ditto mark, unless the next one closes it, as in ", Avon".
-fn is_ditto(cell: [u8], rest: [u8]) -> Bool {
-  if not cell.all(byte => byte is '"' | ' ') { return false }
-  (between, after_quote) = rest.cut('"')
-  after_quote is none or between.last() is some(',' | ';' | ' ')
+// `before` is the cell up to this quote, and `after` is the rest of the line. A quote that stands
+// alone is a ditto mark, unless the next one closes it, as in " May 4, 1850".
+fn past_quote(quoting: Quoting, before: Str, after: Str) -> Quoting {
+  if quoting == :inside { return :outside }
+  if not stands_alone(before, after) { return :inside }
+
+  // Two in one cell are a pair, as in " Eliza ", so no later quote can close the second.
+  if quoting == :after_ditto { return :outside }
+
+  (between, after_next) = after.cut('"')
+  if after_next is none or is_gap(between.chars.next_back()) { :after_ditto } else { :inside }
+}
+
+// A mark may have a full stop, and a cell of nothing but marks needs no spaces between them.
+fn stands_alone(before: Str, after: Str) -> Bool {
+  (is_gap(before.chars.next_back()) and is_gap(after.trim_prefix(".").chars.next()))
+    or (after.trim_start().get(0) is some(',' | ';') and before.bytes.all(it => it is '"' | ' '))
+}
+
+fn is_gap(neighbor: Char?) -> Bool {
+  char = neighbor else return true
+  char is ',' | ';' or unicode.trim("{char}").is_empty()
 }
 
 // Leaves out a number or a mark before the name, and given names, a date or a note after it.

@@ -146,6 +146,23 @@ test "ditto marks aren't taken for the quotes round a cell" {
   expect surname_in(`", ", Mary, Boston`, :second_column) == ""
 }
 
+test "a quote that stands alone opens a cell only if the next one closes it" {
+  expect cells_of(`" May 4, 1850",Lee`) == [`" May 4, 1850"`, "Lee"]
+  expect cells_of(`" 4, Lee, 6" tall`) == [`" 4, Lee, 6" tall`]
+  expect cells_of(`" 4;" 5; 6 "`) == [`" 4`, `" 5`, ` 6 "`]
+}
+
+test "marks that share a cell don't run on to a quote in a later one" {
+  cell = each(`" "`, `" Eliza "`, `" " 14`, `""`)
+  expect cells_of("{cell},Lee,6\" tall") == [cell, "Lee", `6" tall`]
+  expect cells_of(`""",Lee`) == [`"""`, "Lee"]
+}
+
+test "a spreadsheet's quoted cells are kept whole, whatever is doubled inside them" {
+  cell = each(`"a "" b, c "`, `"a, "" "", b"`, `""" Eliza, b "`, `"a,"`)
+  expect cells_of("{cell},Lee,{cell}") == [cell, "Lee", cell]
+}
+
 test "a given name isn't taken for a surname that's missing" {
   expect surname_in("-----, Mary", :surname_first) == ""
   expect surname_in("-----, Mary\t1850", :surname_first) == ""
@@ -615,6 +632,7 @@ test "a ditto counts as the first word of its cell, whatever is round it" {
     `" " "`,
     `" Eliza "Lizzie"`,
     `" Eliza, ", 1850`,
+    `" Lee, Ann ",1850`,
     `" Eliza, "Bath, Avon"`,
     "” Eliza ”",
     "„ Eliza",
@@ -643,7 +661,8 @@ test "an entry whose first word isn't a ditto is read as it's written" {
     `"Lee",Ann`,
     `" Lee",Ann`,
     `" Lee ",Ann`,
-    `" Lee, Ann ",1850`,
+    `" Lee, Ann",1850`,
+    `"Lee, Ann ",1850`,
     "“ Lee ”, Ann",
     `", Avon",Lee`,
     `"Bo" Lee`,
@@ -706,7 +725,8 @@ test "a ditto counts only in the surname's column, where a maiden name doesn't h
 test "a ditto mark doesn't bring the later cells' words into the surname's cell" {
   expect words_of(`" Eliza, witness Jones`, :surname_first) == "Eliza"
   expect words_of(`Mary (Lee, widow) "; witness Jones`, :last_word) == "Mary Lee widow"
-  expect words_of(`" Lee, Ann ",deed`, :surname_first) == "Lee Ann"
+  expect words_of(`" Lee, Ann ",deed`, :surname_first) == "Lee"
+  expect words_of(`" Lee, Ann",deed`, :surname_first) == "Lee Ann"
   expect words_of("\" Lee, Ann\tdeed", :surname_first) == "Lee Ann"
 }
 

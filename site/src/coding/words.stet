@@ -97,13 +97,6 @@ fn inside_quotes(cell: Str) -> Str? {
   if is_paired and inside.trim().bytes.last() is not some(',' | ';') { inside } else { none }
 }
 
-// A ditto mark doesn't open a quoted cell, so the next comma still ends the cell that it's in.
-pub fn ended_after_ditto_mark(cell: Str) -> Str {
-  first_part = cell.cut(',').0.cut(';').0
-  has_mark = inside_quotes(cell) is none and unicode.words(first_part).any(is_ditto_mark)
-  if has_mark { first_part } else { cell }
-}
-
 fn is_in_word(char: Char) -> Bool {
   is_letter_or_accent(char) or is_apostrophe(char) or is_bracket(char)
 }
