@@ -114,7 +114,7 @@ always shown and downloaded as it's written, and the download's last column has 
   a semicolon from ending its cell, so `" 14, Smith, Bo, ", Salem` has five. It may have a full stop.
   The exception is when the next quote closes it, by coming straight after anything but a space, a
   comma or a semicolon, as in `" May 4, 1850"`. Two that stand alone in one cell are a pair, as in
-  `" "`, and no later quote closes the second. A quote that touches its text always opens quotes.
+  `" "`, and no later quote closes the second. A quote that touches its text isn't a ditto mark.
 - **The suffixes** are Jr, Sr, Jun, Junr, Sen, Senr, Esq, II, III and IV, in capitals or not, with
   or without a full stop. Jr is passed over anywhere after a name's first word.
 - **"Smith, John" and the two columns** take the name in their cell. It also ends before a square

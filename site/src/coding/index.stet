@@ -186,7 +186,8 @@ fn cells_of(line: Str) -> List<Text> {
   var cells = List<Text>(), start: Size = 0, quoting = Quoting.outside
   for at, byte in line.bytes {
     if byte == '"' {
-      quoting = past_quote(quoting, line[start..at], line[at + 1..])
+      rest = line[at + 1..]
+      quoting = past_quote(quoting, stands_alone(line[start..at], rest), is_closed_in(rest))
     }
 
     if byte is ',' | ';' and quoting != :inside {
@@ -199,29 +200,29 @@ fn cells_of(line: Str) -> List<Text> {
   cells
 }
 
-// `before` is the cell up to this quote, and `after` is the rest of the line. A quote that stands
-// alone is a ditto mark, unless the next one closes it, as in " May 4, 1850".
-fn past_quote(quoting: Quoting, before: Str, after: Str) -> Quoting {
-  if quoting == :inside { return :outside }
-  if not stands_alone(before, after) { return :inside }
+// A quote that stands alone is a ditto mark, unless the next one closes it, as in " May 4, 1850".
+// After a ditto mark, one that isn't plainly opening pairs with that mark, as in " Eliza ".
+table past_quote(quoting: Quoting, is_alone: Bool, is_closed: Bool) -> Quoting {
+  :inside      | _     | _     => :outside
+  :outside     | true  | false => :after_ditto
+  :outside     | _     | _     => :inside
+  :after_ditto | false | true  => :inside
+  :after_ditto | _     | _     => :outside
+}
 
-  // Two in one cell are a pair, as in " Eliza ", so no later quote can close the second.
-  if quoting == :after_ditto { return :outside }
-
-  (between, after_next) = after.cut('"')
-  if after_next is none or is_gap(between.chars.next_back()) { :after_ditto } else { :inside }
+fn is_closed_in(rest: Str) -> Bool {
+  (between, after_quote) = rest.cut('"')
+  after_quote is not none and not is_gap(between.chars.next_back() else '"')
 }
 
 // A mark may have a full stop, and a cell of nothing but marks needs no spaces between them.
 fn stands_alone(before: Str, after: Str) -> Bool {
-  (is_gap(before.chars.next_back()) and is_gap(after.trim_prefix(".").chars.next()))
+  (is_gap(before.chars.next_back() else ' ')
+      and is_gap(after.trim_prefix(".").chars.next() else ' '))
     or (after.trim_start().get(0) is some(',' | ';') and before.bytes.all(it => it is '"' | ' '))
 }
 
-fn is_gap(neighbor: Char?) -> Bool {
-  char = neighbor else return true
-  char is ',' | ';' or unicode.trim("{char}").is_empty()
-}
+fn is_gap(char: Char) -> Bool { char is ',' | ';' or unicode.trim("{char}").is_empty() }
 
 // Leaves out a number or a mark before the name, and given names, a date or a note after it.
 fn name_in(cell: Str) -> Str {

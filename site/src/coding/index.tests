@@ -153,9 +153,10 @@ test "a quote that stands alone opens a cell only if the next one closes it" {
 }
 
 test "marks that share a cell don't run on to a quote in a later one" {
-  cell = each(`" "`, `" Eliza "`, `" " 14`, `""`)
+  cell = each(`" "`, `" Eliza "`, `" " 14`, `""`, `" ""`)
   expect cells_of("{cell},Lee,6\" tall") == [cell, "Lee", `6" tall`]
   expect cells_of(`""",Lee`) == [`"""`, "Lee"]
+  expect cells_of(`" Mary "Polly,Lee`) == [`" Mary "Polly`, "Lee"]
 }
 
 test "a spreadsheet's quoted cells are kept whole, whatever is doubled inside them" {
