@@ -186,3 +186,24 @@ test "a short form that has no place, or that the sound rules refuse, is named, 
   ]
   expect not tab.overflows_horizontally(css("html"))
 }
+
+test "a semicolon, a slash or a tab separates spellings, and stays in the field" {
+  typed = each("Kelly; Long", "Kelly/Long", "Kelly\tLong")
+  tab = searched_among_prefixes("")
+  tab.paste("Also search for", typed)
+  for _ in 0..2 {
+    expect lines(tab) == [5, 8] and spellings(tab) == ("", "", typed)
+    wait(1s)
+    tab.reload()
+  }
+}
+
+test "the page says how it read a spelling, and names one that it can't code" {
+  tab = searched_among_prefixes("")
+  tab.type("Also search for", "Kelly or Long, Иванов, , Berg")
+  expect lines(tab) == [6] and netted(tab)[1..] == ["Line 7: van der Berg, Piet"]
+  expect tab.texts(css(".also p")) == [
+    "Kelly or Long is read as KELLYORLONG.",
+    "Иванов isn't searched, since only the letters A to Z can be coded.",
+  ]
+}
