@@ -14,6 +14,7 @@ pub data Added {
   short_forms: List<Text> = [],
   too_long: List<Text>,
   too_many: List<Text>,
+  no_letters: List<Text> = [],
 } where short_forms.size <= searched.size
 
 const nothing_added = Added { searched: [], too_long: [], too_many: [] }
@@ -165,11 +166,16 @@ spec fn is_within_limits(added: Added, names: Both<Text>) -> Bool {
     and (added.too_many.is_empty() or added.searched.size == 10)
 }
 
+// With no letters to go by, a piece repeats another only if it's written the same.
 spec fn is_accounted_for(name: Text, names: Both<Text>, added: Added) -> Bool {
-  not is_new(name, names)
-    or has_reading(added.searched, read_as(name))
-    or has_reading(added.too_many, read_as(name))
-    or has_reading(added.too_long, read_as(name))
+  if read_as(name) == "" {
+    name == "" or added.no_letters.has(name)
+  } else {
+    not is_new(name, names)
+      or has_reading(added.searched, read_as(name))
+      or has_reading(added.too_many, read_as(name))
+      or has_reading(added.too_long, read_as(name))
+  }
 }
 
 // Whether this was typed, and is searched itself or repeats one that is.
