@@ -40,15 +40,20 @@ Two spellings are the same when they're read as the same letters, as O'Byrne and
 
 ### More spellings
 
-"Also search for" takes spellings with commas between them. Each is searched like the first two, by
-both methods and in the net, and its codes join those to look under. The comparison doesn't change.
+"Also search for" takes spellings with commas, semicolons, slashes or tabs between them. Each is
+searched like the first two, by both methods and in the net, and its codes join those to look under.
+The comparison and the field's text don't change.
 
-- One that has no letters, or repeats an earlier spelling, is ignored. The first ten that are left
-  are searched, of up to 60 characters each, not counting spaces at their ends. One that's too long
-  takes none of the ten places, and a shorter way of writing it is still searched. One that's typed
-  in front of ten others pushes the last out.
-- The page names any that those limits leave out. It also names any that the sound rules refuse,
-  which Soundex still searches.
+- Spaces don't separate spellings, because of van der Berg. So `Kelly or Long` is one name, and so
+  are names that are pasted on separate lines, which the browser joins with spaces. Below the field,
+  the page says how it read each searched one that has anything but the letters A to Z.
+- One that's blank, or repeats an earlier spelling, is ignored. The first ten that are left are
+  searched, of up to 60 characters each, not counting spaces at their ends. One that's too long takes
+  none of the ten places, and a shorter way of writing it is still searched. One with no
+  letters that can be coded, such as Иванов or 12, takes no place either. One that's typed in front of ten others pushes the
+  last out.
+- The page names any that those limits leave out, and any with no letters that can be coded. It also
+  names any that the sound rules refuse, which Soundex still searches.
 - While any is searched, the table and the download have the column "Shares with others". It names
   each that the entry matches, with the shared codes. Those that share the same codes are named
   together in the table, and one by one in the download. Narrowing goes by those codes and not by
@@ -382,7 +387,7 @@ zoomable. These parts might have fitted, and were left:
   Mary at each keystroke, where a closed group needs only its count.
 - **data_table and its pagination** would give each spelling found a whole row, and push the entries
   far down the page, so those are cards, with "Show more" as in the net.
-- **combobox's MultiSelect** holds chips, but "Also search for" has to be a text with commas, which is
+- **combobox's MultiSelect** holds chips, but "Also search for" has to be a text, which is
   searched as it's typed and can be corrected in the middle.
 - **diff_view** compares letters, but the ledger lines names up by how they sound.
 - **dialog** would ask before the rules or the index are replaced, but a toast with Undo is quicker.

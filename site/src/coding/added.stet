@@ -1,11 +1,15 @@
 // Reads the spellings that are searched for as well as the two that are compared.
 import unicode
+import ./branches { distinct }
 import ./comparison { Both }
 import ./letters { read_as }
 import ./prefixes { short_form }
 
 pub const max_added = 10
 pub const max_characters = 60
+
+// A space isn't one of these, because of van der Berg.
+const separators = ascii_set(",;/\t")
 
 // Each is as it was typed, and they're in that order. The short forms count as typed last, so
 // they're the end of `searched`.
@@ -21,11 +25,13 @@ const nothing_added = Added { searched: [], too_long: [], too_many: [] }
 
 // The searched spellings that someone typed, which are the ones that can't be ruled out.
 pub fn Added.typed(self, names: Both<Text>) -> List<Text> {
-  [names.first, names.second] + @searched[..@searched.size - @short_forms.size]
+  [names.first, names.second] + @from_field()
 }
 
+pub fn Added.from_field(self) -> [Text] { @searched[..@searched.size - @short_forms.size] }
+
 pub fn read_added(typed: Str, names: Both<Text>) -> Added {
-  with_short_forms(typed.split(',').list().map(part => Text(unicode.trim(part))), names)
+  with_short_forms(typed.split_in(separators).map(part => Text(unicode.trim(part))), names)
 }
 
 fn with_short_forms(spellings: [Text], names: Both<Text>) -> Added {
@@ -116,6 +122,8 @@ fn sort_out(spellings: [Text], names: Both<Text>, earlier: Added) -> Added {
   var added = copy earlier
   var ignored = readings_of(added.searched + added.too_many)
   for letters in [Text(""), read_as(names.first), read_as(names.second)] { ignored.add(letters) }
+  added.no_letters =
+    distinct(added.no_letters + spellings.filter(it => it != "" and read_as(it) == ""))
 
   // These are kept apart, so that a shorter way of writing one is still searched.
   var overlong = readings_of(added.too_long)

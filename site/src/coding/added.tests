@@ -2,13 +2,15 @@ fn added(typed: Str) -> Added { read_added(typed, Both { first: "Byrne", second:
 
 const ten = "Adams, Clark, Davis, Evans, Fox, Gray, Hall, Lee, Moore, Owen"
 
-test "a spelling with no letters, or the letters of an earlier one, is ignored" {
-  expect added("O'Byrne, Burns, BYRNE, 12,, Иванов,béirne , obyrne,\u{a0}van Buren ") == Added {
-    searched: ["O'Byrne", "Burns", "van Buren", "Buren"],
-    short_forms: ["Buren"],
-    too_long: [],
-    too_many: [],
-  }
+test "a blank or a repeat is ignored, and a piece with no letters is named once" {
+  expect added("O'Byrne, Burns, BYRNE, 12,, Иванов,béirne , 12 , obyrne,\u{a0}van Buren ")
+    == Added {
+      searched: ["O'Byrne", "Burns", "van Buren", "Buren"],
+      short_forms: ["Buren"],
+      too_long: [],
+      too_many: [],
+      no_letters: ["12", "Иванов"],
+    }
 
   expect added("") == Added { searched: [], too_long: [], too_many: [] }
 }

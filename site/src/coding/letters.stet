@@ -26,6 +26,9 @@ pub fn text_of(letters: [Letter]) -> Text {
 // Two spellings are the same just when this is.
 pub fn read_as(name: Str) -> Text { text_of(letters_of(name)) }
 
+// If not, the page says how it read the name.
+pub fn is_read_as_written(name: Str) -> Bool { read_as(name) == name.trim().upper_ascii() }
+
 // The library leaves thorn as it is, but old records and Icelandic names use it for TH.
 fn without_accents(name: Str) -> Text { text_search.fold(name).replace("þ", "th") }
 

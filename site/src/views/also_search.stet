@@ -1,7 +1,8 @@
-// The field for a family's other spellings, which names the short forms that are searched too, and
-// any spelling that isn't fully searched.
+// The field for a family's other spellings. It says how they're read, and names the short forms
+// that are searched too, and any spelling that isn't fully searched.
 import ../coding/added { Added, max_added, max_characters }
 import ../coding/branches { max_codes }
+import ../coding/letters { is_read_as_written, read_as }
 import ../coding/search { Target }
 
 pub view AlsoSearch(edit typed: Text, added: Added, targets: [Target]) {
@@ -25,12 +26,18 @@ pub view AlsoSearch(edit typed: Text, added: Added, targets: [Target]) {
     <small id="also-hint" class="muted">
       "Up to {max_added} more spellings, with commas between them."
     </small>
+    <div class="how-read" role="status">
+      for name in added.from_field() if not is_read_as_written(name) {
+        <p>"{name} is read as {read_as(name)}."</p>
+      }
+    </div>
     <div class="short-forms" role="status">
       if not added.short_forms.is_empty() {
         <p>"Also searched without a prefix: {added.short_forms.join(", ")}."</p>
       }
     </div>
     <div class="left-out danger" role="status">
+      <NotSearched names={added.no_letters} why="since only the letters A to Z can be coded"/>
       <NotSearched names={added.too_many} why="since only {max_added} can be added"/>
       <NotSearched
         names={added.too_long}

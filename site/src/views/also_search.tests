@@ -17,7 +17,11 @@ test "added spellings are searched by both methods and in the net, and aren't co
     == ["BRN 6 entries", "ABRN 2 entries", "BRNS 2 entries"]
   expect tab.texts(css(".look-under .side-first .code")) == ["B650", "BRN"]
   expect tab.texts(css(".look-under .side-added .code")) == ["O165", "B652", "ABRN", "BRNS"]
-  expect tab.count(css(".look-under .side-second, .left-out p")) == 0
+  expect tab.count(css(".look-under .side-second")) == 0
+  expect tab.texts(css(".also p")) == [
+    "O'Byrne is read as OBYRNE.",
+    "12 isn't searched, since only the letters A to Z can be coded.",
+  ]
   expect tab.texts(css(".comparison")) == compared
 }
 

@@ -2,7 +2,7 @@
 import icons { Icon }
 import router
 import ../coding/comparison { Side }
-import ../coding/letters { read_as }
+import ../coding/letters { is_read_as_written, read_as }
 import ../coding/matching { Method }
 
 const examples: List<(Text, Text)> = [
@@ -61,7 +61,7 @@ view Spelling(side: Side, label: Str, edit name: Text) {
 }
 
 fn how_it_is_read(name: Str) -> Text {
+  if is_read_as_written(name) { return "" }
   letters = read_as(name)
-  if letters == name.trim().upper_ascii() { return "" }
   if letters.is_empty() { "Only the letters A to Z can be coded." } else { "Read as {letters}" }
 }
