@@ -256,3 +256,21 @@ test "each piece of a list finds its entry or is named, whatever separates them"
       else => ["{named.join(", ")} are"]
     }
 }
+
+test "a tenth spelling doesn't push out a short form, even one that's typed eleventh" {
+  (eleventh, left_out) = each(
+    ("", ""),
+    (", Brien", ""),
+    (", DeLong", "DeLong isn't searched, since only 10 can be added."),
+  )
+  tab = searched_among_prefixes("O'Brien")
+  tab.type(
+    "Also search for",
+    "Adams, Baker, Clark, Davis, Evans, Fox, Green, Hill, Irwin, James{eleventh}",
+  )
+  expect lines(tab) == [1, 2, 3] and netted(tab)[1..] == ["Line 8: Kelly (Brien), Mary"]
+  expect short_forms(tab) == ["Also searched without a prefix: Brien."]
+  expect tab.texts(css(".left-out p")).join("") == left_out
+  tab.click("Rule out Brien")
+  expect lines(tab) == [1, 3]
+}
