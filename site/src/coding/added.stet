@@ -47,11 +47,11 @@ fn with_short_forms(spellings: [Text], names: Both<Text>) -> Added {
     result == without
   }
 
-  // No spelling is left out in silence, and nor is the short form of one that's being searched.
+  // No spelling is left out in silence, and the short form of one that's searched always is too.
   claim every name in spellings { is_accounted_for(name, names, result) }
   claim every name: Text {
     if is_searched(name, spellings, names, without) and short_form(name) is some(short) {
-      is_accounted_for(short, names, result)
+      not is_new(short, names) or has_reading(result.searched, read_as(short))
     }
   }
 

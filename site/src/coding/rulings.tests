@@ -38,7 +38,14 @@ const codes: List<List<Text>> =
 
 // A line with no surname is a ditto, and `aside` goes in brackets in the surname's cell.
 data Line { surname: Name?, aside: Name? }
-data Visit { lines: List<Line>, first: Name, also: List<Name>, ruled_out: List<Name> }
+
+// These share no code with a Name. Some are typed ahead of `also`, so that the ten places fill up.
+const strangers: List<Text> = [
+  "Adams", "Evans", "Fox", "Hill", "Irwin", "James", "Moore", "Smith", "Todd", "West",
+]
+
+type Crowd = Size where it <= 10
+data Visit { lines: List<Line>, first: Name, crowd: Crowd, also: List<Name>, ruled_out: List<Name> }
 
 // The lines in the table, the spellings found, and each word and line in the net.
 data Shown { kept: List<Size>, listed: List<Text>, netted: List<(Text, Size)> }
@@ -51,7 +58,8 @@ fn shown(visit: Visit) -> Shown {
 
   entries = entries_in(index.join("\n"), :surname_first)
   names = Both { first: Text(visit.first.text), second: Text("") }
-  added = read_added(visit.also.map(name => Text(name.text)).join(", "), names)
+  also = strangers[..visit.crowd] + visit.also.map(name => Text(name.text))
+  added = read_added(also.join(", "), names)
   targets = targets_in(Method.all.map(it => compare(names, it, rules)))
     + added_targets(added.searched, rules)
   hits = search(entries.map(entry => code_entry(entry, rules)), targets)
@@ -65,7 +73,20 @@ fn shown(visit: Visit) -> Shown {
   }
 }
 
-fn Visit.typed(self) -> List<Name> { [@first] + @also }
+// Those that have one of the ten places, or repeat one that's searched.
+fn Visit.typed(self) -> List<Name> {
+  var typed: List<Name> = [@first], places: Int = 10 - @crowd
+  for name in @also {
+    if typed.all(it => it.letters != name.letters) {
+      if places == 0 { continue }
+      places -= 1
+    }
+
+    typed.push(name)
+  }
+
+  typed
+}
 
 fn Visit.searched(self) -> List<Name> { @typed() + @typed().filter_map(short_form) }
 
@@ -125,8 +146,18 @@ test "one more spelling, wherever it's typed, takes nothing out of the table" (
   name: Name,
   at: u8,
 ) {
-  var more = copy visit
+  // One that's typed in front of ten others pushes the last out, so the places aren't filled here.
+  fewer = Visit { ..visit, crowd: 0 }
+  var more = copy fewer
   more.also.insert(at % (visit.also.size + 1), name)
   kept = shown(more).kept
+  expect shown(fewer).kept.all(line => kept.has(line))
+}
+
+test "one more spelling at the end takes nothing out of the table, however full the list is" (
+  visit: Visit,
+  name: Name,
+) {
+  kept = shown(Visit { ..visit, also: visit.also + [name] }).kept
   expect shown(visit).kept.all(line => kept.has(line))
 }
