@@ -33,6 +33,42 @@ test "one that's too long takes no place, and doesn't keep out a shorter way of 
   expect result.searched.join(", ") == ten and result.too_long == [long] and result.too_many == []
 }
 
+table Piece | text: Str   | has_letters: Bool {
+  plain     | "Kelly"     | true
+  accented  | "Müller"    | true
+  spaced    | "Mc Donald" | true
+  joined    | "Fox & Orr" | true
+  cyrillic  | "Иванов"    | false
+  greek     | "Πέτρος"    | false
+  year      | "1850"      | false
+  blank     | ""          | false
+}
+
+table Separator | text: Str {
+  comma         | ","
+  semicolon     | ";"
+  slash         | "/"
+  tab           | "\t"
+  padded        | "\u{a0}; "
+}
+
+test "each piece of a list is searched or is named, whatever separates them" (
+  list: List<(Piece, Separator)>,
+) {
+  result = added(list.map(((piece, after)) => piece.text + after.text).join(""))
+  pieces = Set.of(list.map(it => it.0)).keys().filter(piece => piece != :blank)
+  expect result == Added {
+    searched: pieces.filter(piece => piece.has_letters).map(piece => Text(piece.text)),
+    too_long: [],
+    too_many: [],
+    no_letters: pieces.filter(piece => not piece.has_letters).map(piece => Text(piece.text)),
+  }
+}
+
+test "a piece with no letters takes none of the ten places" {
+  expect added("Иванов; 12/{ten}").searched.join(", ") == ten
+}
+
 fn beside(first: Str, typed: Str, second: Str = "") -> Added {
   read_added(typed, Both { first: Text(first), second: Text(second) })
 }

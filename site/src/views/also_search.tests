@@ -1,4 +1,4 @@
-import test_tabs { css, open_tab, wait }
+import test_tabs { css, wait }
 import ./helpers {
   downloaded, lines, netted, searched_among_prefixes, searched_for_byrne, short_forms, spellings,
   summary,
@@ -212,49 +212,16 @@ test "the page says how it read a spelling, and names one that it can't code" {
   ]
 }
 
-// `entry` is a line that only this piece finds, and `remark` is what's said of it below the field.
-table Piece | text: Str   | entry: Str | remark: Str {
-  plain     | "Kelly"     | "Kelly"    | ""
-  padded    | " long "    | "Long"     | ""
-  accented  | "Müller"    | "Muller"   | "Müller is read as MULLER."
-  spaced    | "Mc Donald" | "McDonald" | "Mc Donald is read as MCDONALD."
-  joined    | "Fox & Orr" | "Foxorr"   | "Fox & Orr is read as FOXORR."
-  cyrillic  | "Иванов"    | ""         | "Иванов"
-  greek     | "Πέτρος"    | ""         | "Πέτρος"
-  year      | "1850"      | ""         | "1850"
-  empty     | ""          | ""         | ""
-  blank     | "\u{a0} "   | ""         | ""
-}
-
-table Separator | text: Str {
-  comma         | ","
-  semicolon     | ";"
-  slash         | "/"
-  tab           | "\t"
-}
-
-test "each piece of a list finds its entry or is named, whatever separates them" (
-  list: List<(Piece, Separator)>,
-) {
-  set_time_limit(120s)
-  tab = open_tab("/?first=&second=")
-  tab.type("The index", Piece.all.map(piece => Text(piece.entry)).join("\n"))
-  tab.type("Also search for", list.map(((piece, after)) => piece.text + after.text).join(""))
-
-  pieces = Set.of(list.map(it => it.0)).keys()
-  searched = pieces.filter(piece => piece.entry != "")
-  expect lines(tab) == searched.map(piece => Int(piece) + 1).sorted()
-
-  remarks = pieces.filter(piece => piece.remark != "")
-  read = remarks.filter(piece => piece.entry != "").map(piece => Text(piece.remark))
-  named = remarks.filter(piece => piece.entry == "").map(piece => Text(piece.remark))
-  expect tab.texts(css(".how-read p")) == read
-  expect tab.texts(css(".left-out p")).map(it => Text(it.cut_text("n't searched").0))
-    == match named {
-      [] => []
-      [only] => ["{only} is"]
-      else => ["{named.join(", ")} are"]
-    }
+test "each piece of a long list finds its entry or is named, whatever separates them" {
+  tab = searched_for_byrne(index: "Kelly\nLong\nMuller\nMcDonald\nFoxorr\nFox")
+  tab.type("Also search for", "Kelly; long /Müller\tИванов,\u{a0};Mc Donald//1850;Fox & Orr,MULLER")
+  expect lines(tab) == [1, 2, 3, 4, 5]
+  expect tab.texts(css(".also p")) == [
+    "Müller is read as MULLER.",
+    "Mc Donald is read as MCDONALD.",
+    "Fox & Orr is read as FOXORR.",
+    "Иванов, 1850 aren't searched, since only the letters A to Z can be coded.",
+  ]
 }
 
 test "a tenth spelling doesn't push out a short form, even one that's typed eleventh" {
