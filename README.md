@@ -72,12 +72,14 @@ names those below "Also search for". The field's text and the comparison don't c
   prefix, but Delong, DELONG and McDonald don't. If two fit, as in `DeL Rio`, the longer is taken.
 - **The short form** is what's left when each prefix at the start is taken off in turn, so long as
   letters remain. `van der Berg` gives Berg, `De La` gives La, and Van and `O'` have none.
-- **It's searched as if it were typed at the end** of "Also search for", in the spellings' order. So
-  one that repeats a spelling is ignored, and the others take what's left of the ten places. One
-  that finds no place is named as not searched. It's never split at a comma.
+- **It's always searched,** and takes none of the ten places. So adding a spelling at the end of
+  "Also search for" never takes an entry out of the table. Short forms come after the typed
+  spellings, in their order, and one that repeats a searched spelling is ignored. It's never split.
+- **One that's also typed past the tenth place** is still a short form, and isn't named as not
+  searched. So it can be ruled out, and gives no short form of its own.
 - **A repeat still gives its short form,** since its letters are being searched. Otherwise, typing
   Delong in front of DeLong would lose the Longs. One that the limits leave out gives none.
-- **A short form can be ruled out,** unless it's typed too. Its codes are still searched.
+- **A short form can be ruled out,** unless it's typed too and has a place. Its codes are still searched.
 - **Entries keep their prefixes,** so O'Brien finds Brien, but Brien still doesn't find O'Brien.
 
 ### The spellings found

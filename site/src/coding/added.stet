@@ -11,8 +11,8 @@ pub const max_characters = 60
 // A space isn't one of these, because of van der Berg.
 const separators = ascii_set(",;/\t")
 
-// Each is as it was typed, and they're in that order. The short forms count as typed last, so
-// they're the end of `searched`.
+// Each is as it was typed, and they're in that order. The short forms are the end of `searched`,
+// and take none of the ten places.
 pub data Added {
   searched: List<Text>,
   short_forms: List<Text> = [],
@@ -20,8 +20,6 @@ pub data Added {
   too_many: List<Text>,
   no_letters: List<Text> = [],
 } where short_forms.size <= searched.size
-
-const nothing_added = Added { searched: [], too_long: [], too_many: [] }
 
 // The searched spellings that someone typed, which are the ones that can't be ruled out.
 pub fn Added.typed(self, names: Both<Text>) -> List<Text> {
@@ -35,16 +33,22 @@ pub fn read_added(typed: Str, names: Both<Text>) -> Added {
 }
 
 fn with_short_forms(spellings: [Text], names: Both<Text>) -> Added {
-  spec without = sort_out(spellings, names, nothing_added)
-  claim is_within_limits(result, names)
+  spec without = sort_out(spellings, names)
 
-  // A short form never takes a typed spelling's place, and with no prefix nothing changes at all.
+  // A short form takes no typed spelling's place, and with no prefix nothing changes at all.
   claim result.searched == without.searched + result.short_forms
   claim result.typed(names) == [names.first, names.second] + without.searched
   claim every name in without.searched { spellings.has(name) }
   claim if [names.first, names.second].all(it => short_form(it) is none)
       and spellings.all(it => short_form(it) is none) {
     result == without
+  }
+
+  // The limits are on what's typed, and nothing is searched twice or wrongly named as left out.
+  claim is_within_limits(without, names) and result.too_long == without.too_long
+  claim result.searched.all_distinct(name => read_as(name))
+  claim every name in result.too_many {
+    without.too_many.has(name) and not has_reading(result.short_forms, read_as(name))
   }
 
   // No spelling is left out in silence, and the short form of one that's searched always is too.
@@ -64,69 +68,51 @@ fn with_short_forms(spellings: [Text], names: Both<Text>) -> Added {
 
   claim never panics
 
-  typed = sort_out(spellings, names, nothing_added)
+  typed = sort_out(spellings, names)
 
   // A repeat counts too, or typing Delong in front of DeLong would lose the Longs.
   letters = readings_of(typed.typed(names))
   searched = [names.first, names.second]
     + spellings.filter(it => it.char_count() <= max_characters and letters.has(read_as(it)))
 
-  short_forms = searched.filter_map(name => short_form(name))
-
-  // These are just the short forms of the spellings that the claims call searched.
-  prove every name: Text {
-    searched.has(name) == is_searched(name, spellings, names, typed)
+  short_forms = new_short_forms(searched, letters)
+  shortened = readings_of(short_forms)
+  Added {
+    ..typed,
+    searched: typed.searched + short_forms,
+    short_forms,
+    too_many: typed.too_many.filter(name => not shortened.has(read_as(name))),
   }
-
-  prove every short in short_forms {
-    any name in searched { short_form(name) == short }
-  }
-
-  prove every name in searched {
-    if short_form(name) is some(short) { short_forms.has(short) }
-  }
-
-  prove if not short_forms.is_empty() {
-    any name in searched { short_form(name) == short_forms[0] }
-  }
-
-  added = sort_out(short_forms, names, typed)
-
-  // What follows the typed spellings repeats none of them, so it came from the short forms.
-  prove every short in added.searched[typed.searched.size..] {
-    not has_reading(typed.searched, read_as(short))
-  }
-
-  prove every short in added.searched[typed.searched.size..] {
-    short_forms.has(short) and is_new(short, names)
-  }
-
-  Added { ..added, short_forms: added.searched[typed.searched.size..] }
 }
 
-// Puts the spellings after those that were sorted out earlier.
-fn sort_out(spellings: [Text], names: Both<Text>, earlier: Added) -> Added {
-  proved require is_within_limits(earlier, names)
-  claim is_within_limits(result, names)
-  claim earlier.searched.is_prefix_of(result.searched)
-  claim every name in result.searched { earlier.searched.has(name) or spellings.has(name) }
-  claim every name in spellings { is_accounted_for(name, names, result) }
-  claim every name: Text {
-    if is_accounted_for(name, names, earlier) { is_accounted_for(name, names, result) }
+// Leaves out any that repeats an earlier one, or has letters that are searched already.
+fn new_short_forms(spellings: [Text], searched: Set<Text>) -> List<Text> {
+  var short_forms = List<Text>(), seen = copy searched
+  for spelling in spellings {
+    short = short_form(spelling) else continue
+    letters = read_as(short)
+    if seen.has(letters) { continue }
+
+    seen.add(letters)
+    short_forms.push(short)
   }
 
-  claim result.short_forms == earlier.short_forms
-  claim if spellings.is_empty() { result == earlier }
+  short_forms
+}
+
+fn sort_out(spellings: [Text], names: Both<Text>) -> Added {
+  claim is_within_limits(result, names)
+  claim every name in result.searched { spellings.has(name) }
+  claim every name in spellings { is_accounted_for(name, names, result) }
+  claim result.short_forms.is_empty()
   claim never panics
 
-  var added = copy earlier
-  var ignored = readings_of(added.searched + added.too_many)
-  for letters in [Text(""), read_as(names.first), read_as(names.second)] { ignored.add(letters) }
-  added.no_letters =
-    distinct(added.no_letters + spellings.filter(it => it != "" and read_as(it) == ""))
+  no_letters = distinct(spellings.filter(it => it != "" and read_as(it) == ""))
+  var added = Added { searched: [], too_long: [], too_many: [], no_letters }
+  var ignored = Set.of([Text(""), read_as(names.first), read_as(names.second)])
 
   // These are kept apart, so that a shorter way of writing one is still searched.
-  var overlong = readings_of(added.too_long)
+  var overlong = Set<Text>()
   for done, spelling in spellings {
     invariant is_within_limits(added, names)
     invariant every name in spellings[..done] { is_accounted_for(name, names, added) }

@@ -80,12 +80,12 @@ test "short forms come last, in their spellings' order, and none repeats a spell
   expect beside("O'Brien", "", second: "Brien").searched == []
 }
 
-test "short forms take what's left of the ten places, and the rest are named once" {
-  nine = ten.replace(", Owen", "")
-  result = beside("O'Brien", nine, second: "DeLong")
-  expect result.searched.join(", ") == "{nine}, Brien" and result.short_forms == ["Brien"]
-  expect result.too_many == ["Long"]
-  expect beside("O'Brien", "{ten}, long", second: "DeLong").too_many == ["long", "Brien"]
+test "short forms take none of the ten places, and one that's typed past them isn't left out" {
+  result = beside("O'Brien", "{ten}, long, Berg", second: "DeLong")
+  expect result.searched.join(", ") == "{ten}, Brien, Long"
+  expect result.short_forms == ["Brien", "Long"] and result.too_many == ["Berg"]
+  expect beside("O'Brien", "De " + ten.replace(", ", ", De ")).short_forms.join(", ")
+    == "Brien, {ten}"
 }
 
 test "a spelling that the limits leave out gives no short form" {
@@ -98,8 +98,9 @@ test "a repeat still gives its short form" {
   expect beside("Byrne", "Obrien, O'Brien").searched == ["Obrien", "Brien"]
 }
 
-test "a short form isn't split at a comma, and has 60 characters at most" {
+test "a short form isn't split at a comma, and is searched however long it is" {
   expect beside("O'Brien, Nora", "").short_forms == ["Brien, Nora"]
   long = "a".repeat(61)
-  expect beside("O'{long}", "") == Added { searched: [], too_long: [long], too_many: [] }
+  expect beside("O'{long}", "")
+    == Added { searched: [long], short_forms: [long], too_long: [], too_many: [] }
 }

@@ -178,14 +178,14 @@ test "a spelling with no prefix has no short form, and entries keep their prefix
   }
 }
 
-test "a short form that has no place, or that the sound rules refuse, is named, even on a phone" {
+test "a short form that the sound rules refuse is named, even on a phone" {
   forked = "Cha".repeat(19)
   tab = searched_among_prefixes("De{forked}")
   tab.resize(360, 740)
   tab.type("Also search for", "Adams, Clark, Davis, Evans, Fox, Gray, Hall, Moore, O'Brien")
-  expect lines(tab) == [1] and short_forms(tab) == ["Also searched without a prefix: {forked}."]
+  expect lines(tab) == [1, 2, 3]
+  expect short_forms(tab) == ["Also searched without a prefix: {forked}, Brien."]
   expect tab.texts(css(".left-out p")) == [
-    "Brien isn't searched, since only 10 can be added.",
     "{forked} isn't searched, except by Soundex, since the sound rules give more than 500 codes.",
   ]
   expect not tab.overflows_horizontally(css("html"))
