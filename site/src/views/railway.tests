@@ -44,9 +44,11 @@ test "a line ends in its code as soon as its own name has been read" {
   expect tab.texts(css(".terminus .name")) == ["ML"]
 }
 
-fn on_a_phone(address: Str) -> BrowserTab {
+fn on_a_phone(address: Str) -> BrowserTab { on_a_screen(360, 740, address) }
+
+fn on_a_screen(width: Int, height: Int, address: Str) -> BrowserTab {
   tab = open_blank_tab()
-  tab.resize(360, 740)
+  tab.resize(width, height)
   tab.visit(address)
   wait(1s)
   tab
@@ -104,4 +106,19 @@ test "the map is whole on a large screen, and is zoomed again as the screen or t
   tab.resize(740, 360)
   wait(1s)
   expect 12.0 <= label_pixels(tab) <= 14.0
+}
+
+fn is_whole(tab: BrowserTab) -> Bool {
+  count_in_frame(tab, ".stop circle, .terminus text") == tab.count(css(".stop, .terminus text"))
+}
+
+test "on a large phone held sideways the labels start readable, and the map can be shown whole" {
+  set_time_limit(120s)
+  (width, height) = each((915, 412), (932, 430))
+  (first, second) = each(("Washington", "Wiggins"), ("Wojciechowski", "Voychehovsky"))
+  tab = on_a_screen(width, height, "/?first={first}&second={second}&method=sound_rules")
+  expect 12.0 <= label_pixels(tab) <= 14.0 and not is_whole(tab)
+  tab.click("Show all")
+  wait(1s)
+  expect is_whole(tab)
 }
