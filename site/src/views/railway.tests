@@ -122,3 +122,37 @@ test "on a large phone held sideways the labels start readable, and the map can 
   wait(1s)
   expect is_whole(tab)
 }
+
+const long_map = "/?first=Wojciechowski&second=Voychehovsky&method=sound_rules"
+
+test "the labels start readable on a phone of any size, whichever way it's held" {
+  set_time_limit(120s)
+  (short, long) = each((320, 568), (390, 844), (414, 896), (402, 897), (430, 932), (440, 956))
+  tab = on_a_screen(short, long, long_map)
+
+  // The browser's own bars can take some of the height.
+  for (width, height) in [(short, long), (long, short), (short, long - 90), (long, short - 90)] {
+    tab.resize(width, height)
+    wait(1s)
+    expect 12.0 <= label_pixels(tab) <= 14.0 and count_in_frame(tab, ".terminus text") > 0
+    expect not tab.overflows_horizontally(css("html"))
+  }
+}
+
+test "a desktop's map starts whole, even in a window that's as narrow or as low as a phone" {
+  set_time_limit(120s)
+  tab = on_a_screen(1280, 800, long_map)
+  for (width, height) in [(1280, 800), (1280, 412), (915, 800)] {
+    tab.resize(width, height)
+    wait(1s)
+    expect is_whole(tab)
+  }
+
+  // Only the height changes here.
+  tab.resize(915, 412)
+  wait(1s)
+  expect 12.0 <= label_pixels(tab) <= 14.0
+  tab.resize(915, 800)
+  wait(1s)
+  expect is_whole(tab)
+}
