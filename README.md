@@ -358,7 +358,8 @@ table of entries and its download, the address, saving, and all that's drawn.
   entry with that many, or with no surname, is set aside to be checked by eye.
 - The map draws up to 48 codes, of up to 40 symbols. Beyond that they're only listed. On a phone or
   in a narrow window it starts zoomed in far enough to read, at the finished codes, and moves along
-  with the steps. "Show all" gives the whole map.
+  with the steps. "Show all" gives the whole map. That's in any window up to 896 pixels wide, and
+  one up to 960 by 480, as a large phone is when it's held sideways. In a larger one it starts whole.
 - An entry is stepped through beside the first spelling if it matches that, then the second, and then
   an added one. It opens on the sound rules if they match those two, and otherwise on Soundex.
 - A list of codes to look under, or of a name's codes so far, shows 20 and offers the rest.

@@ -25,5 +25,8 @@ path { fill: none; stroke-width: 3.5 }
 .terminus.both .name { fill: var(--paper) }
 
 /* The map starts zoomed in here, and mustn't fill the screen, since a swipe on it doesn't scroll. */
-@media screen and (max-width: 56rem) { svg { min-height: min(var(--readable-height), 55svh); max-height: 55svh } }
+@media screen and (max-width: 56rem), screen and (max-width: 960px) and (max-height: 480px) {
+  svg { min-height: min(var(--readable-height), 55svh); max-height: 55svh }
+}
+
 @media (prefers-reduced-motion: reduce) { .rail { transition: none } }

@@ -11,8 +11,9 @@ const row_height = 46.0
 const margin = 30.0
 const symbol_width = 12.0
 
-// railway.css has this query too.
-const small_screen = "screen and (max-width: 56rem)"
+// A narrow window, or a large phone that's held sideways. railway.css has this query too.
+const small_screen =
+  "screen and (max-width: 56rem), screen and (max-width: 960px) and (max-height: 480px)"
 
 pub view Railway(walk: Walk, position: Int) {
   live layout = map_of(walk)
@@ -37,20 +38,22 @@ view ZoomedMap(map: CodeMap, turn: Turn, position: Int) {
   var zoom = Zoom()
   var first_zoom = 1.0
   var screen_width = Window.size().0
+  var is_small = Window.matches_media(small_screen)
 
-  // The height is left out, since a phone changes that as the page scrolls.
-  task watch_width {
+  // The height itself is left out, since a phone changes that as the page scrolls.
+  task watch_screen {
     loop {
       await Window.wait_for(["resize"])
       @screen_width = Window.size().0
+      @is_small = Window.matches_media(small_screen)
     }
   }
 
   task follow {
-    restart on map, position, @screen_width
+    restart on map, position, @screen_width, @is_small
 
     await next_draw()
-    framing = framing_of(map)
+    framing = if @is_small { framing_of(map) } else { none }
     wanted = framing?.readable_zoom() else 1.0
 
     // A zoom that someone has chosen lasts until the map or the screen changes its size.
@@ -67,9 +70,7 @@ view ZoomedMap(map: CodeMap, turn: Turn, position: Int) {
   </Zoomable>
 }
 
-// Returns none on a large screen.
 fn framing_of(map: CodeMap) -> Framing? {
-  if not Window.matches_media(small_screen) { return none }
   frame = try page.rect(".railway .zoomable-frame")
   Framing { frame: Point { x: frame.width, y: frame.height }, drawing: corner_of(map) }
 }
