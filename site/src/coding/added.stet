@@ -75,7 +75,38 @@ fn with_short_forms(spellings: [Text], names: Both<Text>) -> Added {
   searched = [names.first, names.second]
     + spellings.filter(it => it.char_count() <= max_characters and letters.has(read_as(it)))
 
-  short_forms = new_short_forms(searched, letters)
+  offered = searched.filter_map(name => short_form(name))
+
+  // These are just the short forms of the spellings that the claims call searched.
+  prove every name: Text {
+    searched.has(name) == is_searched(name, spellings, names, typed)
+  }
+
+  prove every short in offered {
+    any name in searched { short_form(name) == short }
+  }
+
+  prove every name in searched {
+    if short_form(name) is some(short) { offered.has(short) }
+  }
+
+  prove if not offered.is_empty() {
+    any name in searched { short_form(name) == offered[0] }
+  }
+
+  short_forms = without_repeats(offered, letters)
+  prove every it: Text {
+    letters.has(it)
+      == (it == read_as(names.first)
+        or it == read_as(names.second)
+        or has_reading(typed.searched, it))
+  }
+
+  prove every it: Text {
+    has_reading(typed.searched + short_forms, it)
+      == (has_reading(typed.searched, it) or has_reading(short_forms, it))
+  }
+
   shortened = readings_of(short_forms)
   Added {
     ..typed,
@@ -86,18 +117,27 @@ fn with_short_forms(spellings: [Text], names: Both<Text>) -> Added {
 }
 
 // Leaves out any that repeats an earlier one, or has letters that are searched already.
-fn new_short_forms(spellings: [Text], searched: Set<Text>) -> List<Text> {
-  var short_forms = List<Text>(), seen = copy searched
-  for spelling in spellings {
-    short = short_form(spelling) else continue
-    letters = read_as(short)
+fn without_repeats(spellings: [Text], searched: Set<Text>) -> List<Text> {
+  claim result.all_distinct(name => read_as(name)) and result.size <= spellings.size
+  claim every name in result { spellings.has(name) }
+  claim every name in result { not searched.has(read_as(name)) }
+  claim every name in spellings {
+    searched.has(read_as(name)) or has_reading(result, read_as(name))
+  }
+
+  var kept = List<Text>(), seen = copy searched
+  for done, spelling in spellings {
+    invariant every it: Text { seen.has(it) == (searched.has(it) or has_reading(kept, it)) }
+    invariant every name in spellings[..done] { seen.has(read_as(name)) }
+
+    letters = read_as(spelling)
     if seen.has(letters) { continue }
 
     seen.add(letters)
-    short_forms.push(short)
+    kept.push(spelling)
   }
 
-  short_forms
+  kept
 }
 
 fn sort_out(spellings: [Text], names: Both<Text>) -> Added {
