@@ -270,14 +270,14 @@ These hold for every input, by the claims in site/src. They share these limits:
 
 #### What's searched for
 
-- **No added spelling is left out in silence.** Each is searched, or is named as over a limit,
-  unless it repeats another spelling or has no letters from A to Z. At most ten are searched, all
-  different and within 60 characters, and none is left out for a limit that it's within. Splitting
-  the field at its commas, that the earliest are the ones searched, and naming those that the sound
-  rules refuse are only tested.
-- **No short form is left out in silence either.** Each searched spelling's short form is treated
-  as an added spelling, and shares those ten places. It never takes a typed spelling's place, and
-  it can be ruled out. The short forms' order is only tested.
+- **No piece of "Also search for" is left out in silence.** Each that isn't blank is searched, or is
+  named as over a limit or as having no letters from A to Z, or repeats one of those or one of the
+  first two spellings. The places go to the first ten that are different and within 60 characters,
+  and none is left out for a limit that it's within. Splitting the field into its pieces, saying how
+  they're read, and naming those that the sound rules refuse are only tested.
+- **Each searched spelling's short form is searched,** however full the list is, and nothing is
+  searched twice. It takes no typed spelling's place, it isn't named as past the tenth, and it can be
+  ruled out. The short forms' order is only tested.
 - **When no spelling has a short form, only what's typed is searched.** That the table, the net and
   the download are then as they were before there were short forms is only tested.
 
@@ -298,10 +298,10 @@ These hold for every input, by the claims in site/src. They share these limits:
   counts add up to all that were found, and the largest comes first. A ruled-out surname that isn't
   found is listed too, with no entries. The order of ties and the codes beside a surname are only
   tested.
-- **Searching more spellings never takes an entry out of the table,** so long as each earlier one is
-  still searched, and each that was typed is still typed. So an entry can leave when a new spelling
-  pushes another, or a short form, out of the ten. And changing Long to DeLong still searches Long,
-  but lets an earlier ruling on Long apply.
+- **Adding a spelling at the end of "Also search for" never takes an entry out of the table.** Nor
+  does any other change, so long as each earlier spelling is still searched, and each that was typed
+  is still typed. So an entry can leave when a spelling that's typed in front pushes another out of
+  the ten. And changing Long to DeLong still searches Long, but lets an earlier ruling on Long apply.
 - **An entry is never left out in silence when a word in its surname's cell shares a code with a
   spelling.** It's in the table, or it's in the net under that word with that code, or both its
   surname and that word are ruled out. The net lists no other entries or codes. That an entry is
@@ -338,7 +338,7 @@ These are tested, on entries that are put together from drawn parts:
 - An entry with no ditto is read by the surname rules alone, whatever is above it.
 
 The table, the spellings found and the net are also compared with a plain model, on drawn indexes,
-spellings and rulings. Some of those spellings have prefixes.
+spellings and rulings. Some of those spellings have prefixes, and some lists fill the ten places.
 
 The rest is only tested too: turning what's typed into letters, the wording of the explanations, the
 table of entries and its download, the address, saving, and all that's drawn.

@@ -32,12 +32,12 @@ pub fn read_added(typed: Str, names: Both<Text>) -> Added {
   with_short_forms(typed.split_in(separators).map(part => Text(unicode.trim(part))), names)
 }
 
-fn with_short_forms(spellings: [Text], names: Both<Text>) -> Added {
+pub fn with_short_forms(spellings: [Text], names: Both<Text>) -> Added {
   spec without = sort_out(spellings, names)
 
   // A short form takes no typed spelling's place, and with no prefix nothing changes at all.
-  claim result.searched == without.searched + result.short_forms
-  claim result.typed(names) == [names.first, names.second] + without.searched
+  claim result.searched == placed(spellings, names) + result.short_forms
+  claim result.typed(names) == [names.first, names.second] + placed(spellings, names)
   claim every name in without.searched { spellings.has(name) }
   claim if [names.first, names.second].all(it => short_form(it) is none)
       and spellings.all(it => short_form(it) is none) {
@@ -53,19 +53,13 @@ fn with_short_forms(spellings: [Text], names: Both<Text>) -> Added {
 
   // No spelling is left out in silence, and the short form of one that's searched always is too.
   claim every name in spellings { is_accounted_for(name, names, result) }
-  claim every name: Text {
-    if is_searched(name, spellings, names, without) and short_form(name) is some(short) {
-      not is_new(short, names) or has_reading(result.searched, read_as(short))
-    }
+  claim every short in short_forms_of(spellings, names) {
+    not is_new(short, names) or has_reading(result.searched, read_as(short))
   }
 
   // Nothing else is searched, and no short form is passed off as typed, so each can be ruled out.
-  claim every short in result.short_forms {
-    (any name: Text {
-      is_searched(name, spellings, names, without) and short_form(name) == short
-    }) and not has_reading(result.typed(names), read_as(short))
-  }
-
+  claim every short in result.short_forms { short_forms_of(spellings, names).has(short) }
+  claim every short in result.short_forms { not has_reading(result.typed(names), read_as(short)) }
   claim never panics
 
   typed = sort_out(spellings, names)
@@ -77,19 +71,9 @@ fn with_short_forms(spellings: [Text], names: Both<Text>) -> Added {
 
   offered = searched.filter_map(name => short_form(name))
 
-  // These are just the short forms of the spellings that the claims call searched.
-  prove every name: Text {
-    searched.has(name) == is_searched(name, spellings, names, typed)
-  }
-
-  prove every short in offered {
-    any name in searched { short_form(name) == short }
-  }
-
-  prove every name in searched {
-    if short_form(name) is some(short) { offered.has(short) }
-  }
-
+  prove searched
+    == [names.first, names.second] + spellings.filter(it => is_searched(it, spellings, names))
+  prove offered == short_forms_of(spellings, names)
   prove if not offered.is_empty() {
     any name in searched { short_form(name) == offered[0] }
   }
@@ -108,12 +92,9 @@ fn with_short_forms(spellings: [Text], names: Both<Text>) -> Added {
   }
 
   shortened = readings_of(short_forms)
-  Added {
-    ..typed,
-    searched: typed.searched + short_forms,
-    short_forms,
-    too_many: typed.too_many.filter(name => not shortened.has(read_as(name))),
-  }
+  too_many = typed.too_many.filter(name => not shortened.has(read_as(name)))
+  prove if offered.is_empty() { short_forms.is_empty() and too_many == typed.too_many }
+  Added { ..typed, searched: typed.searched + short_forms, short_forms, too_many }
 }
 
 // Leaves out any that repeats an earlier one, or has letters that are searched already.
@@ -142,6 +123,7 @@ fn without_repeats(spellings: [Text], searched: Set<Text>) -> List<Text> {
 
 fn sort_out(spellings: [Text], names: Both<Text>) -> Added {
   claim is_within_limits(result, names)
+  claim result.searched == placed(spellings, names)
   claim every name in result.searched { spellings.has(name) }
   claim every name in spellings { is_accounted_for(name, names, result) }
   claim result.short_forms.is_empty()
@@ -155,6 +137,7 @@ fn sort_out(spellings: [Text], names: Both<Text>) -> Added {
   var overlong = Set<Text>()
   for done, spelling in spellings {
     invariant is_within_limits(added, names)
+    invariant added.searched == placed(spellings[..done], names)
     invariant every name in spellings[..done] { is_accounted_for(name, names, added) }
 
     invariant every it: Text {
@@ -200,6 +183,18 @@ spec fn is_within_limits(added: Added, names: Both<Text>) -> Bool {
     and (added.too_many.is_empty() or added.searched.size == 10)
 }
 
+// The places go to the earliest, so a later spelling has no say in who gets one.
+spec fn placed(spellings: [Text], names: Both<Text>) -> [Text] {
+  last = spellings.last() else return []
+  earlier = placed(spellings[..spellings.size - 1], names)
+  fits = earlier.size < 10 and last.char_count() <= 60
+  if fits and is_new(last, names) and not has_reading(earlier, read_as(last)) {
+    earlier + [last]
+  } else {
+    earlier
+  }
+}
+
 // With no letters to go by, a piece repeats another only if it's written the same.
 spec fn is_accounted_for(name: Text, names: Both<Text>, added: Added) -> Bool {
   if read_as(name) == "" {
@@ -212,15 +207,17 @@ spec fn is_accounted_for(name: Text, names: Both<Text>, added: Added) -> Bool {
   }
 }
 
-// Whether this was typed, and is searched itself or repeats one that is.
-spec fn is_searched(name: Text, spellings: [Text], names: Both<Text>, added: Added) -> Bool {
-  name == names.first
-    or name == names.second
-    or (spellings.has(name)
-      and name.char_count() <= 60
-      and (read_as(name) == read_as(names.first)
-        or read_as(name) == read_as(names.second)
-        or has_reading(added.searched, read_as(name))))
+spec fn short_forms_of(spellings: [Text], names: Both<Text>) -> [Text] {
+  searched = [names.first, names.second] + spellings.filter(it => is_searched(it, spellings, names))
+  searched.filter_map(name => short_form(name))
+}
+
+// Whether one of the spellings is searched itself, or repeats one that is.
+spec fn is_searched(name: Text, spellings: [Text], names: Both<Text>) -> Bool {
+  name.char_count() <= 60
+    and (read_as(name) == read_as(names.first)
+      or read_as(name) == read_as(names.second)
+      or has_reading(placed(spellings, names), read_as(name)))
 }
 
 spec fn is_new(name: Text, names: Both<Text>) -> Bool {
@@ -231,4 +228,25 @@ spec fn is_new(name: Text, names: Both<Text>) -> Bool {
 
 spec fn has_reading(spellings: [Text], letters: Text) -> Bool {
   any name in spellings { read_as(name) == letters }
+}
+
+// With one more spelling at the end, all that was searched still is, and all that was typed.
+pub proof fn one_more_keeps_the_rest(spellings: [Text], longer: [Text], names: Both<Text>) {
+  require longer.size == spellings.size + 1 and longer[..spellings.size] == spellings
+
+  spec before = with_short_forms(spellings, names)
+  spec after = with_short_forms(longer, names)
+  claim every name in before.typed(names) { after.typed(names).has(name) }
+  claim every name in before.searched { after.searched.any(it => read_as(it) == read_as(name)) }
+
+  prove placed(spellings, names).is_prefix_of(placed(longer, names))
+  prove every name in placed(spellings, names) { placed(longer, names).has(name) }
+  prove every name in spellings { longer.has(name) }
+  prove every name in spellings {
+    if is_searched(name, spellings, names) { is_searched(name, longer, names) }
+  }
+
+  prove every short in short_forms_of(spellings, names) { short_forms_of(longer, names).has(short) }
+  prove every short in before.short_forms { is_new(short, names) }
+  prove every short in before.short_forms { has_reading(after.searched, read_as(short)) }
 }

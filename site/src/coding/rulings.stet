@@ -1,6 +1,6 @@
 // Rules out the surnames of other families, apart from any that was typed and is being searched
 // for.
-import ./added { read_added }
+import ./added { one_more_keeps_the_rest, read_added, with_short_forms }
 import ./comparison { Both }
 import ./letters { letters_of, read_as }
 import ./matching { Method, trail_of }
@@ -204,4 +204,65 @@ pub proof fn more_spellings_lose_nothing(
   prove every hit in hits {
     any it in more_hits { it.entry == hit.entry and it.letters == hit.letters }
   }
+}
+
+// Adding a spelling at the end of the list never takes an entry out of the table, however full the
+// list is. `compared` has the codes of the first two spellings.
+pub proof fn one_more_spelling_loses_nothing(
+  index: [CodedEntry],
+  ruled_out: [Text],
+  names: Both<Text>,
+  rules: [Rule],
+  compared: [Target],
+  spellings: [Text],
+  longer: [Text],
+  targets: [Target],
+  more_targets: [Target],
+) {
+  spec before = with_short_forms(spellings, names)
+  spec after = with_short_forms(longer, names)
+  spec added = added_targets(before.searched, rules)
+  spec more_added = added_targets(after.searched, rules)
+
+  require longer.size == spellings.size + 1 and longer[..spellings.size] == spellings
+  require targets == compared + added
+  require more_targets == compared + more_added
+
+  spec rulings = Rulings(ruled_out, before.typed(names))
+  spec more_rulings = Rulings(ruled_out, after.typed(names))
+  spec hits = search(index, targets)
+  spec more_hits = search(index, more_targets)
+  claim every hit in rulings.kept(hits) {
+    any it in more_rulings.kept(more_hits) { it.entry == hit.entry }
+  }
+
+  one_more_keeps_the_rest(spellings, longer, names)
+  prove every name in before.searched {
+    any it in after.searched { letters_of(it) == letters_of(name) }
+  }
+
+  prove every target in added {
+    any name in before.searched {
+      trail_of(letters_of(name), target.method, rules) == target.trail
+    }
+  }
+
+  prove every target in added {
+    any name in after.searched {
+      trail_of(letters_of(name), target.method, rules) == target.trail
+    }
+  }
+
+  prove every target in added {
+    any it in more_added { it.method == target.method and it.trail == target.trail }
+  }
+
+  more_spellings_lose_nothing(
+    index,
+    ruled_out,
+    before.typed(names),
+    targets,
+    after.typed(names),
+    more_targets,
+  )
 }
