@@ -32,6 +32,7 @@ pub fn read_added(typed: Str, names: Both<Text>) -> Added {
   with_short_forms(typed.split_in(separators).map(part => Text(unicode.trim(part))), names)
 }
 
+// `spellings` are the field's pieces, without the spaces at their ends.
 pub fn with_short_forms(spellings: [Text], names: Both<Text>) -> Added {
   spec without = sort_out(spellings, names)
 
@@ -71,6 +72,7 @@ pub fn with_short_forms(spellings: [Text], names: Both<Text>) -> Added {
 
   offered = searched.filter_map(name => short_form(name))
 
+  // These are just the short forms that the claims speak of.
   prove searched
     == [names.first, names.second] + spellings.filter(it => is_searched(it, spellings, names))
   prove offered == short_forms_of(spellings, names)
@@ -79,6 +81,8 @@ pub fn with_short_forms(spellings: [Text], names: Both<Text>) -> Added {
   }
 
   short_forms = without_repeats(offered, letters)
+
+  // Each is now searched, as one of the first two, as a typed spelling or as a short form.
   prove every it: Text {
     letters.has(it)
       == (it == read_as(names.first)
@@ -107,9 +111,8 @@ fn without_repeats(spellings: [Text], searched: Set<Text>) -> List<Text> {
   }
 
   var kept = List<Text>(), seen = copy searched
-  for done, spelling in spellings {
+  for spelling in spellings {
     invariant every it: Text { seen.has(it) == (searched.has(it) or has_reading(kept, it)) }
-    invariant every name in spellings[..done] { seen.has(read_as(name)) }
 
     letters = read_as(spelling)
     if seen.has(letters) { continue }
@@ -239,6 +242,7 @@ pub proof fn one_more_keeps_the_rest(spellings: [Text], longer: [Text], names: B
   claim every name in before.typed(names) { after.typed(names).has(name) }
   claim every name in before.searched { after.searched.any(it => read_as(it) == read_as(name)) }
 
+  // Each spelling keeps its place, so it still gives its short form, and that's always searched.
   prove placed(spellings, names).is_prefix_of(placed(longer, names))
   prove every name in placed(spellings, names) { placed(longer, names).has(name) }
   prove every name in spellings { longer.has(name) }

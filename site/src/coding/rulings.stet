@@ -237,6 +237,8 @@ pub proof fn one_more_spelling_loses_nothing(
   }
 
   one_more_keeps_the_rest(spellings, longer, names)
+
+  // Each spelling's letters are still searched, and so are its codes, which depend on those alone.
   prove every name in before.searched {
     any it in after.searched { letters_of(it) == letters_of(name) }
   }
