@@ -48,10 +48,10 @@ The comparison and the field's text don't change.
   are names that are pasted on separate lines, which the browser joins with spaces. Below the field,
   the page says how it read each searched one that has anything but the letters A to Z.
 - One that's blank, or repeats an earlier spelling, is ignored. The first ten that are left are
-  searched, of up to 60 characters each, not counting spaces at their ends. One that's too long takes
-  none of the ten places, and a shorter way of writing it is still searched. One with no
-  letters that can be coded, such as Иванов or 12, takes no place either. One that's typed in front of ten others pushes the
-  last out.
+  searched, of up to 60 characters each, not counting spaces at their ends. One that's typed in front
+  of ten others pushes the last out.
+- One that's too long takes none of the ten places, and a shorter way of writing it is still searched.
+  One with no letters that can be coded, such as Иванов or 12, takes no place either.
 - The page names any that those limits leave out, and any with no letters that can be coded. It also
   names any that the sound rules refuse, which Soundex still searches.
 - While any is searched, the table and the download have the column "Shares with others". It names
@@ -79,7 +79,8 @@ names those below "Also search for". The field's text and the comparison don't c
   searched. So it can be ruled out, and gives no short form of its own.
 - **A repeat still gives its short form,** since its letters are being searched. Otherwise, typing
   Delong in front of DeLong would lose the Longs. One that the limits leave out gives none.
-- **A short form can be ruled out,** unless it's typed too and has a place. Its codes are still searched.
+- **A short form can be ruled out,** unless it's typed too and has a place. Its codes are still
+  searched.
 - **Entries keep their prefixes,** so O'Brien finds Brien, but Brien still doesn't find O'Brien.
 
 ### The spellings found
@@ -118,10 +119,10 @@ always shown and downloaded as it's written, and the download's last column has 
   name begins at its cell's first letter, and ends at a comma, a semicolon, a slash, a digit or an
   opening round bracket.
 - **A straight quote that stands alone** outside quotes is a ditto mark, and doesn't stop a comma or
-  a semicolon from ending its cell, so `" 14, Smith, Bo, ", Salem` has five. It may have a full stop.
-  The exception is when the next quote closes it, by coming straight after anything but a space, a
-  comma or a semicolon, as in `" May 4, 1850"`. Two that stand alone in one cell are a pair, as in
-  `" "`, and no later quote closes the second. A quote that touches its text isn't a ditto mark.
+  a semicolon from ending its cell, so `" 14, Smith, Bo, ", Salem` has five cells. The exception is when
+  the next quote closes it, by coming straight after anything but a space, a comma or a semicolon, as
+  in `" May 4, 1850"`. Two that stand alone in one cell are a pair, as in `" "`, and no later quote
+  closes the second. A quote that touches its text isn't a ditto mark, but one may have a full stop.
 - **The suffixes** are Jr, Sr, Jun, Junr, Sen, Senr, Esq, II, III and IV, in capitals or not, with
   or without a full stop. Jr is passed over anywhere after a name's first word.
 - **"Smith, John" and the two columns** take the name in their cell. It also ends before a square
@@ -187,8 +188,8 @@ The net still misses these, with no warning:
 - A misread surname of several words, which is caught only word by word. In "Smith John",
   `van der Berg Jan` is listed for Berg, but not for Vanderberg.
 - A misread surname with letters run on to it, as in `John Smith's Farm`.
-- A spelling that takes some of a word's bracketed letters and not others, as Thompson does of
-  `Thom(p)s(t)on`, unless it shares a code with one of the two ways.
+- A spelling that takes some of a word's bracketed letters and not others, and shares no code with
+  either way. So Thomston misses `Thom(p)s(t)on`.
 - Brackets that hold anything but letters, as in `Johns(t?)on`, or that are never closed.
 - A dittoed entry under a misread one. Under `John Smith of Boston`, `Mary "` is a Boston, and only
   John's cell has Smith in it.
@@ -212,9 +213,9 @@ Dittos are still misread in these ways:
   touches a word, as in `"Eliza`. Such an entry is read by its own letters, with no warning if it has
   any, and the dittos under it follow it.
 - A cell that begins and ends with a ditto mark, such as `" Eliza "`, is taken to be in quotes.
-- A quoted cell with a comma in it and a space inside each quote, such as `" Smith, Cy "`, is taken
-  for a ditto and split at the comma. Cy gets the surname above, and Smith only lists him in the net.
-  Any later columns are shifted, and the net can't catch a surname in those.
+- In a line with no tab, a quoted cell that has a comma and a space inside each quote, such as
+  `" Smith, Cy "`, is taken for a ditto and split at the comma. Cy gets the surname above, and Smith
+  only lists him in the net. Any later columns are shifted, and the net can't catch a surname in those.
 - A ditto mark is taken for an opening quote if the next quote follows anything but a space, a comma
   or a semicolon, as in `" Mary, 14 May"` or `" 14, Smith, Bo, 5'10"`.
 - In "John Smith", a ditto is lost wherever a surname would be, as in `Mary " of Boston` or
@@ -299,9 +300,10 @@ These hold for every input, by the claims in site/src. They share these limits:
   found is listed too, with no entries. The order of ties and the codes beside a surname are only
   tested.
 - **Adding a spelling at the end of "Also search for" never takes an entry out of the table.** Nor
-  does any other change, so long as each earlier spelling is still searched, and each that was typed
-  is still typed. So an entry can leave when a spelling that's typed in front pushes another out of
-  the ten. And changing Long to DeLong still searches Long, but lets an earlier ruling on Long apply.
+  does another change to the spellings, so long as each earlier one is still searched, and each that
+  was typed is still typed. So an entry can leave when a spelling that's typed in front pushes another
+  out of the ten. And changing Long to DeLong still searches Long, but lets an earlier ruling on Long
+  apply.
 - **An entry is never left out in silence when a word in its surname's cell shares a code with a
   spelling.** It's in the table, or it's in the net under that word with that code, or both its
   surname and that word are ruled out. The net lists no other entries or codes. That an entry is
@@ -368,7 +370,8 @@ table of entries and its download, the address, saving, and all that's drawn.
   then took about 60 ms with two spellings and 85 ms with twelve, and a ruling 60 ms. With some 70,000
   different words in the surnames' cells, pasting took two seconds, and a keystroke with twelve
   spellings 140 ms. When twelve find all 20,000 lines, it's 210 ms. A short form costs about as much as
-  a typed spelling. That's the scripts' time, measured by hand with `stet profile`.
+  a typed spelling. With letters in brackets in all 20,000 surnames, pasting took a second and a half.
+  That's the scripts' time, measured by hand with `stet profile`.
 
 ## Working on it
 
