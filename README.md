@@ -189,7 +189,7 @@ The net still misses these, with no warning:
   `van der Berg Jan` is listed for Berg, but not for Vanderberg.
 - A misread surname with letters run on to it, as in `John Smith's Farm`.
 - A spelling that takes some of a word's bracketed letters and not others, and shares no code with
-  either way. So Thomston misses `Thom(p)s(t)on`.
+  either way. So Kays misses `(Mc)Kay(s)`.
 - Brackets that hold anything but letters, as in `Johns(t?)on`, or that are never closed.
 - A dittoed entry under a misread one. Under `John Smith of Boston`, `Mary "` is a Boston, and only
   John's cell has Smith in it.
