@@ -32,7 +32,8 @@ someone presses "Restore starter rules".
 Opening a file, restoring the rules or clearing the index offers Undo, which in turn offers Redo.
 The offer lasts 20 seconds for the index, and for the rules until it's dismissed. A reload ends it,
 and so does a change to that text in another tab, so download the rules to keep a copy. A browser
-that crashes can also lose the latest edits.
+that crashes can also lose the latest edits. A paste over the rules can't be undone once the method's
+tab has been changed.
 
 ## Searching for a whole family
 
@@ -113,7 +114,8 @@ entry shares a code.
 ## How an entry's surname is found
 
 No rule can tell every surname from the words around it, so the page keeps to these. An entry is
-always shown and downloaded as it's written, and the download's last column has its surname.
+shown and downloaded as it's written, except that the download puts a `'` before one that begins with
+`=`, `+`, `-` or `@`. The download's last column has its surname.
 
 - **Cells** are split at tabs, or in a line with no tab, at commas and semicolons outside quotes. A
   name begins at its cell's first letter, and ends at a comma, a semicolon, a slash, a digit or an
@@ -193,6 +195,11 @@ The net still misses these, with no warning:
 - Brackets that hold anything but letters, as in `Johns(t?)on`, or that are never closed.
 - A dittoed entry under a misread one. Under `John Smith of Boston`, `Mary "` is a Boston, and only
   John's cell has Smith in it.
+- A family under a dash or an indent, as in `—— Tom` or an indented `Mary, 14` under `Smith, Al`.
+- An extra comma or semicolon before the surname's column, as in `12, Al, Jr., Smith`.
+- A scanner's digit, as in `Sm1th`.
+- An entry after a vertical tab, a form feed or U+2028, which don't end the one before it. A
+  spreadsheet's cell with a line break in it becomes two entries.
 
 ### Dittos
 
@@ -354,6 +361,7 @@ table of entries and its download, the address, saving, and all that's drawn.
 - Between rules of one length, one for the start wins, and then one for the end. A letter with no
   rule stands for itself. There are no hidden rules, so even doubled letters are in the rule book.
 - A line of the rule book that has a mistake is left out and explained, and the rest still apply.
+  `H = none` isn't a mistake, since none is taken as a reading.
 - A name whose letters are all silent has no code, and matches nothing. It parts from the other as
   soon as it ends, if not before.
 - A spelling with more than 500 codes is refused by the sound rules, and the page says so. An index
@@ -362,6 +370,8 @@ table of entries and its download, the address, saving, and all that's drawn.
   in a narrow window it starts zoomed in far enough to read, at the finished codes, and moves along
   with the steps. "Show all" gives the whole map. That's in any window up to 896 pixels wide, and
   one up to 960 by 480, as a large phone is when it's held sideways. In a larger one it starts whole.
+  On a phone, a tall map can start with no shared code in view.
+- Narrowing outlasts a "Try" pair, and a printout doesn't say what the list was narrowed to.
 - An entry is stepped through beside the first spelling if it matches that, then the second, and then
   an added one. It opens on the sound rules if they match those two, and otherwise on Soundex.
 - A list of codes to look under, or of a name's codes so far, shows 20 and offers the rest.
@@ -371,7 +381,8 @@ table of entries and its download, the address, saving, and all that's drawn.
   different words in the surnames' cells, pasting took two seconds, and a keystroke with twelve
   spellings 140 ms. When twelve find all 20,000 lines, it's 210 ms. A short form costs about as much as
   a typed spelling. With letters in brackets in all 20,000 surnames, pasting took a second and a half.
-  That's the scripts' time, measured by hand with `stet profile`.
+  That's the scripts' time, measured by hand with `stet profile`. 20,000 long lines with no commas can
+  take over half a minute in "Smith, John".
 
 ## Working on it
 
