@@ -1,4 +1,5 @@
-import test_tabs { BrowserTab, css, open_tab, wait }
+import test_tabs { css, open_tab, wait }
+import ./views/helpers { spellings }
 
 with test_tabs
 
@@ -51,7 +52,7 @@ test "the spellings and the method survive a reload" {
   tab.click(css(".verdict-sound_rules"))
   wait(1s)
   tab.reload()
-  expect (tab.value("First spelling"), tab.value("Second spelling")) == ("Weiß & Co", "")
+  expect spellings(tab) == ("Weiß & Co", "", "")
   expect tab.texts(css("[aria-selected=true] .title")) == ["Sound rules"]
 }
 
@@ -74,18 +75,14 @@ test "clicking and typing at random breaks nothing" {
   open_tab("/").run_random_steps(60)
 }
 
-fn spellings(tab: BrowserTab) -> (Text, Text) {
-  (tab.value("First spelling"), tab.value("Second spelling"))
-}
-
 test "Back brings back the spellings that a pair replaced" {
   tab = open_tab("/")
   tab.type("First spelling", "Kowalski")
   tab.type("Second spelling", "Covalsky")
   tab.click("Schmidt & Smith")
-  expect spellings(tab) == ("Schmidt", "Smith")
+  expect spellings(tab) == ("Schmidt", "Smith", "")
   tab.back()
-  expect spellings(tab) == ("Kowalski", "Covalsky")
+  expect spellings(tab) == ("Kowalski", "Covalsky", "")
 }
 
 test "whichever control replaces the spellings, one Back restores them, and the method" {
@@ -94,7 +91,7 @@ test "whichever control replaces the spellings, one Back restores them, and the 
   tab = open_tab("/")
   tab.click(css(".verdict-sound_rules"))
   for control in tab.texts(css(".examples button")) + [Text("Step through Lofton, line 23")] {
-    typed = (Text("Leigh&ton #+"), "{control.size}")
+    typed = (Text("Leigh&ton #+"), "{control.size}", Text(""))
     tab.type("First spelling", typed.0)
     tab.type("Second spelling", typed.1)
     wait(pause)
@@ -119,10 +116,10 @@ test "by the keys too, Back restores what was typed over a pair, however quickly
   tab.press_in("Schmidt & Smith", "enter")
   for typed in 0..30 { tab.type("First spelling", "Smit{typed}") }
   tab.press_in("Schmidt & Smith", "enter")
-  expect spellings(tab) == ("Schmidt", "Smith") and tab.is_focused("Schmidt & Smith")
+  expect spellings(tab) == ("Schmidt", "Smith", "") and tab.is_focused("Schmidt & Smith")
   wait(1s)
   tab.back()
-  expect spellings(tab) == ("Smit29", "Smith")
+  expect spellings(tab) == ("Smit29", "Smith", "")
   tab.back()
-  expect spellings(tab) == ("Leighton", "Layton")
+  expect spellings(tab) == ("Leighton", "Layton", "")
 }

@@ -1,4 +1,14 @@
+// What the page tests share: ways to set a search up, and to read back what the page shows.
 import test_tabs { BrowserTab, css, open_tab }
+import ../coding/index { Layout }
+
+pub fn searched_for(spelling: Str, layout: Layout, index: [Text]) -> BrowserTab {
+  tab = open_tab("/?first={spelling}&second=")
+  tab.type("The index", "")
+  tab.type("Where the surname is", layout.name)
+  tab.paste("The index", index.join("\n"))
+  tab
+}
 
 pub const family = """
   Brown, Samuel
@@ -15,10 +25,7 @@ pub const family = """
   """
 
 pub fn searched_for_byrne(index: Str = family) -> BrowserTab {
-  tab = open_tab("/?first=Byrne&second=")
-  tab.type("The index", "")
-  tab.paste("The index", index)
-  tab
+  searched_for("Byrne", :surname_first, [Text(index)])
 }
 
 const prefixed = """

@@ -1,4 +1,5 @@
 import test_tabs { BrowserTab, css, open_tab, wait }
+import ./helpers { spellings }
 
 with test_tabs
 
@@ -6,10 +7,6 @@ fn searched(query: Str = "") -> BrowserTab {
   tab = open_tab("/{query}")
   tab.type("The index", "Lofton, Isaac, 1850\nBaker, Tom\nLadham, Ed\n\nLighton, Abigail, 1850")
   tab
-}
-
-fn spellings(tab: BrowserTab) -> (Text, Text) {
-  (tab.value("First spelling"), tab.value("Second spelling"))
 }
 
 test "each entry shows the codes that it shares, and those that both methods find come first" {
@@ -71,16 +68,16 @@ test "an entry with a maiden name and a note is shown and downloaded whole" {
 test "an entry can be stepped through beside the spelling that it matches, and Back returns" {
   tab = searched()
   tab.click("Step through Lofton, line 1")
-  expect spellings(tab) == ("Leighton", "Lofton")
+  expect spellings(tab) == ("Leighton", "Lofton", "")
   expect tab.texts(css("[aria-selected=true] .verdict")) == ["Match: both give LFTN"]
   tab.back()
-  expect spellings(tab) == ("Leighton", "Layton")
+  expect spellings(tab) == ("Leighton", "Layton", "")
   tab.click("Step through Ladham, line 3")
-  expect spellings(tab) == ("Ladham", "Layton")
+  expect spellings(tab) == ("Ladham", "Layton", "")
   expect tab.texts(css("[aria-selected=true] .verdict")) == ["Match: both give L350"]
   tab.back()
   tab.click("Step through Lighton, line 5")
-  expect spellings(tab) == ("Leighton", "Lighton")
+  expect spellings(tab) == ("Leighton", "Lighton", "")
   expect tab.texts(css("[aria-selected=true] .title")) == ["Sound rules"]
 }
 
@@ -102,7 +99,7 @@ test "a code that both methods spell alike is shown" {
 test "a spelling with marks in it survives the link" {
   tab = searched(query: "?first=Leigh%26ton%20%23%2B")
   tab.click("Step through Lofton, line 1")
-  expect spellings(tab) == ("Leigh&ton #+", "Lofton")
+  expect spellings(tab) == ("Leigh&ton #+", "Lofton", "")
 }
 
 test "an index with nothing under these codes says so" {
@@ -169,7 +166,7 @@ test "a dittoed entry is downloaded as it's written, and is narrowed to by the s
     `"6",""" Eliza","S530 SMT","","Both methods","Smith"`,
   ]
   tab.click("Step through Smith, line 3")
-  expect spellings(tab) == ("Smyth", "Smith")
+  expect spellings(tab) == ("Smyth", "Smith", "")
 }
 
 test "the column that shows a ditto's surname is headed Surname" {

@@ -34,7 +34,7 @@ pub view IndexSearch(
     <header>
       <h2 id="search-title">"Entries to search"</h2>
       <span class="found muted" role="status">
-        {summary(@kept.size, @hits.size - @kept.size, pasted_index.coded.size)}
+        {summary_of(@kept.size, @hits.size - @kept.size, pasted_index.coded.size)}
       </span>
     </header>
     <AlsoSearch typed={edit @also} added={@added} targets={@targets}/>
@@ -70,7 +70,7 @@ pub view IndexSearch(
   </section>
 }
 
-fn summary(kept: Int, ruled_out: Int, entries: Int) -> Text {
+fn summary_of(kept: Int, ruled_out: Int, entries: Int) -> Text {
   if entries == 0 { return "Paste an index, and it's searched for every code." }
   found = "{kept.with_commas()} of {entries.with_noun("entry", "entries")} found"
   if ruled_out == 0 { found } else { "{found}, and {ruled_out.with_commas()} more ruled out" }

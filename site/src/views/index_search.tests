@@ -1,14 +1,11 @@
 import test_tabs { BrowserTab, css, open_tab, wait }
-import ../coding/index { Layout }
-import ./helpers { downloaded }
+import ./helpers { downloaded, netted, searched_for, summary }
 
 with test_tabs
 
-fn found(tab: BrowserTab) -> Text { tab.texts(css(".found")).join("") }
-
 test "each code says how many of the sample's entries are under it" {
   tab = open_tab("/")
-  expect found(tab) == "8 of 50 entries found"
+  expect summary(tab) == "8 of 50 entries found"
   expect tab.texts(css(".by-soundex li")) == ["L235 3 entries", "L350 4 entries"]
   expect tab.texts(css(".by-sound_rules li"))
     == ["LTN 5 entries", "LGTN 2 entries", "LFTN 3 entries"]
@@ -20,10 +17,10 @@ test "each code says how many of the sample's entries are under it" {
 test "a pasted index is searched in the layout that's chosen, and both are kept" {
   tab = open_tab("/")
   tab.type("The index", "Ann Lawton\n\nLayton Baker\nJo Lofton")
-  expect found(tab) == "0 of 3 entries found"
+  expect summary(tab) == "0 of 3 entries found"
   tab.type("Where the surname is", "last_word")
   tab.reload()
-  expect found(tab) == "2 of 3 entries found"
+  expect summary(tab) == "2 of 3 entries found"
   expect tab.texts(css(".preview")) == ["The first surname is read as “Lawton”."]
 }
 
@@ -35,7 +32,7 @@ test "entries with a suffix or a square bracket are found by the surname, and sh
   tab = open_tab("/?first=Smith&second=")
   tab.click("Clear the index")
   tab.paste("The index", lines.join("\n"))
-  expect found(tab) == "6 of 6 entries found"
+  expect summary(tab) == "6 of 6 entries found"
   expect tab.texts(css(".preview")) == ["The first surname is read as “Smith”."]
   expect tab.texts(css("tbody .entry")) == lines.map(line => Text(line))
   expect tab.texts(css("tbody .shares.side-first")) == lines.map(_ => Text("S530 SMT"))
@@ -45,16 +42,16 @@ test "entries with a suffix or a square bracket are found by the surname, and sh
 test "the search follows the rules as they're edited" {
   tab = open_tab("/?first=Bach&second=&method=sound_rules")
   tab.type("The index", "Pach")
-  expect found(tab) == "0 of 1 entry found"
+  expect summary(tab) == "0 of 1 entry found"
   tab.type("Rule book", "P = B")
-  expect found(tab) == "1 of 1 entry found"
+  expect summary(tab) == "1 of 1 entry found"
 }
 
 test "entries that couldn't be searched are listed, and not just dropped" {
   tab = open_tab("/")
   expect tab.count(css(".unsearchable")) == 0
   tab.type("The index", "Layton\n-----, Mary\n\n{"Cha".repeat(9)}\nИванов")
-  expect found(tab) == "1 of 4 entries found"
+  expect summary(tab) == "1 of 4 entries found"
   tab.click("Check 3 entries by eye, which couldn't be fully searched")
   expect tab.texts(css(".unsearchable li")) == [
     "Line 2: -----, Mary (no surname in the letters A to Z)",
@@ -93,12 +90,12 @@ test "clearing the index can be undone, and the sample can be had again" {
   tab = open_tab("/")
   tab.type("The index", "Lawton")
   tab.click("Clear the index")
-  expect found(tab) == "Paste an index, and it's searched for every code."
+  expect summary(tab) == "Paste an index, and it's searched for every code."
   tab.click("Undo")
-  expect found(tab) == "1 of 1 entry found"
+  expect summary(tab) == "1 of 1 entry found"
   tab.click("Clear the index")
   tab.click("Use the sample")
-  expect found(tab) == "8 of 50 entries found"
+  expect summary(tab) == "8 of 50 entries found"
 }
 
 test "an index can be opened from a file, and is searched though it can't be saved" {
@@ -107,7 +104,7 @@ test "an index can be opened from a file, and is searched though it can't be sav
   tab.add_file("deeds.csv", "text/csv", "Lawton,Ann\rBaker,Bo".bytes)
   tab.type(css(".pasted input[type=file]"), "deeds.csv")
   wait(1s)
-  expect found(tab) == "1 of 2 entries found"
+  expect summary(tab) == "1 of 2 entries found"
 }
 
 test "clearing the index or opening another keeps the layout" {
@@ -123,7 +120,7 @@ test "clearing the index or opening another keeps the layout" {
 test "an index that's pasted under the sample is still said to have made-up entries" {
   tab = open_tab("/")
   tab.paste("The index", "Layton, Ruth")
-  expect found(tab) == "9 of 51 entries found"
+  expect summary(tab) == "9 of 51 entries found"
   expect tab.has_text(css(".pasted"), "50 made-up entries")
 }
 
@@ -161,22 +158,8 @@ test "each entry to check by eye can be listed, however many there are" {
     == List.filled_by(count, i => "Line {2 * i + 1}: ? (no surname in the letters A to Z)")
 }
 
-fn searched(spelling: Str, layout: Layout, lines: [Text]) -> BrowserTab {
-  tab = open_tab("/?first={spelling}&second=")
-  tab.type("The index", "")
-  tab.type("Where the surname is", layout.name)
-  tab.paste("The index", lines.join("\n"))
-  tab
-}
-
-// Opens each group of the net, and gives its heading and then its entries.
-fn groups(tab: BrowserTab) -> List<Text> {
-  for heading in tab.texts(css(".net summary")) { tab.click(heading) }
-  tab.texts(css(".net summary, .net li"))
-}
-
 test "an entry whose surname is misread is listed to check by eye, but isn't counted as found" {
-  tab = searched("Smyth", :last_word, [
+  tab = searched_for("Smyth", :last_word, [
     "John Smith of Boston",
     "Mary Della Smith",
     "JOHN SMITH M. 1850",
@@ -184,10 +167,10 @@ test "an entry whose surname is misread is listed to check by eye, but isn't cou
     "Ann Smith",
     "Tom Jones, witness Smith",
   ])
-  expect found(tab) == "1 of 6 entries found"
+  expect summary(tab) == "1 of 6 entries found"
   expect tab.texts(css("tbody .line")) == ["5"]
   expect tab.texts(css(".look-under li")) == ["S530 1 entry", "SMT 1 entry"]
-  expect groups(tab) == [
+  expect netted(tab) == [
     "Smith 4 entries S530 SMT",
     "Line 1: John Smith of Boston",
     "Line 2: Mary Della Smith",
@@ -199,14 +182,14 @@ test "an entry whose surname is misread is listed to check by eye, but isn't cou
 }
 
 test "an entry is listed under each word that shares a code, apart from Jr and initials" {
-  tab = searched("Moore", :last_word, [
+  tab = searched_for("Moore", :last_word, [
     "Mary Baker",
     "Mary Moore of Boston",
     "Mary Moore",
     "John M. Smith Jr.",
   ])
   expect tab.texts(css("tbody .line")) == ["3"]
-  expect groups(tab) == [
+  expect netted(tab) == [
     "Mary 2 entries M600 MR",
     "Line 1: Mary Baker",
     "Line 2: Mary Moore of Boston",
@@ -215,20 +198,20 @@ test "an entry is listed under each word that shares a code, apart from Jr and i
   ]
   for spelling in ["Jury", "May"] {
     tab.type("First spelling", spelling)
-    expect found(tab) == "0 of 4 entries found" and tab.count(css(".net")) == 0
+    expect summary(tab) == "0 of 4 entries found" and tab.count(css(".net")) == 0
     expect tab.has_text(css(".no-hits"), "No entry shares a code")
   }
 }
 
 test "while entries are listed to check by eye, the page doesn't say that none shares a code" {
-  tab = searched("Smyth", :surname_first, [
+  tab = searched_for("Smyth", :surname_first, [
     "(Jones) Smith, Mary",
     "Smith or Smyth, John",
     "Baker, Smith",
   ])
-  expect found(tab) == "0 of 3 entries found"
+  expect summary(tab) == "0 of 3 entries found"
   expect not tab.screen().contains("No entry shares a code")
-  expect groups(tab) == [
+  expect netted(tab) == [
     "Smith 2 entries S530 SMT",
     "Line 1: (Jones) Smith, Mary",
     "Line 2: Smith or Smyth, John",
@@ -238,7 +221,7 @@ test "while entries are listed to check by eye, the page doesn't say that none s
 }
 
 test "groups start closed, and open and close one by one, by the mouse or the keys" {
-  tab = searched("Moore", :last_word, ["Mary Baker", "Tom Moore of Boston"])
+  tab = searched_for("Moore", :last_word, ["Mary Baker", "Tom Moore of Boston"])
   expect tab.count(css(".net li")) == 0 and tab.count(css(".net details[open]")) == 0
   tab.click("Moore 1 entry M600 MR")
   expect tab.texts(css(".net li")) == ["Line 2: Tom Moore of Boston"]
@@ -248,19 +231,19 @@ test "groups start closed, and open and close one by one, by the mouse or the ke
 }
 
 test "the groups follow the second spelling and the rules too" {
-  tab = searched("", :last_word, ["Ann Pach of Bath"])
+  tab = searched_for("", :last_word, ["Ann Pach of Bath"])
   tab.type("Second spelling", "Bach")
-  expect groups(tab) == []
+  expect netted(tab) == []
   tab.click(css(".verdict-sound_rules"))
   tab.type("Rule book", "P = B")
-  expect groups(tab) == ["Pach 1 entry BACH", "Line 1: Ann Pach of Bath"]
+  expect netted(tab) == ["Pach 1 entry BACH", "Line 1: Ann Pach of Bath"]
 }
 
 test "each entry in a group can be listed whole, however many there are" {
   set_time_limit(120s)
   count = each(100, 101, 401)
   entry = "Mary Baker, {"a long note ".repeat(20)}ends here"
-  tab = searched("Moore", :last_word, List.filled(count, entry))
+  tab = searched_for("Moore", :last_word, List.filled(count, entry))
   tab.click("Mary {count} entries M600 MR")
   while tab.is_visible("Show more") { tab.click("Show more") }
   expect tab.texts(css(".net li")) == List.filled_by(count, i => "Line {i + 1}: {entry}")
@@ -268,7 +251,7 @@ test "each entry in a group can be listed whole, however many there are" {
 
 test "each group can be listed, however many there are" {
   words = List.filled_by(each(100, 101, 201), i => "M{"a".repeat(i % 20)}r{"e".repeat(i / 20 + 1)}")
-  tab = searched("Moore", :last_word, words.map(word => "{word} Baker"))
+  tab = searched_for("Moore", :last_word, words.map(word => "{word} Baker"))
   while tab.is_visible("Show more words") { tab.click("Show more words") }
   expect tab.texts(css(".net summary")) == words.map(word => "{word} 1 entry M600 MR")
 }
@@ -276,7 +259,7 @@ test "each group can be listed, however many there are" {
 test "in 20,000 lines, the Marys don't bury a Moore, and aren't drawn at each keystroke" {
   set_time_limit(120s)
   lines = List.filled(19_999, Text("Mary Baker")) + [Text("Tom Moore of Boston")]
-  tab = searched("", :last_word, lines)
+  tab = searched_for("", :last_word, lines)
   for typed in ["M", "Mo", "Moo", "Moor", "Moore"] { tab.type("First spelling", typed) }
   expect tab.count(css(".net li")) == 0
   tab.click("Moore 1 entry M600 MR")
@@ -286,9 +269,9 @@ test "in 20,000 lines, the Marys don't bury a Moore, and aren't drawn at each ke
 
 test "on a phone, a group fits though its word and its codes are long" {
   long = "Cha".repeat(4) + "a".repeat(60)
-  tab = searched("Cha".repeat(4), :last_word, ["{long} Baker"])
+  tab = searched_for("Cha".repeat(4), :last_word, ["{long} Baker"])
   tab.resize(360, 740)
-  expect groups(tab).size == 2
+  expect netted(tab).size == 2
   expect not tab.overflows_horizontally(css("html"))
   expect tab.bounding_boxes(css(".net .code")).all(box => box.height < 30.0)
 }
@@ -300,7 +283,7 @@ fn set_aside(tab: BrowserTab) -> List<Text> {
 }
 
 test "a family that's written with dittos is found under the surname above it" {
-  tab = searched("Smyth", :surname_first, [
+  tab = searched_for("Smyth", :surname_first, [
     `", Tom`,
     "Smith, John",
     `", Mary`,
@@ -310,17 +293,17 @@ test "a family that's written with dittos is found under the surname above it" {
     "Do, Minh",
     "Ditto, Lan",
   ])
-  expect found(tab) == "4 of 7 entries found"
+  expect summary(tab) == "4 of 7 entries found"
   expect tab.texts(css("tbody .line")) == ["2", "3", "5", "6"]
   expect tab.texts(css("tbody .entry")) == ["Smith, John", `", Mary`, "do., Ann", `" Eliza`]
   expect set_aside(tab) == ["Line 1"]
   tab.type("First spelling", "Doe")
   expect tab.texts(css("tbody .line")) == ["7", "8"]
-  expect groups(tab) == []
+  expect netted(tab) == []
 }
 
 test "a dash or an empty quoted cell isn't a ditto, and a ditto under one is set aside" {
-  tab = searched("Smyth", :surname_first, [
+  tab = searched_for("Smyth", :surname_first, [
     "Smith, John",
     `"",Sam`,
     "Smith, Ann",
@@ -332,21 +315,21 @@ test "a dash or an empty quoted cell isn't a ditto, and a ditto under one is set
 }
 
 test "a ditto after given names is found, and a nickname's quotes aren't dittos" {
-  tab = searched("Smyth", :last_word, [
+  tab = searched_for("Smyth", :last_word, [
     "John Smith",
     "Mary ”",
     "John do. Jr.",
     `Robert "Bob" Jones`,
   ])
   expect tab.texts(css("tbody .line")) == ["1", "2", "3"]
-  expect groups(tab) == [] and set_aside(tab) == []
+  expect netted(tab) == [] and set_aside(tab) == []
 }
 
 // Work that grew with the square of the words would run far past a test's time limit.
 test "an index that has lost its line ends doesn't freeze the page" {
   syllables: List<Text> = ["ba", "ke", "li", "no", "pu", "ra", "te", "vi", "fo", "du"]
   words = List.filled_by(30_000, i => "{i}".bytes.map(digit => syllables[digit - '0']).join(""))
-  tab = searched("Smyth", :last_word, ["Smith {words.join(" ")}"])
+  tab = searched_for("Smyth", :last_word, ["Smith {words.join(" ")}"])
   expect tab.texts(css(".net summary")) == ["Smith 1 entry S530 SMT"]
 }
 
@@ -354,9 +337,9 @@ test "an entry with letters in brackets is listed for the name with them, and wi
   index: List<Text> = [
     "Johns(t)on, Al", "Johns[t]on, Bo", "Thom(p)son, Cy", "M(a)cDonald, Di", "Smith[sic], Ed",
   ]
-  tab = searched("Johnson", :surname_first, index)
-  expect found(tab) == "0 of 5 entries found" and tab.count(css(".no-hits")) == 0
-  expect groups(tab)
+  tab = searched_for("Johnson", :surname_first, index)
+  expect summary(tab) == "0 of 5 entries found" and tab.count(css(".no-hits")) == 0
+  expect netted(tab)
     == ["Johnson 2 entries J525 JNSN YNSN", "Line 1: Johns(t)on, Al", "Line 2: Johns[t]on, Bo"]
 
   for (spelling, in_table, words, line) in [
@@ -368,7 +351,7 @@ test "an entry with letters in brackets is listed for the name with them, and wi
     tab.type("First spelling", spelling)
     expect tab.texts(css("tbody .line")).join(" ") == in_table
     expect tab.texts(css(".net summary strong")).join(" ") == words
-    expect groups(tab).filter(text => text.starts_with("Line"))
+    expect netted(tab).filter(text => text.starts_with("Line"))
       == words.words().list().map(_ => "Line {line}: {index[line - 1]}")
   }
 }
@@ -376,13 +359,13 @@ test "an entry with letters in brackets is listed for the name with them, and wi
 const bracketed: List<Text> = ["Al Johns(t)on", "Mary(Jones)Smith", "Ann [Smith]", "Bo Smit[h]"]
 
 test "letters in brackets are tried after given names too" {
-  tab = searched("Johnston", :last_word, bracketed)
-  expect found(tab) == "0 of 4 entries found"
-  expect groups(tab)[1..] == ["Line 1: Al Johns(t)on"]
+  tab = searched_for("Johnston", :last_word, bracketed)
+  expect summary(tab) == "0 of 4 entries found"
+  expect netted(tab)[1..] == ["Line 1: Al Johns(t)on"]
 }
 
 test "a surname is shown and downloaded with both of its brackets, or with neither" {
-  tab = searched("Smith", :last_word, bracketed)
+  tab = searched_for("Smith", :last_word, bracketed)
   expect tab.texts(css("tbody .line")) == ["2", "3", "4"]
   expect tab.texts(css("tbody a")) == ["Smith", "Smith", "Smit[h]"]
   expect downloaded(tab)[1..].map(row => Text(row.cut_last(',').1 else ""))
@@ -390,7 +373,7 @@ test "a surname is shown and downloaded with both of its brackets, or with neith
 }
 
 test "a ditto mark beside other text doesn't shift the columns after it" {
-  tab = searched("Smith", :second_column, [
+  tab = searched_for("Smith", :second_column, [
     "May 3, Jones, Al, farmer, Boston",
     `" 14, Smith, Bo, ", Salem`,
     `" 15, Smith, Cy, miller, Salem`,
@@ -400,16 +383,16 @@ test "a ditto mark beside other text doesn't shift the columns after it" {
   ])
   expect tab.texts(css("tbody .line")) == ["2", "3", "4", "5", "6"] and set_aside(tab) == []
   tab.type("First spelling", "Salem")
-  expect found(tab) == "0 of 6 entries found"
+  expect summary(tab) == "0 of 6 entries found"
 }
 
 test "a ditto mark beside a given name doesn't shift the third column" {
-  tab = searched("Smith", :third_column, [`2, " Jane, Smith, ", Salem`])
-  expect found(tab) == "1 of 1 entry found"
+  tab = searched_for("Smith", :third_column, [`2, " Jane, Smith, ", Salem`])
+  expect summary(tab) == "1 of 1 entry found"
 }
 
 test "ditto marks in two cells aren't taken for quotes round both" {
-  tab = searched("Smith", :surname_first, [
+  tab = searched_for("Smith", :surname_first, [
     "Smith, Al, 3 May 1850",
     `" Mary, 14 May "`,
     `" Tom, 2 June 1851`,
@@ -417,9 +400,9 @@ test "ditto marks in two cells aren't taken for quotes round both" {
     `" Smith, Cy ",1853`,
   ])
   expect tab.texts(css("tbody .line")) == ["1", "2", "3"]
-  expect groups(tab) == ["Smith 1 entry S530 SMT", `Line 5: " Smith, Cy ",1853`]
+  expect netted(tab) == ["Smith 1 entry S530 SMT", `Line 5: " Smith, Cy ",1853`]
   tab.type("First spelling", "Mary")
-  expect found(tab) == "0 of 5 entries found"
+  expect summary(tab) == "0 of 5 entries found"
   tab.type("First spelling", "Jones")
   expect tab.texts(css("tbody .line")) == ["4", "5"]
 }
