@@ -241,3 +241,12 @@ test "a tenth spelling doesn't push out a short form, even one that's typed elev
   tab.click("Rule out Brien")
   expect lines(tab) == [1, 3]
 }
+
+test "the page says how it read what's in the field, and not how it read a short form" {
+  tab = searched_for_byrne(index: "Muller, Al\nLange, Bo")
+  tab.type("First spelling", "O'Müller")
+  tab.type("Also search for", "De Länge")
+  expect lines(tab) == [1, 2]
+  expect tab.texts(css(".also p"))
+    == ["De Länge is read as DELANGE.", "Also searched without a prefix: Müller, Länge."]
+}

@@ -1,5 +1,5 @@
 import test_tabs { BrowserTab, css, open_tab, wait }
-import ./helpers { spellings }
+import ./helpers { downloaded, lines, searched_for, spellings, summary }
 
 with test_tabs
 
@@ -174,4 +174,21 @@ test "the column that shows a ditto's surname is headed Surname" {
   tab.type("The index", "Smith, John\n\", Mary")
   expect tab.texts(css("thead th")).last() == "Surname"
   expect tab.texts(css("tbody td:last-child")) == ["Smith", "Smith"]
+}
+
+test "an entry that a spreadsheet would take for a formula is marked as text in the download" {
+  entry = "{each("-", "=", "+", "@")} Smith, Bo"
+  tab = searched_for("Smith", :surname_first, [entry])
+  expect tab.texts(css("tbody .entry")) == [entry]
+  expect downloaded(tab)[1..] == ["\"1\",\"'{entry}\",\"S530 SMT\",\"\",\"Both methods\",\"Smith\""]
+}
+
+test "narrowing outlasts a pair" {
+  tab = open_tab("/")
+  tab.type("Narrow by name, year or code", "Samuel")
+  wait(1s)
+  expect lines(tab) == [20, 21]
+  tab.click("Schmidt & Smith")
+  expect summary(tab) == "5 of 50 entries found" and lines(tab) == []
+  expect tab.value("Narrow by name, year or code") == "Samuel"
 }

@@ -1,5 +1,5 @@
 import test_tabs { BrowserTab, css, open_tab, wait }
-import ./helpers { downloaded, netted, searched_for, summary }
+import ./helpers { downloaded, lines, netted, searched_for, summary }
 
 with test_tabs
 
@@ -25,18 +25,18 @@ test "a pasted index is searched in the layout that's chosen, and both are kept"
 }
 
 test "entries with a suffix or a square bracket are found by the surname, and shown whole" {
-  lines = [
+  index = [
     "Smith Jr., John; deed 1851", "SMITH SR, JOHN", "Smith IV, John", "Smith [sic], Jo",
     "Sm[i]th, Ann", "[Smith], Mary",
   ]
   tab = open_tab("/?first=Smith&second=")
   tab.click("Clear the index")
-  tab.paste("The index", lines.join("\n"))
+  tab.paste("The index", index.join("\n"))
   expect summary(tab) == "6 of 6 entries found"
   expect tab.texts(css(".preview")) == ["The first surname is read as “Smith”."]
-  expect tab.texts(css("tbody .entry")) == lines.map(line => Text(line))
-  expect tab.texts(css("tbody .shares.side-first")) == lines.map(_ => Text("S530 SMT"))
-  expect tab.texts(css("tbody .found-by")) == lines.map(_ => Text("Both methods"))
+  expect tab.texts(css("tbody .entry")) == index.map(line => Text(line))
+  expect tab.texts(css("tbody .shares.side-first")) == index.map(_ => Text("S530 SMT"))
+  expect tab.texts(css("tbody .found-by")) == index.map(_ => Text("Both methods"))
 }
 
 test "the search follows the rules as they're edited" {
@@ -252,14 +252,20 @@ test "each entry in a group can be listed whole, however many there are" {
 test "each group can be listed, however many there are" {
   words = List.filled_by(each(100, 101, 201), i => "M{"a".repeat(i % 20)}r{"e".repeat(i / 20 + 1)}")
   tab = searched_for("Moore", :last_word, words.map(word => "{word} Baker"))
+  expect tab.texts(css(".net > p"))[1..].join("") == match words.size {
+    100 => ""
+    101 => "And 1 more word. Show more words"
+    else => "And 101 more words. Show more words"
+  }
+
   while tab.is_visible("Show more words") { tab.click("Show more words") }
   expect tab.texts(css(".net summary")) == words.map(word => "{word} 1 entry M600 MR")
 }
 
 test "in 20,000 lines, the Marys don't bury a Moore, and aren't drawn at each keystroke" {
   set_time_limit(120s)
-  lines = List.filled(19_999, Text("Mary Baker")) + [Text("Tom Moore of Boston")]
-  tab = searched_for("", :last_word, lines)
+  index = List.filled(19_999, Text("Mary Baker")) + [Text("Tom Moore of Boston")]
+  tab = searched_for("", :last_word, index)
   for typed in ["M", "Mo", "Moo", "Moor", "Moore"] { tab.type("First spelling", typed) }
   expect tab.count(css(".net li")) == 0
   tab.click("Moore 1 entry M600 MR")
@@ -405,4 +411,38 @@ test "ditto marks in two cells aren't taken for quotes round both" {
   expect summary(tab) == "0 of 5 entries found"
   tab.type("First spelling", "Jones")
   expect tab.texts(css("tbody .line")) == ["4", "5"]
+}
+
+test "a comma in round brackets shifts the second column, but not the third or the net's cell" {
+  tab = searched_for("Smith", :second_column, ["12 (p. 3, col. 2), Smith, Al", "13, Smith, Bo"])
+  expect lines(tab) == [2]
+  expect netted(tab) == ["Smith 1 entry S530 SMT", "Line 1: 12 (p. 3, col. 2), Smith, Al"]
+  tab.type("Where the surname is", "third_column")
+  tab.type("The index", "12 (p. 3, col. 2), Al, Smith\n13, Bo, Smith")
+  expect lines(tab) == [1, 2] and netted(tab) == []
+}
+
+test "a ditto takes a surname with its brackets, but isn't in the net with the entry above" {
+  tab = searched_for("Smith", :surname_first, ["Smit[h], Al", `", Bo`, "Johns(t)on, Cy", "do., Di"])
+  expect lines(tab) == [1, 2] and tab.texts(css("tbody a")) == ["Smit[h]", "Smit[h]"]
+  tab.type("First spelling", "Johns")
+  expect lines(tab) == [3, 4]
+  tab.type("First spelling", "Johnston")
+  expect lines(tab) == [] and netted(tab)[1..] == ["Line 3: Johns(t)on, Cy"]
+}
+
+test "a list of entries to check by eye doubles at each press, and counts the rest" {
+  set_time_limit(120s)
+  (line, list, counted) =
+    each(("?", ".unsearchable", "li:last-child"), ("Mary Baker", ".net details", "p"))
+  tab = searched_for("Moore", :last_word, List.filled(450, Text(line)))
+  tab.click(css("{list} summary"))
+  for rest in [350, 250, 50] {
+    expect tab.texts(css("{list} {counted}")).join("").starts_with("And {rest} more.")
+    tab.click("Show more")
+  }
+
+  expect tab.texts(css("{list} li")).map(item => Text(item.cut(':').0))
+    == List.filled_by(450, i => "Line {i + 1}")
+  expect not tab.is_visible("Show more")
 }

@@ -43,6 +43,27 @@ test "the society's rules can still be had back long after they were replaced" {
   expect tab.value("Rule book") == "B = P"
 }
 
+test "the index's Undo and Redo bring back its layout with its text" {
+  tab = open_tab("/")
+  tab.type("The index", "Ann Lawton")
+  tab.type("Where the surname is", "last_word")
+  tab.click("Clear the index")
+  tab.type("Where the surname is", "first_word")
+  tab.click("Undo")
+  expect (tab.value("The index"), tab.value("Where the surname is")) == ("Ann Lawton", "last_word")
+  tab.click("Redo")
+  expect (tab.value("The index"), tab.value("Where the surname is")) == ("", "first_word")
+}
+
+test "the index's Undo runs out" {
+  tab = open_tab("/")
+  tab.click("Clear the index")
+  wait(15s)
+  expect tab.is_visible("Undo")
+  wait(10s)
+  expect not tab.is_visible("Undo")
+}
+
 // An offer is the button on a notice, such as Undo.
 type Press = button | open_file | newest_offer | oldest_offer
 

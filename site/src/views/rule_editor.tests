@@ -128,3 +128,10 @@ test "a very long rule book is read and marked, whatever is wrong with its lines
   expect marks_for(read_rule_book(written).problems, written)
     == List.filled_by(100_000, i => Mark { line: i + 2, start: 0, end: line.size })
 }
+
+test "none is a reading like any other" {
+  tab = open_tab("/?first=Johnson&second=Jonson&method=sound_rules")
+  tab.type("Rule book", "H = none")
+  expect tab.count(css(".problems p")) == 0 and verdict(tab) == "No match: they share no code"
+  expect tab.texts(css(".by-sound_rules .code")) == ["JONONENSON", "JONSON"]
+}

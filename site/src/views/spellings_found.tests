@@ -187,6 +187,7 @@ test "20,000 lines are searched for twelve spellings, and only the top of each l
 
 test "the list is short again for a new visitor" {
   tab = searched_for_byrne(index: many_surnames(30).join("\n"))
+  expect tab.texts(css(".surnames p")) == ["And 6 more spellings. Show more spellings"]
   tab.click("Show more spellings")
   tab.click("New visitor")
   tab.type("First spelling", "Byrne")
