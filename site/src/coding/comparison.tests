@@ -1,9 +1,8 @@
-import ./rule_book { read_rule_book, starter_text }
-
-const rules = read_rule_book(starter_text).rules
+import ./helpers { starter_rules }
+import ./rule_book { read_rule_book }
 
 fn compared(first: Text, second: Text, method: Method) -> Comparison {
-  compare(Both { first, second }, method, rules)
+  compare(Both { first, second }, method, starter_rules)
 }
 
 test "each side has the codes of its own spelling" {

@@ -222,7 +222,7 @@ table GivenNames | text: Str {
   like_particle  | "Della"
 }
 
-// These are copied from the ticket, and not from the code's list.
+// These are copied from README.md, and not from the code's list.
 type SuffixWord = jr | sr | jun | junr | sen | senr | esq | ii | iii | iv
 type Casing = lower | title | upper
 data Suffix { word: SuffixWord, casing: Casing, has_stop: Bool }

@@ -1,6 +1,5 @@
-import ./helpers { Piece, name_from, trail }
+import ./helpers { Piece, name_from, starter_rules, trail }
 import ./letters { text_of }
-import ./rule_book { read_rule_book, starter_text }
 
 fn shared(first: Str, second: Str, method: Method) -> List<Text> {
   match_between(trail(first, method), trail(second, method))?.codes else []
@@ -42,11 +41,10 @@ test "by the starter rules, AULT may be sounded or silent" {
 
 // Only the rules' own groups can be silent, so these are the names that could lose every letter.
 test "by the starter rules, every name matches itself" {
-  rules = read_rule_book(starter_text).rules
-  groups = rules.map(rule => rule.group)
+  groups = starter_rules.map(rule => rule.group)
   names = groups + groups.flat_map(first => groups.map(second => first + second))
   unmatched = names.filter(name => {
-    trail_of(name, :sound_rules, rules) is not some(it) or match_between(it, it) is none
+    trail_of(name, :sound_rules, starter_rules) is not some(it) or match_between(it, it) is none
   })
 
   expect unmatched.map(name => text_of(name)) == []

@@ -1,25 +1,17 @@
-import ./comparison { Both, compare }
-import ./helpers { Piece, name_from, trail }
-import ./index { Layout, entries_in }
-import ./rule_book { read_rule_book, starter_text }
-import ./search { code_entry, search, targets_in }
-
-const rules = read_rule_book(starter_text).rules
+import ./helpers { Piece, name_from, search_for, trail }
+import ./index { Layout }
 
 // The lines that are found, and each group as its word, its codes and its lines.
 data Shown { found: List<Size>, groups: List<Text> }
 
 fn shown(index: Str, first: Str, second: Str = "", layout: Layout = :last_word) -> Shown {
-  names = Both { first: Text(first), second: Text(second) }
-  targets = targets_in(Method.all.map(method => compare(names, method, rules)))
-  entries = entries_in(index, layout)
-  hits = search(entries.map(entry => code_entry(entry, rules)), targets)
-  groups = cast_net(code_words(entries, rules), targets, hits, Rulings([], [])).map(group => {
+  outcome = search_for(first, index, layout, second: second)
+  groups = outcome.groups.map(group => {
     lines = group.entries.map(entry => "{entry.line}")
     "{group.word} {group.codes.join("+")}: {lines.join(" ")}"
   })
 
-  Shown { found: hits.map(hit => hit.entry.line), groups }
+  Shown { found: outcome.hits.map(hit => hit.entry.line), groups }
 }
 
 test "a word is caught by either spelling and either method, with just the codes that it shares" {

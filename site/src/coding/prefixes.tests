@@ -44,7 +44,7 @@ test "these have no short form" {
   expect short_form(name) is none
 }
 
-// These are written again from the ticket, so that a slip in the code's list shows.
+// These are written again from README.md, so that a slip in the code's list shows.
 const listed = "Da De Del Della Den Der Di Du La Le Ten Ter Van Von"
 
 test "each word counts in any capitals before a space, but needs a small letter before a capital" {

@@ -1,15 +1,8 @@
-// Compares the whole search with a plain model, which is written from the ticket's words.
-import ./added { read_added }
-import ./comparison { Both, compare }
-import ./helpers { trail }
-import ./index { entries_in }
+// Compares the whole search with a plain model, which is written from the rules in README.md and
+// not from the code.
+import ./helpers { Outcome, search_for, trail }
 import ./matching { Method }
-import ./net { cast_net, code_words }
-import ./rule_book { read_rule_book, starter_text }
-import ./search { added_targets, code_entry, targets_in }
 import ./surnames { surnames_found }
-
-const rules = read_rule_book(starter_text).rules
 
 table Name | text: Str     | letters: Str {
   brown    | "Brown"       | "BROWN"
@@ -56,17 +49,17 @@ fn shown(visit: Visit) -> Shown {
     "{line.surname?.text else "do."}{aside}, Ann"
   })
 
-  entries = entries_in(index.join("\n"), :surname_first)
-  names = Both { first: Text(visit.first.text), second: Text("") }
   also = strangers[..visit.crowd] + visit.also.map(name => Text(name.text))
-  added = read_added(also.join(", "), names)
-  targets = targets_in(Method.all.map(it => compare(names, it, rules)))
-    + added_targets(added.searched, rules)
-  hits = search(entries.map(entry => code_entry(entry, rules)), targets)
-  rulings = Rulings(visit.ruled_out.map(name => Text(name.text)), added.typed(names))
-  groups = cast_net(code_words(entries, rules), targets, hits, rulings)
+  Outcome { hits, kept, groups } = search_for(
+    visit.first.text,
+    index.join("\n"),
+    :surname_first,
+    also: also.join(", "),
+    ruled_out: visit.ruled_out.map(name => Text(name.text)),
+  )
+
   Shown {
-    kept: rulings.kept(hits).map(hit => hit.entry.line),
+    kept: kept.map(hit => hit.entry.line),
     listed: surnames_found(hits)
       .map(it => "{it.written} {it.entries} {it.codes.sorted().join(" ")}"),
     netted: groups.flat_map(it => it.entries.map(entry => (read_as(it.word), entry.line))).sorted(),

@@ -1,16 +1,15 @@
 import ./comparison { compare }
+import ./helpers { search_for, starter_rules }
 import ./index { Layout, entries_in }
-import ./rule_book { read_rule_book, starter_text }
+import ./rule_book { read_rule_book }
 
-const rules = read_rule_book(starter_text).rules
-
-fn coded(index: Str, layout: Layout = :surname_first) -> List<CodedEntry> {
-  entries_in(index, layout).map(entry => code_entry(entry, rules))
+fn coded(index: Str) -> List<CodedEntry> {
+  entries_in(index, :surname_first).map(entry => code_entry(entry, starter_rules))
 }
 
 fn comparisons(first: Str, second: Str) -> List<Comparison> {
   Method.all.map(
-    method => compare(Both { first: Text(first), second: Text(second) }, method, rules)
+    method => compare(Both { first: Text(first), second: Text(second) }, method, starter_rules)
   )
 }
 
@@ -22,7 +21,7 @@ fn name_of(source: Source) -> Text {
 }
 
 fn found(index: Str, first: Str, second: Str, layout: Layout = :surname_first) -> List<Text> {
-  search(coded(index, layout: layout), targets_in(comparisons(first, second))).map(hit => {
+  search_for(first, index, layout, second: second).hits.map(hit => {
     evidence = hit.evidence.map(it => "{name_of(it.source)} {it.found.codes.join("+")}")
     "{hit.entry.surname}: {evidence.join(", ")}"
   })
@@ -69,7 +68,7 @@ test "a Soundex code isn't counted under a rule's code that's spelled the same" 
 }
 
 test "an added spelling's codes are counted after the pair's, and belong to neither of those" {
-  targets = targets_in(comparisons("Byrne", "")) + added_targets(["Burns", "Bruen"], rules)
+  targets = targets_in(comparisons("Byrne", "")) + added_targets(["Burns", "Bruen"], starter_rules)
   expect tallies(:soundex, targets, search(coded("Brown\nByrnes\nBurns\nLee"), targets)) == [
     Tally { code: "B650", belongs_to: Both { first: true, second: false }, entries: 1 },
     Tally { code: "B652", belongs_to: Both { first: false, second: false }, entries: 2 },
@@ -77,7 +76,7 @@ test "an added spelling's codes are counted after the pair's, and belong to neit
 }
 
 test "an entry is led by the earliest spelling that it matches, whichever method that's by" {
-  added = added_targets(["Washington", "Viggins", "Wiggins", "Lee", "Lofton"], rules)
+  added = added_targets(["Washington", "Viggins", "Wiggins", "Lee", "Lofton"], starter_rules)
   hits = search(coded("Wiggins\nLofton\nLea"), targets_in(comparisons("", "Leighton")) + added)
   expect hits.map(hit => hit.leading_evidence()).map(it => "{name_of(it.source)} {it.method.name}")
     == ["Washington soundex", "second sound_rules", "Lee sound_rules"]

@@ -1,9 +1,7 @@
-import ../coding/helpers { Piece, name_from, trails }
+import ../coding/helpers { Piece, name_from, starter_rules, trails }
 import ../coding/matching { Method }
-import ../coding/rule_book { read_rule_book, starter_text }
+import ../coding/rule_book { starter_text }
 import ../coding/walk { walk }
-
-const rules = read_rule_book(starter_text).rules
 
 fn story(first: Text, second: Text, book: Str = starter_text) -> List<Text> {
   walked = walk(trails(first, second, :sound_rules, rules: book))
@@ -28,7 +26,7 @@ test "every step is explained, though the name as typed is longer or shorter tha
 ) {
   name = "{each("", "O'", "ß", "É-")}{name_from(pieces)}"
   for step in trails(name, "", method).first.steps {
-    sentence = explain_step(step, name, rules)
+    sentence = explain_step(step, name, starter_rules)
     expect sentence.ends_with(".") and not sentence.contains("anywhere")
     expect sentence.contains("readings are followed") == (step.readings.size > 1)
   }
