@@ -1,3 +1,6 @@
+import ./drawn_entries {
+  Aside, Gap, GivenNames, MaidenPart, OtherCell, Suffix, Surname, line_in, under_a_jones, written,
+}
 import ./letters { letters_of, text_of }
 
 test "entries keep their line numbers, and blank lines are skipped" {
@@ -200,75 +203,6 @@ test "every line that isn't blank is an entry" (text: Text, layout: Layout) {
     == text.lines().count(line => not unicode.trim(line).is_empty())
 }
 
-// The tests below write entries from parts that they draw, so they know what each surname is.
-
-table Surname | text: Str {
-  plain       | "Smith"
-  capitals    | "SMITH"
-  particles   | "van der Berg"
-  apostrophe  | "d'Arcy"
-  accented    | "Émery"
-  barreled    | "Smith-Jones"
-  guessed     | "Sm[i]th"
-  like_suffix | "Sen"
-}
-
-table GivenNames | text: Str {
-  one            | "John"
-  two            | "Mary Ann"
-  short          | "Wm."
-  initial        | "John B."
-  initials       | "JR"
-  like_particle  | "Della"
-}
-
-// These are copied from README.md, and not from the code's list.
-type SuffixWord = jr | sr | jun | junr | sen | senr | esq | ii | iii | iv
-type Casing = lower | title | upper
-data Suffix { word: SuffixWord, casing: Casing, has_stop: Bool }
-
-fn written(suffixes: [Suffix]) -> Text {
-  suffixes
-    .map(suffix => {
-      lower = suffix.word.name
-      word = match suffix.casing {
-        :lower => Text(lower)
-        :title => lower.first_bytes(1).upper_ascii() + lower[1..]
-        :upper => lower.upper_ascii()
-      }
-
-      if suffix.has_stop { " {word}." } else { " {word}" }
-    })
-    .join("")
-}
-
-table Aside      | text: Str {
-  nothing        | ""
-  square         | " [sic]"
-  other_spelling | " [or Smyth] Snr"
-  no_break_space | "\u{a0}[?] deed"
-  round          | " (Jones) deed"
-  year           | " - 1850"
-}
-
-table Gap   | text: Str {
-  comma     | ", "
-  semicolon | ";"
-  tab       | "\t"
-}
-
-fn line_in(layout: Layout, given: Str, surname: Str, gap: Gap) -> Text {
-  cells: List<Text> = match layout {
-    :surname_first => [surname, given]
-    :first_word => ["{surname} {given}"]
-    :last_word => ["{given} {surname}"]
-    :second_column => ["12", surname, given]
-    :third_column => ["12", given, surname]
-  }
-
-  (cells + ["Book C (p. 4)"]).join(gap.text)
-}
-
 test "a surname that stands alone is found, whatever suffixes and asides follow it" (
   given: GivenNames,
   surname: Surname,
@@ -313,19 +247,6 @@ test "a surname after given names is found, whatever suffixes and note follow it
     name = "{surname.text}{written(suffixes)}{note_from(note)}{year}"
     expect surname_in(line_in(:last_word, given.text, name, gap), :last_word) == surname.text
   }
-}
-
-// Outside brackets, most of these would end a name or a cell.
-table MaidenPart | text: Str {
-  name           | "Jones"
-  born           | "née "
-  comma          | ", "
-  semicolon      | ";"
-  slash          | "/"
-  year           | " 1820"
-  nested         | " (Johns)"
-  square         | " [sic]"
-  quote          | `"`
 }
 
 test "a maiden name in round brackets never loses the surname after it" (
@@ -388,19 +309,6 @@ test "Jr. after the surname never changes which spellings find an entry" (
       }
     }
   }
-}
-
-// Each is one whole cell, as a clerk or a spreadsheet would write it.
-table OtherCell   | text: Str {
-  empty           | ""
-  word            | "Boston"
-  ditto           | `"`
-  two_dittos      | `" "`
-  three_dittos    | `" " "`
-  nickname        | `John "Jack"`
-  quoted          | `"Bath, Avon; England"`
-  quoted_blank    | `", Avon"`
-  quoted_nickname | `"""Jack"", or John"`
 }
 
 test "a surname is found in its column, whatever the other cells hold" (
@@ -615,10 +523,6 @@ test "each ditto has the surname of the entry above it, and every other entry ha
   }
 
   expect entries_in(lines.join("\n"), layout).map(entry => entry.surname) == surnames
-}
-
-fn under_a_jones(line: Str, layout: Layout) -> Text {
-  entries_in("{line_in(layout, "John", "Jones", :comma)}\n{line}", layout)[1].surname
 }
 
 test "a ditto counts as the first word of its cell, whatever is round it" {

@@ -1,3 +1,4 @@
+import ./drawn_entries { Gap, GivenNames, line_in }
 import ./helpers { Piece, name_from, search_for, trail }
 import ./index { Layout }
 
@@ -69,29 +70,16 @@ table Writing | text: Str {
 
 data Cell { before: List<Neighbor>, smith: Writing, after: List<Neighbor> }
 
-fn line_with(cell: Str, layout: Layout, has_tabs: Bool) -> Text {
-  var columns: List<Text> = ["12", "Ann", "1850"]
-  columns.insert(
-    match layout {
-      :second_column => 1
-      :third_column => 2
-      else => 0
-    },
-    cell,
-  )
-
-  columns.join(if has_tabs { "\t" } else { ", " })
-}
-
 fn text_of_all(neighbors: [Neighbor]) -> Text { neighbors.map(it => Text(it.text)).join("") }
 
 test "a Smith anywhere in the surname's cell is found, or listed with the codes" (
   cell: Cell,
   layout: Layout,
-  has_tabs: Bool,
+  given: GivenNames?,
+  gap: Gap,
 ) {
   written = text_of_all(cell.before) + cell.smith.text + text_of_all(cell.after)
-  result = shown(line_with(written, layout, has_tabs), "Smyth", layout: layout)
+  result = shown(line_in(layout, given?.text else "", written, gap), "Smyth", layout: layout)
 
   // Sm[i]th is listed as Smth too, and as Smith unless a (Jones) that touches it is put in as well.
   touches_jones = cell.before.last() == :round or cell.after.first() == :round
@@ -130,13 +118,15 @@ test "a name is found or listed, whether the letters in its brackets are put in 
   rest: List<Part>,
   after: List<Neighbor>,
   layout: Layout,
-  has_tabs: Bool,
+  given: GivenNames?,
+  gap: Gap,
 ) {
   parts = [first] + rest.first_items(3)
   name =
     name_with(parts, it => if it.is_square { "[{it.letters.text}]" } else { "({it.letters.text})" })
 
-  line = line_with("{text_of_all(before)} {name} {text_of_all(after)}", layout, has_tabs)
+  cell = "{text_of_all(before)} {name} {text_of_all(after)}"
+  line = line_in(layout, given?.text else "", cell, gap)
   for spelling in [name_with(parts, it => Text(it.letters.text)), name_with(parts, _ => "")] {
     if letters_of(spelling).size < 2 { continue }
     result = shown(line, spelling, layout: layout)
