@@ -1,8 +1,8 @@
 // Reads the spellings that are searched for as well as the two that are compared.
 import unicode
-import ./branches { distinct }
 import ./comparison { Both }
 import ./letters { read_as }
+import ./lists { distinct }
 import ./prefixes { short_form }
 
 pub const max_added = 10

@@ -1,4 +1,5 @@
 // Follows every reading of every step, to find all the codes that a name can have.
+import ./lists { distinct }
 import ./steps { Step, spells, ways_to_read }
 
 // Each fork can double the codes, so a name has to stop somewhere before the page freezes. One
@@ -180,11 +181,4 @@ fn branch(codes: [Text], readings: [Text]) -> List<Text> {
   }
 
   distinct(longer)
-}
-
-pub fn distinct(codes: [Text]) -> List<Text> {
-  claim every code: Text { result.has(code) == codes.has(code) }
-  claim result.size <= codes.size and result.all_distinct(code => code)
-
-  Set.of(codes).keys()
 }

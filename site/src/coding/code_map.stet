@@ -1,7 +1,7 @@
 // Lays out both names' codes as a railway map. Codes that begin alike share a track, which has a
 // station for each symbol and forks where they differ.
-import ./branches { distinct }
 import ./comparison { Both, Side }
+import ./lists { distinct }
 import ./walk { Walk }
 
 // A map that had more lines, or longer ones, would be too small to read.

@@ -2,9 +2,10 @@
 // to check by eye if any word in its surname's cell shares a code with a spelling. So is one that's
 // ruled out, unless that word is ruled out too.
 import unicode
-import ./branches { Sought, codes_among, distinct }
+import ./branches { Sought, codes_among }
 import ./index { Entry }
 import ./letters { letters_of, text_of }
+import ./lists { distinct }
 import ./matching { Method, gives, steps_by }
 import ./rulings { Rulings }
 import ./search { Hit, Target, sought_codes }

@@ -4,8 +4,8 @@
 //     KN- = N            only at the start of a name
 //     -MB = M            only at the end
 //     A, E, I = silent   several groups that read alike
-import ./branches { distinct }
 import ./letters { Letter, text_of }
+import ./lists { distinct }
 import ./sound_rules { Place, Rule, are_alike, has_no_repeats }
 import ./steps { are_plain }
 

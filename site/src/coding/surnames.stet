@@ -1,5 +1,5 @@
 // The surnames among the entries that were found.
-import ./branches { distinct }
+import ./lists { distinct }
 import ./search { Hit }
 
 // `written` is how the index first writes it, and `codes` are those that it shares.

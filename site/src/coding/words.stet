@@ -1,6 +1,6 @@
 // Finds the words in a cell that could be a surname, and tells them from dittos.
 import unicode
-import ./branches { distinct }
+import ./lists { distinct }
 
 // Indexers write two spellings at once as Johns(t)on, so such a word is also tried as each of them.
 pub fn words_in(cell: Str) -> List<Text> {
