@@ -1,5 +1,6 @@
 // Reads a pasted index, which has an entry on each line, and finds each entry's surname.
 import unicode
+import ./characters { has_capital, trim_to_letters_or_digits }
 import ./words { begins_with_ditto, with_ditto_marks_spelled, words_in }
 
 pub table Layout | label: Str {
@@ -90,7 +91,7 @@ fn cut_out_surname(line: Str, layout: Layout) -> Text {
 fn with_whole_pairs(name: Text, line: Str) -> Text {
   if half_pairs_in(name).is_empty() { return name }
 
-  inner = without_marks(name)
+  inner = trim_to_letters_or_digits(name)
   halves = half_pairs_in(inner)
   var whole = Text(inner)
   for _, bracket in halves {
@@ -229,11 +230,7 @@ fn name_in(cell: Str) -> Str {
   first_part = cell.cut(',').0.cut(';').0
   (_, from_name) = unicode.split_prefix_where(first_part, char => not unicode.is_letter(char))
   (name, _) = unicode.split_prefix_where(from_name, char => char is not '(' | '/' | '0'..='9')
-  without_marks(name)
-}
-
-fn without_marks(text: Str) -> Str {
-  unicode.trim_where(text, char => not unicode.is_word_char(char))
+  trim_to_letters_or_digits(name)
 }
 
 const suffixes: List<Text> = ["esq", "ii", "iii", "iv", "jr", "jun", "junr", "sen", "senr", "sr"]
@@ -249,7 +246,7 @@ fn surname_alone(cell: Str) -> Text {
 
 fn is_suffix_or_mark(word: Str) -> Bool { bare(word).is_empty() or suffixes.has(bare(word)) }
 
-fn bare(word: Str) -> Text { without_marks(word).lower_ascii() }
+fn bare(word: Str) -> Text { trim_to_letters_or_digits(word).lower_ascii() }
 
 // Jr. must never change how an entry is read, so it's left out even where other words follow it.
 // As the first word it stays, since there it may be someone's initials.
@@ -258,13 +255,13 @@ fn joined_without_junior(words: [Str]) -> Text {
   for position, word in words {
     if position > 0 and after_junior(word) is some(rest) {
       // A mark such as a colon goes back on the surname, but a word stays apart from it.
-      name.add(if without_marks(rest).is_empty() { rest } else { " {rest}" })
+      name.add(if trim_to_letters_or_digits(rest).is_empty() { rest } else { " {rest}" })
     } else {
       name.add(" {word}")
     }
   }
 
-  without_marks(name)
+  trim_to_letters_or_digits(name)
 }
 
 // Returns whatever is written on the end of a Jr., or none if this is another word.
@@ -300,10 +297,8 @@ fn without_note(name: Str) -> Text {
     while not has_capital(words[words.size - 1]) { words.pop() }
   }
 
-  without_marks(words.map(word => Text(word)).join(" "))
+  trim_to_letters_or_digits(words.map(word => Text(word)).join(" "))
 }
-
-fn has_capital(word: Str) -> Bool { word.chars.any(unicode.is_upper) }
 
 fn is_left_off(word: Text) -> Bool { suffixes.has(word) or remarks.has(word) }
 

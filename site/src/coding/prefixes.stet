@@ -1,7 +1,7 @@
 // Takes the prefixes off a spelling, since clerks often dropped them.
 import unicode
+import ./characters { is_apostrophe }
 import ./letters { read_as }
-import ./words { is_apostrophe }
 
 // The longer of two that begin alike comes first, so that DeL Rio is Rio.
 const prefix_words: List<Text> = [

@@ -1,5 +1,8 @@
 // Finds the words in a cell that could be a surname, and tells them from dittos.
 import unicode
+import ./characters {
+  is_apostrophe, is_in_word, is_letter_or_accent, is_square_bracket, trim_to_letters,
+}
 import ./lists { distinct }
 
 // Indexers write two spellings at once as Johns(t)on, so such a word is also tried as each of them.
@@ -57,7 +60,7 @@ fn words_as_written(cell: Str) -> List<Text> {
     for run in part.split_inclusive('.') {
       word = without_outer_marks(run.trim_suffix("."))
       if word.chars.list().count(unicode.is_letter) < 2 or begins_with_ditto(run) { continue }
-      if not without_marks(word).equals_no_case_ascii("jr") { words.push(word) }
+      if not trim_to_letters(word).equals_no_case_ascii("jr") { words.push(word) }
     }
   }
 
@@ -68,7 +71,7 @@ fn words_as_written(cell: Str) -> List<Text> {
 pub fn begins_with_ditto(text: Str) -> Bool {
   (_, from_word) = unicode.split_prefix_where(text, char => not unicode.is_letter(char))
   (run, rest) = unicode.split_prefix_where(from_word, is_in_word)
-  word = without_marks(run).lower_ascii()
+  word = trim_to_letters(run).lower_ascii()
   word == "ditto" or (word == "do" and rest.starts_with("."))
 }
 
@@ -97,24 +100,8 @@ fn inside_quotes(cell: Str) -> Str? {
   if is_paired and inside.trim().bytes.last() is not some(',' | ';') { inside } else { none }
 }
 
-fn is_in_word(char: Char) -> Bool {
-  is_letter_or_accent(char) or is_apostrophe(char) or is_bracket(char)
-}
-
 // [Smith] is Smith, but [S]mith needs its first bracket.
 fn without_outer_marks(run: Str) -> Str {
-  inner = without_marks(run)
-  if inner.chars.any(is_bracket) { unicode.trim_where(run, is_apostrophe) } else { inner }
+  inner = trim_to_letters(run)
+  if inner.chars.any(is_square_bracket) { unicode.trim_where(run, is_apostrophe) } else { inner }
 }
-
-fn without_marks(word: Str) -> Str {
-  unicode.trim_where(word, char => not is_letter_or_accent(char))
-}
-
-fn is_letter_or_accent(char: Char) -> Bool {
-  unicode.is_letter(char) or unicode.mark_category(char) is not none
-}
-
-pub fn is_apostrophe(char: Char) -> Bool { char is '\'' | '‘' | '’' }
-
-fn is_bracket(char: Char) -> Bool { char is '[' | ']' }
