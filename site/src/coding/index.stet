@@ -1,6 +1,7 @@
 // Reads a pasted index, which has an entry on each line, and finds each entry's surname.
 import unicode
 import ./characters { has_capital, trim_to_letters_or_digits }
+import ./names { after_given_names, after_junior, first_word_of_name, is_missing, surname_alone }
 import ./words { begins_with_ditto, with_ditto_marks_spelled, words_in }
 
 pub table Layout | label: Str {
@@ -65,14 +66,14 @@ pub fn entries_in(index: Str, layout: Layout) -> List<Entry> {
   entries
 }
 
-fn surname_in(line: Str, layout: Layout) -> Text {
+pub fn surname_in(line: Str, layout: Layout) -> Text {
   with_whole_pairs(cut_out_surname(line, layout), line)
 }
 
 fn cut_out_surname(line: Str, layout: Layout) -> Text {
   match layout {
     :surname_first => in_column(line, 0)
-    :first_word => unicode.words(name_in(cells_of(line)[0])).first() else ""
+    :first_word => first_word_of_name(cells_of(line)[0])
     :last_word => {
       surname = after_given_names(cells_of(with_brackets_emptied(line))[0].replace("()", " "))
       if is_missing(surname) { "" } else { surname }
@@ -129,12 +130,6 @@ fn half_pairs_in(name: Str) -> Map<Size, Char> {
 fn in_column(line: Str, position: Int) -> Text {
   surname_alone(cells_of(line).get(position) else return "")
 }
-
-// Sen, Jun, Ii and Iv aren't here, since they're surnames too.
-const never_surnames: List<Text> = ["esq", "iii", "jr", "junr", "senr", "sic", "sr"]
-
-// A name that's all in brackets leaves nothing behind, or only what followed it.
-fn is_missing(surname: Str) -> Bool { surname.is_empty() or never_surnames.has(bare(surname)) }
 
 // This comes before a line is split into cells, since "(Jones, widow)" has a comma in it. A round
 // bracket that isn't closed before the next tab is left as it is.
@@ -224,86 +219,6 @@ fn stands_alone(before: Str, after: Str) -> Bool {
 }
 
 fn is_gap(char: Char) -> Bool { char is ',' | ';' or unicode.trim("{char}").is_empty() }
-
-// Leaves out a number or a mark before the name, and given names, a date or a note after it.
-fn name_in(cell: Str) -> Str {
-  first_part = cell.cut(',').0.cut(';').0
-  (_, from_name) = unicode.split_prefix_where(first_part, char => not unicode.is_letter(char))
-  (name, _) = unicode.split_prefix_where(from_name, char => char is not '(' | '/' | '0'..='9')
-  trim_to_letters_or_digits(name)
-}
-
-const suffixes: List<Text> = ["esq", "ii", "iii", "iv", "jr", "jun", "junr", "sen", "senr", "sr"]
-
-// Reads a cell that has no given names. Its first word always stays, since Sen is a surname too.
-fn surname_alone(cell: Str) -> Text {
-  var words = unicode.words(name_in(cell))
-  if words.find_where(word => word.starts_with("[")) is some(aside) { words.truncate(aside) }
-
-  last = words.find_last_where(word => not is_suffix_or_mark(word)) else 0
-  joined_without_junior(words.first_items(last + 1))
-}
-
-fn is_suffix_or_mark(word: Str) -> Bool { bare(word).is_empty() or suffixes.has(bare(word)) }
-
-fn bare(word: Str) -> Text { trim_to_letters_or_digits(word).lower_ascii() }
-
-// Jr. must never change how an entry is read, so it's left out even where other words follow it.
-// As the first word it stays, since there it may be someone's initials.
-fn joined_without_junior(words: [Str]) -> Text {
-  var name = ""
-  for position, word in words {
-    if position > 0 and after_junior(word) is some(rest) {
-      // A mark such as a colon goes back on the surname, but a word stays apart from it.
-      name.add(if trim_to_letters_or_digits(rest).is_empty() { rest } else { " {rest}" })
-    } else {
-      name.add(" {word}")
-    }
-  }
-
-  trim_to_letters_or_digits(name)
-}
-
-// Returns whatever is written on the end of a Jr., or none if this is another word.
-fn after_junior(word: Str) -> Str? {
-  (_, from_letters) = unicode.split_prefix_where(word, char => not unicode.is_word_char(char))
-  (letters, rest) = unicode.split_prefix_where(from_letters, unicode.is_word_char)
-  if letters.equals_no_case_ascii("jr") { rest.trim_prefix(".") } else { none }
-}
-
-const particles: List<Text> = [
-  "da", "de", "del", "della", "den", "der", "di", "du", "la", "le", "mac", "mc", "st", "ten", "ter",
-  "van", "von",
-]
-
-// "b. 1850" and "d. 1910" have lost their years by now.
-const remarks: List<Text> = ["b", "d", "sic"]
-
-// Particles stay with the surname, as in Jan van der Berg, and a suffix such as Jr. is left off.
-fn after_given_names(cell: Str) -> Text {
-  name = without_note(joined_without_junior(unicode.words(name_in(cell))))
-  var words = unicode.words(name)
-  while words.size > 2 and is_left_off(bare(words[words.size - 1])) { words.pop() }
-
-  var start = max(words.size - 1, 0)
-  while start > 1 and is_particle(words[start - 1]) { start -= 1 }
-  words[start..].map(word => Text(word)).join(" ")
-}
-
-// One capital can't set a note apart, since it may be the given name's, as in "John smith".
-fn without_note(name: Str) -> Text {
-  var words = unicode.words(name)
-  if words.count(has_capital) >= 2 {
-    while not has_capital(words[words.size - 1]) { words.pop() }
-  }
-
-  trim_to_letters_or_digits(words.map(word => Text(word)).join(" "))
-}
-
-fn is_left_off(word: Text) -> Bool { suffixes.has(word) or remarks.has(word) }
-
-// Its other marks count here, since "Mac" in quotes is a nickname.
-fn is_particle(word: Str) -> Bool { particles.has(word.trim_suffix(".").lower_ascii()) }
 
 // Whether a ditto stands where the surname would.
 pub fn is_dittoed(cell: Str, layout: Layout) -> Bool {
