@@ -1,8 +1,9 @@
 // Reads a pasted index, which has an entry on each line, and finds each entry's surname.
 import unicode
-import ./characters { has_capital, trim_to_letters_or_digits }
-import ./names { after_given_names, after_junior, first_word_of_name, is_missing, surname_alone }
-import ./words { begins_with_ditto, with_ditto_marks_spelled, words_in }
+import ./characters { trim_to_letters_or_digits }
+import ./dittos { Quoting, is_first_word_ditto, is_last_word_ditto, with_ditto_marks_spelled }
+import ./names { after_given_names, first_word_of_name, is_missing, surname_alone }
+import ./words { words_in }
 
 pub table Layout | label: Str {
   surname_first  | "Smith, John (before the first comma or tab)"
@@ -173,8 +174,6 @@ fn with_brackets_unbroken(line: Str) -> Text {
   Text.from_chars(chars)
 }
 
-type Quoting = outside | after_ditto | inside
-
 // A spreadsheet pastes its cells with tabs between them, and then a comma is just part of a cell.
 fn cells_of(line: Str) -> List<Text> {
   if line.has('\t') { return line.split('\t').list().map(cell => Text(cell)) }
@@ -182,8 +181,7 @@ fn cells_of(line: Str) -> List<Text> {
   var cells = List<Text>(), start: Size = 0, quoting = Quoting.outside
   for at, byte in line.bytes {
     if byte == '"' {
-      rest = line[at + 1..]
-      quoting = past_quote(quoting, stands_alone(line[start..at], rest), is_closed_in(rest))
+      quoting = quoting.past_quote(line[start..at], line[at + 1..])
     }
 
     if byte is ',' | ';' and quoting != :inside {
@@ -195,30 +193,6 @@ fn cells_of(line: Str) -> List<Text> {
   cells.push(line[start..])
   cells
 }
-
-// A quote that stands alone is a ditto mark, unless the next one closes it, as in " May 4, 1850".
-// After a ditto mark, one that isn't plainly opening pairs with that mark, as in " Eliza ".
-table past_quote(quoting: Quoting, is_alone: Bool, is_closed: Bool) -> Quoting {
-  :inside      | _     | _     => :outside
-  :outside     | true  | false => :after_ditto
-  :outside     | _     | _     => :inside
-  :after_ditto | false | true  => :inside
-  :after_ditto | _     | _     => :outside
-}
-
-fn is_closed_in(rest: Str) -> Bool {
-  (between, after_quote) = rest.cut('"')
-  after_quote is not none and not is_gap(between.chars.next_back() else '"')
-}
-
-// A mark may have a full stop, and a cell of nothing but marks needs no spaces between them.
-fn stands_alone(before: Str, after: Str) -> Bool {
-  (is_gap(before.chars.next_back() else ' ')
-      and is_gap(after.trim_prefix(".").chars.next() else ' '))
-    or (after.trim_start().get(0) is some(',' | ';') and before.bytes.all(it => it is '"' | ' '))
-}
-
-fn is_gap(char: Char) -> Bool { char is ',' | ';' or unicode.trim("{char}").is_empty() }
 
 // Whether a ditto stands where the surname would.
 pub fn is_dittoed(cell: Str, layout: Layout) -> Bool {
@@ -233,24 +207,4 @@ pub fn is_dittoed(cell: Str, layout: Layout) -> Bool {
       )
     }
   }
-}
-
-fn is_first_word_ditto(cell: Str) -> Bool { begins_with_ditto(cell.cut(',').0.cut(';').0) }
-
-// A ditto is given capitals unless the word before it has none. So it's read as the surname in
-// "Mary Ann do.", but as part of the note in "Mary Jones of do.".
-fn is_last_word_ditto(cell: Str) -> Bool {
-  var name = "", follows_capital = true
-  for word in unicode.words(cell) {
-    var written = Text(word)
-    if begins_with_ditto(word) {
-      written = word.lower_ascii().replace("do.", "ditto ")
-      if follows_capital { written = written.upper_ascii() }
-    }
-
-    if after_junior(word) is none { follows_capital = has_capital(written) }
-    name.add(" {written}")
-  }
-
-  begins_with_ditto(unicode.words(after_given_names(name)).last() else "")
 }

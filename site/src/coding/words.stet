@@ -1,8 +1,9 @@
-// Finds the words in a cell that could be a surname, and tells them from dittos.
+// Finds the words in a cell that could be a surname.
 import unicode
 import ./characters {
   is_apostrophe, is_in_word, is_letter_or_accent, is_square_bracket, trim_to_letters,
 }
+import ./dittos { begins_with_ditto }
 import ./lists { distinct }
 
 // Indexers write two spellings at once as Johns(t)on, so such a word is also tried as each of them.
@@ -65,39 +66,6 @@ fn words_as_written(cell: Str) -> List<Text> {
   }
 
   words
-}
-
-// Whether the first word is do. or ditto, in any capitals.
-pub fn begins_with_ditto(text: Str) -> Bool {
-  (_, from_word) = unicode.split_prefix_where(text, char => not unicode.is_letter(char))
-  (run, rest) = unicode.split_prefix_where(from_word, is_in_word)
-  word = trim_to_letters(run).lower_ascii()
-  word == "ditto" or (word == "do" and rest.starts_with("."))
-}
-
-const ditto_marks: List<Text> = [`"`, "“", "”", "„"]
-
-// Returns what a cell holds, with the word ditto for each quote that stands alone.
-pub fn with_ditto_marks_spelled(cell: Str) -> Text {
-  spaced = without_outer_quotes(cell).replace(",", " , ").replace(";", " ; ")
-  unicode.words(spaced)
-    .map(word => Text(if is_ditto_mark(word) { "ditto" } else { word }))
-    .join(" ")
-}
-
-fn is_ditto_mark(word: Str) -> Bool { ditto_marks.has(word.trim_suffix(".")) }
-
-fn without_outer_quotes(cell: Str) -> Text { inside_quotes(cell)?.replace(`""`, `"`) else cell }
-
-// Returns none unless there's a pair of quotes round the cell. A last quote that follows a comma
-// is the next cell's ditto.
-fn inside_quotes(cell: Str) -> Str? {
-  text = unicode.trim(cell)
-  if text.strip_prefix("“") is some(rest) { return rest.strip_suffix("”") }
-
-  inside = try (try text.strip_prefix(`"`)).strip_suffix(`"`)
-  is_paired = inside.bytes.count(byte => byte == '"') % 2 == 0
-  if is_paired and inside.trim().bytes.last() is not some(',' | ';') { inside } else { none }
 }
 
 // [Smith] is Smith, but [S]mith needs its first bracket.
