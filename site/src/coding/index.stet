@@ -1,6 +1,6 @@
 // Reads a pasted index, which has an entry on each line, and finds each entry's surname.
 import unicode
-import ./characters { trim_to_letters_or_digits }
+import ./brackets { with_round_pairs_rewritten, with_whole_pairs }
 import ./dittos { Quoting, is_first_word_ditto, is_last_word_ditto, with_ditto_marks_spelled }
 import ./names { after_given_names, first_word_of_name, is_missing, surname_alone }
 import ./words { words_in }
@@ -88,62 +88,19 @@ fn cut_out_surname(line: Str, layout: Layout) -> Text {
   }
 }
 
-// Cutting a name out of its line can part a bracket from its partner. One that's inside the name
-// gets its partner back if that's right beside the name, as in Smit[h]. Any other is left out.
-fn with_whole_pairs(name: Text, line: Str) -> Text {
-  if half_pairs_in(name).is_empty() { return name }
-
-  inner = trim_to_letters_or_digits(name)
-  halves = half_pairs_in(inner)
-  var whole = Text(inner)
-  for _, bracket in halves {
-    whole = match bracket {
-      ')' => "({whole}"
-      ']' => "[{whole}"
-      else => "{whole}]"
-    }
-  }
-
-  if line.contains(whole) { return whole }
-
-  var kept = ""
-  for at, char in inner.char_list() {
-    if not halves.has(at) { kept.push_char(char) }
-  }
-
-  kept
-}
-
-// The brackets that have no partner, by their places. A name ends before any opening round one.
-fn half_pairs_in(name: Str) -> Map<Size, Char> {
-  var halves = List<(Size, Char)>()
-  for at, char in name.char_list() {
-    if char == ']' and halves.last() is some((_, '[')) {
-      halves.pop()
-    } else if char is '[' | ']' | ')' {
-      halves.push((at, char))
-    }
-  }
-
-  Map.of(halves, half => half)
-}
-
 fn in_column(line: Str, position: Int) -> Text {
   surname_alone(cells_of(line).get(position) else return "")
 }
 
-// This comes before a line is split into cells, since "(Jones, widow)" has a comma in it. A round
-// bracket that isn't closed before the next tab is left as it is.
-fn with_brackets_emptied(line: Str) -> Text {
-  var kept = List<Char>(), open_brackets = List<Int>()
-  for char in line.chars {
-    if char == ')' and open_brackets.pop() is some(inside) { kept.truncate(inside) }
-    kept.push(char)
-    if char == '(' { open_brackets.push(kept.size) }
-    if char == '\t' { open_brackets.clear() }
-  }
+// This comes before a line is split into cells, since "(Jones, widow)" has a comma in it.
+fn with_brackets_emptied(line: Str) -> Text { with_round_pairs_rewritten(line, _ => "()") }
 
-  Text.from_chars(kept)
+// Puts a space for each mark in closed round brackets that could have a say in where a cell ends.
+fn with_brackets_unbroken(line: Str) -> Text {
+  with_round_pairs_rewritten(
+    line,
+    pair => pair.replace(",", " ").replace(";", " ").replace(`"`, " "),
+  )
 }
 
 // The cell is taken whole, so it runs on past a comma in round brackets.
@@ -155,23 +112,6 @@ pub fn surname_cell(line: Str, layout: Layout) -> Text {
   }
 
   cells_of(with_brackets_unbroken(line)).get(column) else (cells_of(line).get(column) else "")
-}
-
-// Puts a space for each mark in closed round brackets that could have a say in where a cell ends.
-fn with_brackets_unbroken(line: Str) -> Text {
-  var chars = List<Char>(), marks = List<Size>(), open_brackets = List<Size>()
-  for char in line.chars {
-    if char == ')' and open_brackets.pop() is some(marks_before) {
-      while marks.size > marks_before and marks.pop() is some(at) { chars[at] = ' ' }
-    }
-
-    if char is ',' | ';' | '"' { marks.push(chars.size) }
-    if char == '(' { open_brackets.push(marks.size) }
-    if char == '\t' { open_brackets.clear() }
-    chars.push(char)
-  }
-
-  Text.from_chars(chars)
 }
 
 // A spreadsheet pastes its cells with tabs between them, and then a comma is just part of a cell.
