@@ -1,5 +1,5 @@
-import ./drawn_entries { Gap, line_in }
-import ./index { Layout, surname_in }
+import ./drawn_entries { Gap, line_in, surname_in }
+import ./layouts { Layout }
 
 fn marked(text: Str) -> Text { with_round_pairs_rewritten(text, pair => "<{pair}>") }
 

@@ -1,7 +1,9 @@
 import ./drawn_entries {
-  Aside, Gap, GivenNames, MaidenPart, OtherCell, Suffix, Surname, line_in, under_a_jones, written,
+  Aside, Gap, GivenNames, MaidenPart, OtherCell, Suffix, Surname, line_in, surname_in,
+  under_a_jones, written,
 }
-import ./index { Layout, entries_in, surname_in }
+import ./index { entries_in }
+import ./layouts { Layout }
 
 test "ditto marks aren't taken for the quotes round a cell" {
   expect surname_in(`", Smith, ", Boston`, :second_column) == "Smith"

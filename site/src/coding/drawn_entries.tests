@@ -1,5 +1,6 @@
 // The parts that tests draw and write entries from, so that they know what each surname is.
-import ./index { Layout, entries_in }
+import ./index { entries_in }
+import ./layouts { Layout, read_surname, surname_cell }
 
 pub table Surname | text: Str {
   plain           | "Smith"
@@ -19,6 +20,11 @@ pub table GivenNames | text: Str {
   initial            | "John B."
   initials           | "JR"
   like_particle      | "Della"
+}
+
+// After two given names, Sen can't be told from the suffix, and is left off.
+pub fn is_taken_for_suffix(given: GivenNames, surname: Surname) -> Bool {
+  surname == :like_suffix and given.text.has(' ')
 }
 
 // These are copied from README.md, and not from the code's list.
@@ -92,6 +98,11 @@ pub table OtherCell | text: Str {
   quoted            | `"Bath, Avon; England"`
   quoted_blank      | `", Avon"`
   quoted_nickname   | `"""Jack"", or John"`
+}
+
+// The line's own surname, as if it had no ditto.
+pub fn surname_in(line: Str, layout: Layout) -> Text {
+  read_surname(surname_cell(line, layout), layout)
 }
 
 pub fn under_a_jones(line: Str, layout: Layout) -> Text {

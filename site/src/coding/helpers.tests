@@ -2,7 +2,8 @@
 import ./added { read_added }
 import ./branches { Trail }
 import ./comparison { Both, compare }
-import ./index { Layout, entries_in }
+import ./index { entries_in }
+import ./layouts { Layout }
 import ./letters { letters_of }
 import ./matching { Method, trail_of }
 import ./net { Group, cast_net, code_words }

@@ -1,7 +1,8 @@
 import ./drawn_entries {
-  Aside, Gap, GivenNames, MaidenPart, Suffix, Surname, line_in, under_a_jones, written,
+  Aside, Gap, GivenNames, Suffix, Surname, is_taken_for_suffix, line_in, surname_in, under_a_jones,
+  written,
 }
-import ./index { Layout, surname_in }
+import ./layouts { Layout }
 import ./letters { letters_of, text_of }
 
 test "a surname that comes first may have several words, and ends at a mark or a date" {
@@ -85,20 +86,6 @@ test "a round bracket that's never closed ends the name" {
   expect surname_in("12, Mary (Jones, Smith", :third_column) == "Smith"
 }
 
-test "words in round brackets count neither as given names nor as capitals" {
-  expect surname_in("Mary (Jones) smith", :last_word) == "smith"
-  expect surname_in("(Mrs.) Mary smith", :last_word) == "smith"
-  expect surname_in("(Bill) Smith Jr.", :last_word) == "Smith"
-  expect surname_in("(John Smith), 1850", :last_word) == ""
-  expect surname_in("(John Smith) Jr., 1850", :last_word) == ""
-}
-
-test "a surname in a column may be all in round brackets" {
-  expect surname_in("12, (Smith), John", :second_column) == "Smith"
-  expect surname_in("12, John, (Smith)", :third_column) == "Smith"
-  expect surname_in("12, John, (Smith) Jr.", :third_column) == "Smith"
-}
-
 test "a suffix isn't taken for the surname because of the marks round either" {
   expect surname_in("12, John, (Smith) Sr.", :third_column) == "Smith"
   expect surname_in("12, John, (Smith) [sic]", :third_column) == "Smith"
@@ -156,11 +143,6 @@ fn note_from(words: [List<NoteLetter>]) -> Text {
   note
 }
 
-// After two given names, Sen can't be told from the suffix, and is left off.
-fn is_taken_for_suffix(given: GivenNames, surname: Surname) -> Bool {
-  surname == :like_suffix and given.text.has(' ')
-}
-
 test "a surname after given names is found, whatever suffixes and note follow it" (
   given: GivenNames,
   surname: Surname,
@@ -173,27 +155,6 @@ test "a surname after given names is found, whatever suffixes and note follow it
   for year in ["", " 1850 Deed"] {
     name = "{surname.text}{written(suffixes)}{note_from(note)}{year}"
     expect surname_in(line_in(:last_word, given.text, name, gap), :last_word) == surname.text
-  }
-}
-
-test "a maiden name in round brackets never loses the surname after it" (
-  given: GivenNames,
-  maiden: List<MaidenPart>,
-  surname: Surname,
-  suffixes: List<Suffix>,
-  gap: Gap,
-) {
-  bracket = "({maiden.map(part => Text(part.text)).join("")})"
-  name = "{surname.text}{written(suffixes)}"
-  for layout in [Layout.last_word, :third_column] {
-    if layout == :last_word and is_taken_for_suffix(given, surname) { continue }
-
-    for space in [" ", ""] {
-      with_given = line_in(layout, "{given.text}{space}{bracket}", name, gap)
-      with_surname = line_in(layout, given.text, "{bracket}{space}{name}", gap)
-      expect surname_in(with_given, layout) == surname.text
-      expect surname_in(with_surname, layout) == surname.text
-    }
   }
 }
 

@@ -1,6 +1,6 @@
 import ./drawn_entries { Gap, GivenNames, line_in }
 import ./helpers { Piece, name_from, search_for, trail }
-import ./index { Layout }
+import ./layouts { Layout }
 
 // The lines that are found, and each group as its word, its codes and its lines.
 data Shown { found: List<Size>, groups: List<Text> }

@@ -1,7 +1,8 @@
 // Searches an index for every code that any spelling has, by either method.
 import ./branches { Trail }
 import ./comparison { Both, Comparison, Side }
-import ./index { Entry, Layout, entries_in, is_dittoed, surname_cell }
+import ./index { Entry, entries_in }
+import ./layouts { Layout, is_dittoed, surname_cell }
 import ./letters { letters_of, read_as, text_of }
 import ./lists { distinct }
 import ./matching { Match, Method, match_between, trail_of }

@@ -1,6 +1,5 @@
 import ./comparison { compare }
 import ./helpers { search_for, starter_rules }
-import ./index { Layout, entries_in }
 import ./rule_book { read_rule_book }
 
 fn coded(index: Str) -> List<CodedEntry> {

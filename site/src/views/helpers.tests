@@ -1,6 +1,6 @@
 // What the page tests share: ways to set a search up, and to read back what the page shows.
 import test_tabs { BrowserTab, css, open_tab }
-import ../coding/index { Layout }
+import ../coding/layouts { Layout }
 
 pub fn searched_for(spelling: Str, layout: Layout, index: [Text]) -> BrowserTab {
   tab = open_tab("/?first={spelling}&second=")

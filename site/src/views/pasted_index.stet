@@ -2,7 +2,8 @@
 import icons { Icon }
 import json { Json }
 import storage
-import ../coding/index { Layout, entries_in }
+import ../coding/index { entries_in }
+import ../coding/layouts { Layout }
 import ../coding/net { code_words }
 import ../coding/search { code_entry }
 import ./replacing { OpenButton, offer_swap }
