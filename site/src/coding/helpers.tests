@@ -44,7 +44,7 @@ pub fn search_for(
   names = Both { first: Text(first), second: Text(second) }
   added = read_added(also, names)
   targets = targets_in(Method.all.map(method => compare(names, method, starter_rules)))
-    + added_targets(added.searched, starter_rules)
+    + added_targets(added.searched(), starter_rules)
 
   entries = entries_in(index, layout)
   hits = search(entries.map(entry => code_entry(entry, starter_rules)), targets)

@@ -1,6 +1,6 @@
 // Rules out the surnames of other families, apart from any that was typed and is being searched
 // for.
-import ./added { one_more_keeps_the_rest, read_added, with_short_forms }
+import ./added { one_more_keeps_the_rest, read_added, read_pieces }
 import ./comparison { Both }
 import ./letters { letters_of, read_as }
 import ./matching { Method, trail_of }
@@ -116,7 +116,7 @@ proof fn keeps_alike(hits: [Hit], sought: [CodedEntry], rulings: Rulings) {
 // form. It's then in the table, unless its own surname is ruled out, when it's counted as above.
 pub proof fn short_forms_miss_nothing(
   index: [CodedEntry],
-  typed: Str,
+  field: Str,
   names: Both<Text>,
   rules: [Rule],
   targets: [Target],
@@ -126,12 +126,12 @@ pub proof fn short_forms_miss_nothing(
   method: Method,
   code: Text,
 ) {
-  spec added = read_added(typed, names)
+  spec added = read_added(field, names)
   spec hits = search(index, targets)
-  spec typed_spellings = added.typed(names)
-  spec kept = Rulings(ruled_out, typed_spellings).kept(hits)
+  spec typed = added.typed(names)
+  spec kept = Rulings(ruled_out, typed).kept(hits)
 
-  require every target in added_targets(added.searched, rules) { targets.has(target) }
+  require every target in added_targets(added.searched(), rules) { targets.has(target) }
   require added.short_forms.has(short) and index.has(coded) and has_code(coded, method, code)
   require trail_of(letters_of(short), method, rules) is some(trail) and trail.codes.has(code)
 
@@ -142,10 +142,10 @@ pub proof fn short_forms_miss_nothing(
   }
 
   claim every hit in hits {
-    kept.has(hit) == not is_ruled_out(hit.letters, ruled_out, typed_spellings)
+    kept.has(hit) == not is_ruled_out(hit.letters, ruled_out, typed)
   }
 
-  prove added.searched.has(short)
+  prove added.searched().has(short)
   prove any target in targets {
     target.source is :added(_, name)
       and name == short
@@ -219,10 +219,10 @@ pub proof fn one_more_spelling_loses_nothing(
   targets: [Target],
   more_targets: [Target],
 ) {
-  spec before = with_short_forms(spellings, names)
-  spec after = with_short_forms(longer, names)
-  spec added = added_targets(before.searched, rules)
-  spec more_added = added_targets(after.searched, rules)
+  spec before = read_pieces(spellings, names)
+  spec after = read_pieces(longer, names)
+  spec added = added_targets(before.searched(), rules)
+  spec more_added = added_targets(after.searched(), rules)
 
   require longer.size == spellings.size + 1 and longer[..spellings.size] == spellings
   require targets == compared + added
@@ -239,18 +239,18 @@ pub proof fn one_more_spelling_loses_nothing(
   one_more_keeps_the_rest(spellings, longer, names)
 
   // Each spelling's letters are still searched, and so are its codes, which depend on those alone.
-  prove every name in before.searched {
-    any it in after.searched { letters_of(it) == letters_of(name) }
+  prove every name in before.searched() {
+    any it in after.searched() { letters_of(it) == letters_of(name) }
   }
 
   prove every target in added {
-    any name in before.searched {
+    any name in before.searched() {
       trail_of(letters_of(name), target.method, rules) == target.trail
     }
   }
 
   prove every target in added {
-    any name in after.searched {
+    any name in after.searched() {
       trail_of(letters_of(name), target.method, rules) == target.trail
     }
   }

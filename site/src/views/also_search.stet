@@ -5,8 +5,8 @@ import ../coding/branches { max_codes }
 import ../coding/letters { is_read_as_written, read_as }
 import ../coding/search { Target }
 
-pub view AlsoSearch(edit typed: Text, added: Added, targets: [Target]) {
-  live refused = added.searched.filter(
+pub view AlsoSearch(edit field: Text, added: Added, targets: [Target]) {
+  live refused = added.searched().filter(
     name => not targets.any(
       it => it.method == :sound_rules and it.source is :added(_, other) and other == name
     )
@@ -18,7 +18,7 @@ pub view AlsoSearch(edit typed: Text, added: Added, targets: [Target]) {
       <input
         aria-label="Also search for"
         aria-describedby="also-hint"
-        value={edit @typed}
+        value={edit @field}
         autocomplete="off"
         spellcheck="false"
       />
@@ -27,7 +27,7 @@ pub view AlsoSearch(edit typed: Text, added: Added, targets: [Target]) {
       "Up to {max_added} more spellings, with commas between them."
     </small>
     <div class="how-read" role="status">
-      for name in added.from_field() if not is_read_as_written(name) {
+      for name in added.placed if not is_read_as_written(name) {
         <p>"{name} is read as {read_as(name)}."</p>
       }
     </div>

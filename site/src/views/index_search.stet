@@ -21,7 +21,7 @@ pub view IndexSearch(
   edit ruled_out: List<Text>,
 ) {
   live added = read_added(@also, names)
-  live targets = targets_in(comparisons) + added_targets(@added.searched, rule_editor.book.rules)
+  live targets = targets_in(comparisons) + added_targets(@added.searched(), rule_editor.book.rules)
   live hits = search(pasted_index.coded, @targets)
   live surnames = surnames_found(@hits)
   live idle = unfound(@ruled_out, @surnames)
@@ -37,7 +37,7 @@ pub view IndexSearch(
         {summary_of(@kept.size, @hits.size - @kept.size, pasted_index.coded.size)}
       </span>
     </header>
-    <AlsoSearch typed={edit @also} added={@added} targets={@targets}/>
+    <AlsoSearch field={edit @also} added={@added} targets={@targets}/>
     <div class="inputs">
       <PastedIndex/>
       <div class="stack">
@@ -56,7 +56,7 @@ pub view IndexSearch(
       />
     }
     if not @kept.is_empty() {
-      <HitsTable hits={@kept} names={names} has_others={not @added.searched.is_empty()}/>
+      <HitsTable hits={@kept} names={names} has_others={not @added.searched().is_empty()}/>
     } else if @hits.is_empty() and @groups.is_empty() and not pasted_index.coded.is_empty() {
       <p class="empty no-hits">
         if @added.typed(names).all(name => read_as(name) == "") {

@@ -1,6 +1,7 @@
 // The two fields in which the spellings are typed, some pairs to try, and a way to start afresh.
 import icons { Icon }
 import router
+import ../coding/added { max_characters }
 import ../coding/comparison { Side }
 import ../coding/letters { is_read_as_written, read_as }
 import ../coding/matching { Method }
@@ -50,7 +51,7 @@ view Spelling(side: Side, label: Str, edit name: Text) {
       <span class="eyebrow">{label}</span>
       <input
         value={edit @name}
-        maxlength="60"
+        maxlength={max_characters}
         placeholder="A surname"
         autocomplete="off"
         spellcheck="false"
