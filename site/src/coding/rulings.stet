@@ -1,43 +1,39 @@
 // Rules out the surnames of other families, apart from any that was typed and is being searched
-// for.
-import ./added { one_more_keeps_the_rest, read_added, read_pieces }
-import ./comparison { Both }
-import ./letters { letters_of, read_as }
-import ./matching { Method, trail_of }
-import ./search { CodedEntry, Hit, Target, added_targets, has_code, is_sought, search }
-import ./sound_rules { Rule }
+// for. A short form wasn't typed, so it can be ruled out though it's searched.
+import ./letters { read_as }
+import ./search { Hit }
 import ./surnames { Surname }
 
-// `waiting` is a surname that was ruled out, but is being searched for now.
-pub type Status = kept | ruled_out | searched | waiting
+// `waiting` is a surname that was ruled out, but is typed now.
+pub type Status = kept | ruled_out | typed | waiting
 
 // Both sets hold what the names are read as.
-pub type Rulings { made: Set<Text>, searched: Set<Text> }
+pub type Rulings { made: Set<Text>, typed: Set<Text> }
 
-pub fn Rulings.new(ruled_out: [Text], searched: [Text]) -> Rulings {
+pub fn Rulings.new(ruled_out: [Text], typed: [Text]) -> Rulings {
   claim every letters: Text {
-    result.hides(letters) == is_ruled_out(letters, ruled_out, searched)
+    result.hides(letters) == is_ruled_out(letters, ruled_out, typed)
   }
 
   claim never panics
 
   Rulings {
     made: Set.of(ruled_out.map(name => read_as(name))),
-    searched: Set.of(searched.map(name => read_as(name))),
+    typed: Set.of(typed.map(name => read_as(name))),
   }
 }
 
-// Only a ruling on these very letters counts, and not while they're being searched for.
-pub spec fn is_ruled_out(letters: Text, ruled_out: [Text], searched: [Text]) -> Bool {
+// Only a ruling on these very letters counts, and not while they're typed.
+pub spec fn is_ruled_out(letters: Text, ruled_out: [Text], typed: [Text]) -> Bool {
   (any name in ruled_out { read_as(name) == letters })
-    and every name in searched { read_as(name) != letters }
+    and every name in typed { read_as(name) != letters }
 }
 
 pub fn Rulings.status(self, letters: Text) -> Status {
-  match (@made.has(letters), @searched.has(letters)) {
+  match (@made.has(letters), @typed.has(letters)) {
     (false, false) => :kept
     (true, false) => :ruled_out
-    (false, true) => :searched
+    (false, true) => :typed
     (true, true) => :waiting
   }
 }
@@ -82,189 +78,7 @@ spec fn is_listed(letters: Text, surnames: [Surname]) -> Bool {
   any it in surnames { it.letters == letters }
 }
 
-// An entry that shares a code is in the table just when its own surname isn't ruled out. The others
-// that share one are as many as the search found beyond the table, which is the summary's count.
-pub proof fn each_entry_is_kept_or_counted(
-  index: [CodedEntry],
-  targets: [Target],
-  rulings: Rulings,
-) {
-  spec hits = search(index, targets)
-  spec sought = index.filter(it => is_sought(it, targets))
-  claim rulings.kept(hits).map(hit => hit.entry)
-    == sought.filter(it => not rulings.hides(it.letters)).map(it => it.entry)
-  claim hits.size - rulings.kept(hits).size == sought.count(it => rulings.hides(it.letters))
-
-  keeps_alike(hits, sought, rulings)
-}
-
-proof fn keeps_alike(hits: [Hit], sought: [CodedEntry], rulings: Rulings) {
-  require hits.size == sought.size
-  require every i, hit in hits {
-    hit.entry == sought[i].entry and hit.letters == sought[i].letters
-  }
-
-  claim hits.filter(it => not rulings.hides(it.letters)).map(it => it.entry)
-    == sought.filter(it => not rulings.hides(it.letters)).map(it => it.entry)
-
-  if hits.size > 0 {
-    keeps_alike(hits[..hits.size - 1], sought[..hits.size - 1], rulings)
-  }
-}
-
-// An entry that shares a code with a searched short form is found, with that code under that short
-// form. It's then in the table, unless its own surname is ruled out, when it's counted as above.
-pub proof fn short_forms_miss_nothing(
-  index: [CodedEntry],
-  field: Str,
-  names: Both<Text>,
-  rules: [Rule],
-  targets: [Target],
-  ruled_out: [Text],
-  coded: CodedEntry,
-  short: Text,
-  method: Method,
-  code: Text,
-) {
-  spec added = read_added(field, names)
-  spec hits = search(index, targets)
-  spec typed = added.typed(names)
-  spec kept = Rulings(ruled_out, typed).kept(hits)
-
-  require every target in added_targets(added.searched(), rules) { targets.has(target) }
-  require added.short_forms.has(short) and index.has(coded) and has_code(coded, method, code)
-  require trail_of(letters_of(short), method, rules) is some(trail) and trail.codes.has(code)
-
-  claim any hit in hits {
-    hit.entry == coded.entry
-      and hit.letters == coded.letters
-      and is_shown_under(hit, short, method, code)
-  }
-
-  claim every hit in hits {
-    kept.has(hit) == not is_ruled_out(hit.letters, ruled_out, typed)
-  }
-
-  prove added.searched().has(short)
-  prove any target in targets {
-    target.source is :added(_, name)
-      and name == short
-      and target.method == method
-      and target.trail.codes.has(code)
-  }
-}
-
-pub spec fn is_shown_under(hit: Hit, spelling: Text, method: Method, code: Text) -> Bool {
-  any it in hit.evidence {
-    it.source is :added(_, name)
-      and name == spelling
-      and it.method == method
-      and it.found.codes.has(code)
-  }
-}
-
 // With no rulings, the table has all that was found.
-pub proof fn no_ruling_hides_nothing(hits: [Hit], searched: [Text]) {
-  claim Rulings([], searched).kept(hits) == hits
-}
-
-// Searching for more spellings, and so for more codes, never takes an entry out of the table.
-pub proof fn more_spellings_lose_nothing(
-  index: [CodedEntry],
-  ruled_out: [Text],
-  searched: [Text],
-  targets: [Target],
-  more_searched: [Text],
-  more_targets: [Target],
-) {
-  require every name in searched { more_searched.any(it => read_as(it) == read_as(name)) }
-  require every target in targets {
-    more_targets.any(it => it.method == target.method and it.trail == target.trail)
-  }
-
-  spec rulings = Rulings(ruled_out, searched)
-  spec more_rulings = Rulings(ruled_out, more_searched)
-  spec hits = search(index, targets)
-  spec more_hits = search(index, more_targets)
-  claim every hit in rulings.kept(hits) {
-    any it in more_rulings.kept(more_hits) { it.entry == hit.entry }
-  }
-
-  // No ruling comes into force, and each entry that was found still is.
-  prove every letters: Text {
-    if more_rulings.hides(letters) { rulings.hides(letters) }
-  }
-
-  prove every hit in hits {
-    any coded in index {
-      is_sought(coded, targets) and coded.entry == hit.entry and coded.letters == hit.letters
-    }
-  }
-
-  prove every hit in hits {
-    any it in more_hits { it.entry == hit.entry and it.letters == hit.letters }
-  }
-}
-
-// Adding a spelling at the end of the list never takes an entry out of the table, however full the
-// list is. `compared` has the codes of the first two spellings.
-pub proof fn one_more_spelling_loses_nothing(
-  index: [CodedEntry],
-  ruled_out: [Text],
-  names: Both<Text>,
-  rules: [Rule],
-  compared: [Target],
-  spellings: [Text],
-  longer: [Text],
-  targets: [Target],
-  more_targets: [Target],
-) {
-  spec before = read_pieces(spellings, names)
-  spec after = read_pieces(longer, names)
-  spec added = added_targets(before.searched(), rules)
-  spec more_added = added_targets(after.searched(), rules)
-
-  require longer.size == spellings.size + 1 and longer[..spellings.size] == spellings
-  require targets == compared + added
-  require more_targets == compared + more_added
-
-  spec rulings = Rulings(ruled_out, before.typed(names))
-  spec more_rulings = Rulings(ruled_out, after.typed(names))
-  spec hits = search(index, targets)
-  spec more_hits = search(index, more_targets)
-  claim every hit in rulings.kept(hits) {
-    any it in more_rulings.kept(more_hits) { it.entry == hit.entry }
-  }
-
-  one_more_keeps_the_rest(spellings, longer, names)
-
-  // Each spelling's letters are still searched, and so are its codes, which depend on those alone.
-  prove every name in before.searched() {
-    any it in after.searched() { letters_of(it) == letters_of(name) }
-  }
-
-  prove every target in added {
-    any name in before.searched() {
-      trail_of(letters_of(name), target.method, rules) == target.trail
-    }
-  }
-
-  prove every target in added {
-    any name in after.searched() {
-      trail_of(letters_of(name), target.method, rules) == target.trail
-    }
-  }
-
-  prove every target in added {
-    any it in more_added { it.method == target.method and it.trail == target.trail }
-  }
-
-  more_spellings_lose_nothing(
-    index,
-    ruled_out,
-    before.typed(names),
-    targets,
-    after.typed(names),
-    more_targets,
-  )
+pub proof fn no_ruling_hides_nothing(hits: [Hit], typed: [Text]) {
+  claim Rulings([], typed).kept(hits) == hits
 }

@@ -62,7 +62,7 @@ view Listed(surname: Surname, status: Status, on.rule_out, on.bring_back) {
       </span>
     </div>
     // One button does both, so that it keeps the focus.
-    if status != :searched {
+    if status != :typed {
       <button
         class="small"
         aria-label="{verb} {surname.written}"
@@ -77,6 +77,6 @@ view Listed(surname: Surname, status: Status, on.rule_out, on.bring_back) {
 table mark(status: Status) -> Str {
   :kept      => ""
   :ruled_out => "Ruled out"
-  :searched  => "Being searched"
+  :typed     => "Being searched"
   :waiting   => "Being searched, so its ruling waits"
 }

@@ -1,7 +1,6 @@
 // Compares the whole search with a plain model, which is written from the rules in README.md and
 // not from the code.
 import ./helpers { Outcome, search_for, trail }
-import ./matching { Method }
 import ./surnames { surnames_found }
 
 table Name | text: Str     | letters: Str {
