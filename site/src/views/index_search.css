@@ -8,6 +8,6 @@
 
 .unsearchable { padding: 0.2rem 0.8rem; border: 0; border-radius: 6px; background: var(--highlight) }
 .unsearchable ul { padding-bottom: 0.5rem; max-height: 14rem; overflow-y: auto; overflow-wrap: anywhere }
-.unsearchable button { margin-bottom: 0.6rem }
+.unsearchable :global(button) { margin-bottom: 0.6rem }
 
 @media (max-width: 56rem) { .inputs { grid-template-columns: minmax(0, 1fr) } }

@@ -9,6 +9,7 @@ import ../coding/surnames { surnames_found }
 import ./also_search { AlsoSearch }
 import ./hits_table { HitsTable }
 import ./long_codes { MoreCodes, shown_codes }
+import ./long_list { ShowMore, and_more, long_list }
 import ./net_groups { NetGroups }
 import ./pasted_index { PastedIndex }
 import ./rule_editor
@@ -109,26 +110,22 @@ view CodesToLookUnder(comparison: Comparison, targets: [Target], hits: [Hit]) {
 
 view Unsearchable(entries: [CodedEntry]) {
   // The wrong layout can set a whole index aside, which would be slow to draw unasked.
-  var shown: Size = 100
+  live list = long_list(entries.size)
 
   <details class="unsearchable" tabindex="-1">
     <summary>
       "Check {entries.size.with_noun("entry", "entries")} by eye, which couldn't be fully searched"
     </summary>
     <ul>
-      for coded in entries.first_items(@shown) key coded.entry.line {
+      for coded in entries.first_items(@list.shown) key coded.entry.line {
         <li>
           "Line {coded.entry.line}: {coded.entry.text} "
           <span class="muted">"({why_unsearchable(coded)})"</span>
         </li>
       }
-      if entries.size > @shown {
-        <li>"And {(entries.size - @shown).with_commas()} more."</li>
-      }
+      if @list.rest > 0 { <li>{and_more(@list.rest)}</li> }
     </ul>
-    if entries.size > @shown {
-      <button class="small" on.click={@shown *= 2}>"Show more"</button>
-    }
+    if @list.rest > 0 { <ShowMore list={@list}/> }
   </details>
 }
 

@@ -249,6 +249,15 @@ test "each entry in a group can be listed whole, however many there are" {
   expect tab.texts(css(".net li")) == List.filled_by(count, i => "Line {i + 1}: {entry}")
 }
 
+test "a group stays as long as it was made, though it's closed and opened again" {
+  tab = searched_for("Moore", :last_word, List.filled(201, Text("Mary Baker")))
+  tab.click("Mary 201 entries M600 MR")
+  tab.click("Show more")
+  for _ in 0..2 { tab.press_in("Mary 201 entries M600 MR", "enter") }
+  expect tab.count(css(".net li")) == 200
+    and tab.texts(css(".net details p")) == ["And 1 more. Show more"]
+}
+
 test "each group can be listed, however many there are" {
   words = List.filled_by(each(100, 101, 201), i => "M{"a".repeat(i % 20)}r{"e".repeat(i / 20 + 1)}")
   tab = searched_for("Moore", :last_word, words.map(word => "{word} Baker"))

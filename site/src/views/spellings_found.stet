@@ -3,6 +3,7 @@
 import ../coding/letters { read_as }
 import ../coding/rulings { Rulings, Status }
 import ../coding/surnames { Surname }
+import ./long_list { TheRest, long_list }
 
 pub view SpellingsFound(
   found: [Surname],
@@ -11,21 +12,19 @@ pub view SpellingsFound(
   edit ruled_out: List<Text>,
 ) {
   // The list stands above the table, and mustn't push that out of reach.
-  var shown: Size = 24
+  live list = long_list(found.size, at_first: 24)
 
-  action show_more() {
+  action focus_item(position: Size) {
     restart if running
 
-    first_new = @shown
-    @shown *= 2
     await next_draw()
-    Window.focus_match(".surnames li", first_new)
+    Window.focus_match(".surnames li", position)
   }
 
   <section class="surnames" aria-labelledby="surnames-title" tabindex="-1">
     <h3 id="surnames-title" class="eyebrow">"Spellings found"</h3>
     <ul>
-      for surname in found.first_items(@shown) + unfound {
+      for surname in found.first_items(@list.shown) + unfound {
         <Listed
           surname={surname}
           status={rulings.status(surname.letters)}
@@ -34,12 +33,7 @@ pub view SpellingsFound(
         />
       }
     </ul>
-    if found.size > @shown {
-      <p>
-        "And {(found.size - @shown).with_noun("more spelling", "more spellings")}. "
-        <button class="small" on.click={show_more()}>"Show more spellings"</button>
-      </p>
-    }
+    <TheRest list={@list} noun="spelling" on.more={focus_item(value)}/>
   </section>
 }
 
