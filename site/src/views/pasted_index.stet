@@ -6,7 +6,7 @@ import ../coding/index { entries_in }
 import ../coding/layouts { Layout }
 import ../coding/net { code_words }
 import ../coding/search { code_entry }
-import ./replacing { OpenButton, offer_swap }
+import ./replacing { OpenButton, keeper }
 import ./rule_editor
 
 const sample_text: Str = embed "sample_index.txt"
@@ -15,33 +15,12 @@ const sample_lines: List<Text> = sample_text.lines().map(line => Text(line))
 data Index { text: Text = sample_text, layout: Layout = :surname_first }
 Index is Json
 
-live saved = storage.slot("index", Index {}, on.outside_change: load())
+live saved = storage.slot("index", Index {}, on.outside_change: @kept.load())
 var index: Index = @saved.value
+live kept = keeper<Index>(() => @index, @saved, 20s, on.put: @index = value)
 live entries = entries_in(@index.text, @index.layout)
 pub live coded = @entries.map(entry => code_entry(entry, rule_editor.book.rules))
 pub live words = code_words(@entries, rule_editor.book.rules)
-
-// An Undo that's still on offer is withdrawn, since it would erase what another tab has just saved.
-fn load() {
-  replace_index.stop()
-  @index = @saved.value
-}
-
-task save {
-  restart on @index
-
-  if @index != @saved.value { @saved.set(@index) }
-}
-
-action replace_index(replacement: Index, notice: Text) {
-  overlap if running
-
-  var set_aside = replace(edit @index, replacement), is_undone = false
-  while await offer_swap(notice, is_undone, 20s) {
-    set_aside = replace(edit @index, set_aside)
-    is_undone = not is_undone
-  }
-}
 
 pub view PastedIndex() {
   live is_sample = @index.text == sample_text
@@ -60,7 +39,7 @@ pub view PastedIndex() {
     </label>
     <div class="row">
       <OpenButton
-        on.text={replace_index(
+        on.text={@kept.replace_with(
           Index { text: value, layout: @index.layout },
           "The index was replaced.",
         )}
@@ -74,7 +53,7 @@ pub view PastedIndex() {
       } else {
         <button
           class="small"
-          on.click={replace_index(
+          on.click={@kept.replace_with(
             Index { text: "", layout: @index.layout },
             "The index was cleared.",
           )}

@@ -4,26 +4,15 @@ import icons { Icon }
 import storage
 import extra/code_view { CodeField, Mark }
 import ../coding/rule_book { Problem, read_rule_book, starter_text }
-import ./replacing { OpenButton, offer_swap }
+import ./replacing { OpenButton, keeper }
 
 // This browser may have the only copy of the rules, so their Undo doesn't run out.
 const until_dismissed = 0s
 
-live saved = storage.slot("sound_rules", Text(starter_text), on.outside_change: load())
+live saved = storage.slot("sound_rules", Text(starter_text), on.outside_change: @kept.load())
 var text: Text = @saved.value
+live kept = keeper<Text>(() => @text, @saved, until_dismissed, on.put: @text = value)
 pub live book = read_rule_book(@text)
-
-// An Undo that's still on offer is withdrawn, since it would erase what another tab has just saved.
-fn load() {
-  replace_rules.stop()
-  @text = @saved.value
-}
-
-task save {
-  restart on @text
-
-  if @text != @saved.value { @saved.set(@text) }
-}
 
 // Puts the caret at the start of a line of the rules.
 pub action go_to_line(line: Size) {
@@ -37,16 +26,6 @@ pub action go_to_line(line: Size) {
   Window.focus("rules")
 }
 
-action replace_rules(replacement: Text, notice: Text) {
-  overlap if running
-
-  var set_aside = replace(edit @text, replacement), is_undone = false
-  while await offer_swap(notice, is_undone, until_dismissed) {
-    set_aside = replace(edit @text, set_aside)
-    is_undone = not is_undone
-  }
-}
-
 pub view RuleEditor() {
   live marks = marks_for(@book.problems, @text)
 
@@ -57,7 +36,7 @@ pub view RuleEditor() {
         "{@book.rules.size.with_noun("letter group", "letter groups")}"
       </span>
       <div class="row end">
-        <OpenButton on.text={replace_rules(value, "The rules were replaced.")}>
+        <OpenButton on.text={@kept.replace_with(value, "The rules were replaced.")}>
           "Open rules"
         </OpenButton>
         <button class="small" on.click={Files.download(File([@text], "sound-rules.txt"))}>
@@ -66,7 +45,7 @@ pub view RuleEditor() {
         <button
           class="small"
           disabled={@text == starter_text}
-          on.click={replace_rules(starter_text, "The starter rules are back.")}
+          on.click={@kept.replace_with(starter_text, "The starter rules are back.")}
         >
           <Icon name={icons.rotate_ccw}/>"Restore starter rules"
         </button>
