@@ -20,17 +20,17 @@ table column_of(layout: Layout) -> Size {
 
 pub fn surname_cell(line: Str, layout: Layout) -> Cell { cell_at(line, column_of(layout)) }
 
-// A maiden name is passed over in the unbroken cell, since "(Jones, widow)" has a comma in it. Any
-// other surname is read from the plain one.
+// A surname that follows the given names may have a maiden name before it, so it's read from the
+// unbroken cell, since "(Jones, widow)" has a comma in it. Any other is read from the plain one.
 pub fn read_surname(cell: Cell, layout: Layout) -> Text {
-  name = past_maiden_name(cell.unbroken else "", layout) else cell.plain
   surname = match layout {
-    :surname_first | :second_column | :third_column => surname_alone(name)
-    :first_word => first_word_of_name(name)
+    :surname_first | :second_column => surname_alone(cell.plain)
+    :first_word => first_word_of_name(cell.plain)
     :last_word => {
-      last = after_given_names(name)
+      last = after_given_names(without_round_pairs(cell.unbroken else ""))
       if is_missing(last) { "" } else { last }
     }
+    :third_column => past_maiden_name(cell.unbroken else "")?.surname else surname_alone(cell.plain)
   }
 
   with_whole_pairs(surname, cell.line)
@@ -39,22 +39,21 @@ pub fn read_surname(cell: Cell, layout: Layout) -> Text {
 // Whether a ditto stands where the surname would, in the whole cell.
 pub fn is_dittoed(cell: Cell, layout: Layout) -> Bool {
   spelled = with_ditto_marks_spelled(cell.whole())
-  name = past_maiden_name(spelled, layout) else spelled
-  if layout == :last_word { is_last_word_ditto(name) } else { is_first_word_ditto(name) }
+  match layout {
+    :surname_first | :first_word | :second_column => is_first_word_ditto(spelled)
+    :last_word => is_last_word_ditto(without_round_pairs(spelled))
+    :third_column => is_first_word_ditto(past_maiden_name(spelled)?.text else spelled)
+  }
 }
 
-// Returns the cell without what's in its round brackets, or none if it's to be read as it stands.
-// Only a surname that follows the given names can have a maiden name before it.
-fn past_maiden_name(cell: Str, layout: Layout) -> Text? {
-  match layout {
-    :surname_first | :first_word | :second_column => none
-    :last_word => with_round_pairs_rewritten(cell, _ => " ")
-    :third_column => {
-      // The brackets stay, to end a surname that comes before them.
-      emptied = with_round_pairs_rewritten(cell, _ => "()")
+fn without_round_pairs(cell: Str) -> Text { with_round_pairs_rewritten(cell, _ => " ") }
 
-      // If no surname is left, it was the surname that they held.
-      if is_missing(surname_alone(emptied)) { none } else { emptied }
-    }
-  }
+// A third column with its round brackets emptied. They stay, to end a surname that's before them.
+data Emptied { text: Text, surname: Text }
+
+// Returns none if that leaves no surname, since it's then the surname that was in brackets.
+fn past_maiden_name(cell: Str) -> Emptied? {
+  text = with_round_pairs_rewritten(cell, _ => "()")
+  surname = surname_alone(text)
+  if is_missing(surname) { none } else { Emptied { text, surname } }
 }
