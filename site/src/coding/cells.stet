@@ -11,27 +11,29 @@ import ./dittos { Quoting }
 pub data Cell { line: Str, plain: Text, unbroken: Text? }
 
 pub fn cell_at(line: Str, column: Size) -> Cell {
-  plain = cells_of(line).get(column)
-  unbroken = if line.has('(') { cells_of(with_brackets_unbroken(line)).get(column) } else { plain }
+  plain = in_column(line, column)
+  unbroken = if line.has('(') { in_column(with_brackets_unbroken(line), column) } else { plain }
   Cell { line, plain: plain else "", unbroken }
 }
 
 // The cell with its brackets and notes, even where the brackets are round several cells.
 pub fn Cell.whole(self) -> Str { @unbroken else @plain }
 
-// Puts a space for each mark in closed round brackets that could have a say in where a cell ends.
+fn in_column(line: Str, column: Size) -> Text? { Text(try cells_of(line).get(column)) }
+
+// These have a say in where a cell ends.
+const cell_marks = ascii_set(`,;"`)
+
+// Puts a space for each of those that's in closed round brackets.
 fn with_brackets_unbroken(line: Str) -> Text {
-  with_round_pairs_rewritten(
-    line,
-    pair => pair.replace(",", " ").replace(";", " ").replace(`"`, " "),
-  )
+  with_round_pairs_rewritten(line, pair => pair.split_in(cell_marks).join(" "))
 }
 
 // A spreadsheet pastes its cells with tabs between them, and then a comma is just part of a cell.
-fn cells_of(line: Str) -> List<Text> {
-  if line.has('\t') { return line.split('\t').list().map(cell => Text(cell)) }
+fn cells_of(line: Str) -> List<Str> {
+  if line.has('\t') { return line.split('\t').list() }
 
-  var cells = List<Text>(), start: Size = 0, quoting = Quoting.outside
+  var cells = List<Str>(), start: Size = 0, quoting = Quoting.outside
   for at, byte in line.bytes {
     if byte == '"' {
       quoting = quoting.past_quote(line[start..at], line[at + 1..])
