@@ -1,7 +1,33 @@
 import test_tabs { css, open_tab, wait }
-import ./views/helpers { spellings }
+import ./views/helpers { netted, spellings, summary }
 
 with test_tabs
+
+test "the first search in README.md runs as it's shown" {
+  tab = open_tab("/")
+  tab.type("First spelling", "Leighton")
+  tab.type("Second spelling", "Layton")
+  expect tab.texts(css(".verdict")) == ["No match: they share no code", "Match: both give LTN"]
+  tab.click("Clear the index")
+  tab.paste(
+    "The index",
+    """
+      Lawton, Charles; marriage 1874
+      ", Mary; burial 1880
+      Lofton, Isaac; tax list 1850
+      Baker (Layton), Ann; deed 1851
+      Jones, Tom; will 1866
+      """,
+  )
+
+  expect summary(tab) == "3 of 5 entries found"
+  expect tab.texts(css("tbody .line")) == ["1", "2", "3"]
+  expect tab.texts(css("tbody a")) == ["Lawton", "Lawton", "Lofton"]
+  expect tab.texts(css("tbody .shares.side-first")) == ["LTN", "LTN", "LFTN"]
+  expect tab.texts(css("tbody .shares.side-second")) == ["L350 LTN", "L350 LTN", "none"]
+  expect tab.texts(css("tbody .found-by")) == ["Both methods", "Both methods", "Sound rules"]
+  expect netted(tab) == ["Layton 1 entry L350 LTN", "Line 4: Baker (Layton), Ann; deed 1851"]
+}
 
 test "each method says whether the spellings match, and shows the shared codes" {
   tab = open_tab("/")
