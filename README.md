@@ -189,7 +189,7 @@ says that no entry shares a code.
   them apart. It keeps its place and its count, and is marked. Its codes are still searched, and the
   net loses nothing, so `Brown (Byrne), Mary` isn't lost with the Browns.
 - **The first two spellings and those that have a place can't be ruled out.** The list says that an
-  earlier ruling on one is waiting, and lets it be dropped. Meanwhile it rules out no word of the net.
+  earlier ruling on one is waiting, and lets it be dropped. Meanwhile it hides nothing in the net.
 - **Rulings outlast changes** to the spellings, the index, the layout and the rules. One whose
   surname isn't found is shown last, and can be brought back.
 
