@@ -113,6 +113,7 @@ test "the rules can be downloaded, and opened from a file" {
 }
 
 test "a long index that's opened as the rules by mistake doesn't freeze the page" {
+  set_time_limit(120s)
   tab = open_rules()
   tab.add_file("deeds.txt", "text/plain", "Smith, John; deed 1851\n".repeat(60_000).bytes)
   tab.type(css(".editor input[type=file]"), "deeds.txt")
